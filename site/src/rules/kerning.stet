@@ -35,6 +35,14 @@ pub fn Kerning.value(self, pair: Pair) -> Units {
   @rules[scope]
 }
 
+pub fn Kerning.add_exception(edit self, pair: Pair, value: Units) {
+  claim @value(pair) == value
+  claim every other: Pair { other == pair or @value(other) == (old self).value(other) }
+  claim identical(@left, old @left) and identical(@right, old @right)
+
+  @rules[only(pair)] = value
+}
+
 // An exception singles out a letter from its class.
 pub fn Kerning.is_exception(self, scope: Scope) -> Bool {
   (scope.left is :letter(first) and @left.class_of.has(first))
