@@ -1,0 +1,129 @@
+// Stage 1 reads the pasted list. A line that can't be read is reported, and never guessed at.
+import unicode
+import ./pairs { Pair, Units }
+import ./spelling
+
+// One line's pair, as it was spelled. Lines count from 1.
+pub data Entry { line: Int, pair: Pair, value: Units }
+
+pub table Fault | advice: Str {
+  shape         | "Write two letters and then a number."
+  number        | "The adjustment isn't a number."
+  fraction      | "The adjustment isn't a whole number."
+  too_large     | "A font can't hold an adjustment beyond 32,767."
+  name          | "That isn't one letter or a glyph name."
+  class         | "Classes aren't read. Paste their pairs one by one."
+  number_sign   | "# starts a comment. For the glyph, write numbersign."
+}
+
+pub data Skipped { line: Int, text: Text, fault: Fault }
+
+pub data Reading { entries: List<Entry> = [], skipped: List<Skipped> = [] }
+
+pub fn read_list(list: Str) -> Reading {
+  var reading = Reading {}, is_in_afm = false, letters = Set<Text>()
+  for index, raw in list.replace("\u{feff}", "").replace("\u{a0}", " ").lines() {
+    text = raw.trim()
+    if text.starts_with("StartFontMetrics") { is_in_afm = true }
+    is_metrics = is_in_afm and not text.starts_with("KPX")
+    if text.starts_with("EndFontMetrics") { is_in_afm = false }
+    if is_metrics or is_filler(text) { continue }
+
+    (pair, value) = read_line(text, edit letters) catch fault {
+      reading.skipped.push(Skipped { line: index + 1, text, fault })
+      continue
+    }
+
+    reading.entries.push(Entry { line: index + 1, pair, value })
+  }
+
+  reading
+}
+
+// Blank lines, comments, and what AFM and feature files put around their pairs.
+fn is_filler(text: Str) -> Bool {
+  match text.words().list() {
+    [] => true
+    ["#", other, number] if unicode.grapheme_count(other) == 1 and number.to_int() is not none =>
+      false
+    ["StartKernData" | "EndKernData" | "StartKernPairs" | "EndKernPairs", ..] => true
+    ["feature", "kern", "\{"] | ["}", "kern;"] => true
+    else => text.starts_with("#")
+  }
+}
+
+// `letters` has the spellings that are known to be good, since a list repeats each one often.
+fn read_line(text: Str, edit letters: Set<Text>) -> (Pair, Units) fails Fault {
+  if text.starts_with("#") { fail Fault.number_sign }
+
+  (left, right, number) = fields_of(text)
+  for name in [left, right] {
+    if letters.has(name) { continue }
+    if spelling.standard_name(name) is none { fail Fault.name }
+    letters.add(name)
+  }
+
+  (Pair { left, right }, read_units(number))
+}
+
+fn fields_of(text: Str) -> (Str, Str, Str) fails Fault {
+  words = without_comment(text.words().list())
+  if words.size > 2 and words.any(word => is_class(bare(word))) { fail Fault.class }
+
+  match words {
+    ["KPX" | "pos" | "position", left, right, number] | ["pos", left, right, number, ";"] =>
+      (left, right, number)
+    [left, right, number] => (bare(left), bare(right), number)
+    [both, number] if unicode.grapheme_count(both) == 2 => {
+      left = unicode.first_graphemes(both, 1)
+      (left, both[left.size..], number)
+    }
+    [row]
+      if row.split(if row.bytes.count(byte => byte == ';') == 2 { ';' } else { ',' }).list()
+        is [left, right, number] => (bare(left), bare(right), bare(number))
+    else => fail Fault.shape
+  }
+}
+
+// Spreadsheets divide a row by commas, or in much of Europe by semicolons.
+fn cells_of(row: Str) -> List<Str> {
+  by_semicolons = row.split(';').list()
+  cells = if by_semicolons.size == 3 { by_semicolons } else { row.split(',').list() }
+  cells.map(cell => bare(cell))
+}
+
+// A # that comes straight after the first letter is a glyph.
+fn without_comment(take words: List<Str>) -> List<Str> {
+  for at, word in copy words {
+    is_glyph = at == 1 and word == "#" and words.size == 3 and words[0].char_count() == 1
+    if word.starts_with("#") and not is_glyph {
+      words.truncate(at)
+      break
+    }
+  }
+
+  words
+}
+
+fn is_class(word: Str) -> Bool {
+  word.size > 1 and word[0] is '@' | '[' or word.starts_with("public.kern")
+}
+
+// Takes off a spreadsheet's comma and quotes, but leaves a field that is one.
+fn bare(field: Str) -> Str {
+  cell = if field.size > 1 { field.strip_suffix(",") else field } else { field }
+  is_quoted = cell.size > 2 and cell.starts_with("\"") and cell.ends_with("\"")
+  if is_quoted { cell[1..cell.size - 1] } else { cell }
+}
+
+fn read_units(word: Str) -> Units fails Fault {
+  number = (word.strip_suffix(";") else word).replace("−", "-")
+  (whole, fraction) = number.cut('.')
+  digits = whole.strip_prefix("-") else whole.strip_prefix("+") else whole
+  if digits.is_empty() or not (digits + (fraction else "")).bytes.all(byte => byte.is_digit()) {
+    fail Fault.number
+  }
+
+  if (fraction else "").bytes.any(byte => byte != '0') { fail Fault.fraction }
+  Units.of(whole.to_int() else fail Fault.too_large) else fail Fault.too_large
+}

@@ -1,0 +1,75 @@
+fn read_pairs(list: Str) -> List<Text> {
+  read_list(list).entries.map(entry => "{entry.pair.left} {entry.pair.right} {entry.value}")
+}
+
+fn faults(list: Str) -> List<Fault> { read_list(list).skipped.map(skipped => skipped.fault) }
+
+test "a pair can be written in many ways" {
+  line = each(
+    "A V -80",
+    "  A\tV\t-80\r",
+    "AV -80",
+    "A,V,-80",
+    "A;V;-80",
+    "A, V, -80",
+    `"A","V","-80"`,
+    "KPX A V -80",
+    "pos A V -80;",
+    "pos A V -80 ;",
+    "A V −80",
+    "A V -80.00",
+    "A V -80 # too tight?",
+    "AV -80 # old",
+    "\u{feff}A\u{a0}V -80",
+  )
+  expect read_pairs(line) == ["A V -80"] and faults(line).is_empty()
+}
+
+test "punctuation can be a letter too" {
+  expect read_pairs(
+    "T , -90\n, ’ -5\nT. -70\nT ; -20\n7 4 +30\nA # 5\n[ j 40\n\" A -60\n@ T 0\n[j 9"
+  )
+    == [
+      "T , -90", ", ’ -5", "T . -70", "T ; -20", "7 4 30", "A # 5", "[ j 40", "\" A -60", "@ T 0",
+      "[ j 9",
+    ]
+}
+
+expect read_pairs("A\u{301}V -80") == ["A\u{301} V -80"]
+
+test "only the pairs of an AFM file are read, and the list can go on after it" {
+  list = """
+    StartFontMetrics 4.1
+    Comment UniqueID 43065
+    C 65 ; WX 722 ; N A ;
+    StartKernPairs 1
+    KPX A V -80
+    EndKernPairs
+    EndFontMetrics
+    T o -70
+    """
+  expect read_pairs(list) == ["A V -80", "T o -70"] and faults(list).is_empty()
+}
+
+test "a line that can't be read is reported with its number" {
+  reading = read_list("# since 2019\n\nA V\nfeature kern \{\npos T o -70;\n} kern;")
+  expect reading.skipped == [Skipped { line: 3, text: "A V", fault: :shape }]
+  expect reading.entries.map(entry => entry.line) == [5]
+}
+
+expect faults("left,right,value\nA V -\nA V 1e3") == [:number, :number, :number]
+expect faults("A V -12.5") == [:fraction]
+expect faults("A V 32768\nA V -32768\nA V 99999999999999999999") == [:too_large, :too_large]
+expect faults("ÁV o 5") == [:name]
+expect faults("pos @L_A V -80;\npos [A B] V -80;\npublic.kern1.A V -80") == [:class, :class, :class]
+expect faults("# 4 -20") == [:number_sign]
+
+test "any two characters and any value read back" (left: Char, right: Char, value: Units) {
+  if [left, right].any(c => c.is_space() or c is '\u{a0}' | '\u{feff}' | '\u{b}') or left == '#' {
+    return
+  }
+
+  expect read_pairs("{left} {right} {value}") == ["{left} {right} {value}"]
+}
+
+test "no text makes the reader panic" (list: Text) { _ = read_list(list) }
