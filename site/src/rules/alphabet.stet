@@ -1,0 +1,66 @@
+// What's known of each letter in the list, under the name that it ended up with.
+import unicode
+import ./spelling
+
+pub data Letter {
+  // What to type to get it, if that's known.
+  text: Text? = none,
+  // The unaccented letter that it's built on, if the list has that.
+  base: Text? = none,
+}
+
+pub data Alphabet { letters: Map<Text, Letter> = Map() }
+
+// If two of the names mean the same letter, accents are taken to be built on the first.
+pub fn Alphabet.of(names: [Text]) -> Alphabet {
+  var name_by_standard = Map<Text, Text>()
+  for name in names {
+    _ = name_by_standard.get_or_insert(spelling.standard_name(name) else name, name)
+  }
+
+  var letters = Map<Text, Letter>()
+  for name in names {
+    base = if spelling.base_of(name) is some(standard) {
+      name_by_standard.get(standard)
+    } else {
+      none
+    }
+
+    letters[name] = Letter { text: spelling.text_of(name), base }
+  }
+
+  Alphabet { letters }
+}
+
+// The letter without its accents, which for most is the letter itself.
+pub fn Alphabet.plain(self, name: Str) -> Str {
+  if @letters.get(name) is some(letter) and letter.base is some(base) { base } else { name }
+}
+
+pub fn Alphabet.is_accented(self, name: Str) -> Bool { @plain(name) != name }
+
+// The shortest way to show a letter: Á for Aacute, á.sc for aacute.sc, and f_i for f_i.
+pub fn Alphabet.label(self, name: Str) -> Text {
+  text = @letters.get(name)?.text else return name
+  if text.chars.list().all(is_visible) { text + spelling.split_suffix(name).1 } else { name }
+}
+
+fn is_visible(c: Char) -> Bool {
+  c != ' ' and unicode.is_printable(c) and not unicode.is_default_ignorable(c)
+}
+
+// Capitals come first, then lowercase, figures and the rest, with each letter's accents after it.
+pub fn Alphabet.in_order(self) -> List<Text> {
+  @letters.keys().sorted_by(name => {
+    plain = @plain(name)
+    text = @letters.get(plain)?.text else ""
+    (Text(spelling.split_suffix(name).1), kind_of(text), text, plain != name, Text(name))
+  })
+}
+
+fn kind_of(text: Str) -> Int {
+  first = text.chars.list().first() else return 4
+  if unicode.is_upper(first) { return 0 }
+  if unicode.is_letter(first) { return 1 }
+  if unicode.is_digit(first) { 2 } else { 3 }
+}
