@@ -78,9 +78,7 @@ fn fields_of(text: Str) -> (Str, Str, Str) fails Fault {
       left = unicode.first_graphemes(both, 1)
       (left, both[left.size..], number)
     }
-    [row]
-      if row.split(if row.bytes.count(byte => byte == ';') == 2 { ';' } else { ',' }).list()
-        is [left, right, number] => (bare(left), bare(right), bare(number))
+    [row] if cells_of(row) is [left, right, number] => (left, right, number)
     else => fail Fault.shape
   }
 }
