@@ -1,0 +1,95 @@
+// The pairs as a table of numbered letters, which is quicker to search than their names.
+import ./alphabet { Alphabet }
+import ./classes { Classes, Party }
+import ./pairs { Pairs, Units }
+
+data Cell { row: Int, column: Int, value: Units }
+
+pub type Grid {
+  pub readonly names: List<Text>,
+  // For each letter, the number of that letter without its accents.
+  pub readonly families: List<Int>,
+  cells: List<Cell>,
+}
+
+pub fn Grid.new(pairs: Pairs, alphabet: Alphabet) -> Grid {
+  var letters = Set.of(alphabet.in_order())
+  var cells = List<Cell>()
+  for pair, value in pairs {
+    if value == 0 { continue }
+    cells.push(Cell {
+      row: number_of(edit letters, pair.left),
+      column: number_of(edit letters, pair.right),
+      value,
+    })
+  }
+
+  names = letters.keys()
+  Grid { names, families: names.map(name => number_of(edit letters, alphabet.plain(name))), cells }
+}
+
+fn number_of(edit letters: Set<Text>, name: Str) -> Int {
+  letters.add(name)
+  letters.position(name) else panic("it was just added")
+}
+
+// The letters on one side, in groups. A letter that has no class is in a group by itself.
+pub data Groups { members: List<List<Int>> }
+
+pub fn Grid.groups_of(self, classes: Classes) -> Groups {
+  numbers = List.filled_by(@names.size, letter => letter)
+  Groups { members: numbers.group_by(letter => classes.party_of(@names[letter])).values() }
+}
+
+pub fn Grid.classes_of(self, groups: Groups) -> Classes {
+  var classes = Classes {}
+  for members in groups.members {
+    if members.size == 1 { continue }
+    for letter in members { classes.class_of[@names[letter]] = @names[members[0]] }
+  }
+
+  classes
+}
+
+pub fn Grid.party_of(self, members: [Int]) -> Party {
+  name = @names[members[0]]
+  if members.size == 1 { :letter(name) } else { :class(name) }
+}
+
+// The pairs where a left group meets a right one, row by row, with 0 for those that aren't listed.
+pub data Block { left: Int, right: Int, width: Int, values: List<Units> }
+
+// Leaves out the blocks that have no adjustments, which are most of them.
+pub fn Grid.blocks(self, left: Groups, right: Groups) -> List<Block> {
+  (rows, columns) = (@places_in(left), @places_in(right))
+  var blocks = List<Block>(), positions = Map<Int, Int>()
+  for cell in @cells {
+    (row, column) = (rows[cell.row], columns[cell.column])
+    at = positions.get_or_insert(row.group * right.members.size + column.group, blocks.size)
+    if at == blocks.size {
+      (height, width) = (left.members[row.group].size, right.members[column.group].size)
+      blocks.push(Block {
+        left: row.group,
+        right: column.group,
+        width,
+        values: List.filled(height * width, 0),
+      })
+    }
+
+    edit block = blocks[at]
+    block.values[row.rank * block.width + column.rank] = cell.value
+  }
+
+  blocks
+}
+
+data Place { group: Int, rank: Int }
+
+fn Grid.places_in(self, groups: Groups) -> List<Place> {
+  var places = List.filled(@names.size, Place { group: 0, rank: 0 })
+  for group, members in groups.members {
+    for rank, letter in members { places[letter] = Place { group, rank } }
+  }
+
+  places
+}

@@ -1,0 +1,67 @@
+// What the tests of several stages share.
+import ./alphabet { Alphabet }
+import ./classes { Classes, Party }
+import ./kerning { Kerning }
+import ./pairs { Pair, Pairs, Units }
+
+// Reads rows such as "A Aacute: V W -80", which kerns each of the first letters with each of the
+// others.
+pub fn pairs_of(rows: [Str]) -> Pairs {
+  var pairs = Pairs()
+  for row in rows {
+    (lefts, some(rest)) = row.cut(':') else panic("a row has a colon")
+    (rights, some(number)) = rest.cut_last(' ') else panic("a row ends in a number")
+    for left in lefts.words() {
+      for right in rights.words() {
+        pairs[Pair { left, right }] = number.to_int() else panic("that's no number")
+      }
+    }
+  }
+
+  pairs
+}
+
+pub fn alphabet_of(pairs: Pairs) -> Alphabet {
+  Alphabet.of(pairs.keys().flat_map(pair => [pair.left, pair.right]))
+}
+
+// Each class is written as its letters, as in "A Aacute".
+pub fn classes_of(classes: [Str]) -> Classes {
+  var class_of = Map<Text, Text>()
+  for letters in classes {
+    for letter in letters.words() { class_of[letter] = letters.cut(' ').0 }
+  }
+
+  Classes { class_of }
+}
+
+pub fn rules_of(kerning: Kerning) -> List<Text> {
+  kerning.rules
+    .map((scope, value) => "{written(scope.left)} {written(scope.right)} {value}")
+    .sorted()
+}
+
+fn written(party: Party) -> Text {
+  if party is :class(name) { "@{name}" } else { party.name() }
+}
+
+// With so few letters and values, a generated list has many letters that are nearly alike.
+pub type Name = Int where 0 <= it < 9
+const names: List<Text> = ["A", "Aacute", "Agrave", "V", "W", "Y", "Yacute", "o", "oacute"]
+pub type Names = List<Name> where it.size <= 4
+pub type Nudge = Int where -6 <= it <= 6
+pub data Stroke { lefts: Names, rights: Names, tens: Nudge, ones: Nudge }
+
+pub fn painted(strokes: [Stroke]) -> Pairs {
+  var pairs = Pairs()
+  for stroke in strokes {
+    value: Units = 10 * stroke.tens + stroke.ones
+    for left in stroke.lefts {
+      for right in stroke.rights {
+        pairs[Pair { left: names[left], right: names[right] }] = value
+      }
+    }
+  }
+
+  pairs
+}
