@@ -1,5 +1,6 @@
 // What's known of each letter in the list, under the name that it ended up with.
 import unicode
+import ./pairs { Pair }
 import ./spelling
 
 pub data Letter {
@@ -9,6 +10,7 @@ pub data Letter {
   base: Text? = none,
 }
 
+// The letters are in the order that they're shown in.
 pub data Alphabet { letters: Map<Text, Letter> = Map() }
 
 // If two of the names mean the same letter, accents are taken to be built on the first.
@@ -29,7 +31,8 @@ pub fn Alphabet.of(names: [Text]) -> Alphabet {
     letters[name] = Letter { text: spelling.text_of(name), base }
   }
 
-  Alphabet { letters }
+  unsorted = Alphabet { letters }
+  Alphabet { letters: Map.of(unsorted.sorted_names(), name => (name, letters[name])) }
 }
 
 // The letter without its accents, which for most is the letter itself.
@@ -49,8 +52,15 @@ fn is_visible(c: Char) -> Bool {
   c != ' ' and unicode.is_printable(c) and not unicode.is_default_ignorable(c)
 }
 
+pub fn Alphabet.names(self) -> List<Text> { @letters.keys() }
+
+// A letter's place in the order. One that isn't known comes last.
+pub fn Alphabet.rank(self, name: Str) -> Int { @letters.position(name) else @letters.size }
+
+pub fn Alphabet.rank_pair(self, pair: Pair) -> (Int, Int) { (@rank(pair.left), @rank(pair.right)) }
+
 // Capitals come first, then lowercase, figures and the rest, with each letter's accents after it.
-pub fn Alphabet.in_order(self) -> List<Text> {
+fn Alphabet.sorted_names(self) -> List<Text> {
   @letters.keys().sorted_by(name => {
     plain = @plain(name)
     text = @letters.get(plain)?.text else ""

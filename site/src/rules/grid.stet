@@ -13,7 +13,7 @@ pub type Grid {
 }
 
 pub fn Grid.new(pairs: Pairs, alphabet: Alphabet) -> Grid {
-  var letters = Set.of(alphabet.in_order())
+  var letters = Set.of(alphabet.names())
   var cells = List<Cell>()
   for pair, value in pairs {
     if value == 0 { continue }

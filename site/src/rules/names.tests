@@ -40,6 +40,6 @@ test "an accented letter is built on its base, under the name that the list give
 test "letters are shown as they're typed, in a type designer's order" {
   alphabet =
     Alphabet.of(["f_i", "comma", "one", "b", "a.sc", "Lslash", "space", "M", "agrave", "a", "L"])
-  expect alphabet.in_order().map(name => alphabet.label(name)).join(" ")
+  expect alphabet.names().map(name => alphabet.label(name)).join(" ")
     == "L Ł M a à b 1 space , f_i a.sc"
 }

@@ -4,9 +4,10 @@ import json { Json }
 // An adjustment in font units. OpenType stores one in 16 bits.
 pub type Units = Int where -32_768 <= it <= 32_767
 
-pub table Side | label: Str {
-  left         | "left"
-  right        | "right"
+pub type Side = left | right
+
+pub fn Side.other(self) -> Side {
+  if self == :left { :right } else { :left }
 }
 
 pub data Pair { left: Text, right: Text }
@@ -14,6 +15,14 @@ pub Pair is Json
 
 pub fn Pair.on(self, side: Side) -> Str {
   if side == :left { @left } else { @right }
+}
+
+pub fn Pair.with_letter(self, side: Side, letter: Str) -> Pair {
+  if side == :left {
+    Pair { left: letter, right: @right }
+  } else {
+    Pair { left: @left, right: letter }
+  }
 }
 
 // Kerning with no classes in it.

@@ -1,0 +1,96 @@
+// Stage 4 compares each accented letter with its plain one, and suggests what may be oversights.
+// It looks at the pairs and not at the classes, so the slider doesn't change what it finds.
+import ./alphabet { Alphabet }
+import ./pairs { Pair, Pairs, Side, Units, value_in }
+import ./suspicion { Suspicion, judge }
+import ./tolerance { Move }
+
+// What seems to be wrong with one side of one letter.
+pub data Subject { letter: Text, side: Side, suspicion: Suspicion }
+
+// No pair is in two oversights, so each can be decided by itself.
+pub data Oversight { key subject: Subject, fixes: List<Move> }
+
+pub fn find(pairs: Pairs, alphabet: Alphabet) -> List<Oversight> {
+  kerned = Set.of(pairs.keys().flat_map(pair => Side.all.map(side => (side, Text(pair.on(side))))))
+  survey = Survey { pairs, alphabet, kerned }
+  var found = Map<Subject, List<Move>>()
+  for pair in related_pairs(pairs, alphabet) {
+    (subject, fix) = survey.examine(pair) else continue
+    found.get_or_insert(subject, []).push(fix)
+  }
+
+  found
+    .map((subject, fixes) => Oversight {
+      subject,
+      fixes: fixes.sorted_by(fix => alphabet.rank_pair(fix.pair)),
+    })
+    .sorted_by(it => (Int(it.subject.suspicion), -it.fixes.size, alphabet.rank(it.subject.letter)))
+}
+
+// Every pair that differs from a listed one only by its accents.
+fn related_pairs(pairs: Pairs, alphabet: Alphabet) -> List<Pair> {
+  families = alphabet.names().group_by(name => Text(alphabet.plain(name)))
+  var related = List<Pair>()
+  for plain in Set.of(pairs.keys().map(pair => plain_pair(alphabet, pair))) {
+    for left in families[plain.left] {
+      for right in families[plain.right] { related.push(Pair { left, right }) }
+    }
+  }
+
+  related
+}
+
+fn plain_pair(alphabet: Alphabet, pair: Pair) -> Pair {
+  Pair { left: alphabet.plain(pair.left), right: alphabet.plain(pair.right) }
+}
+
+data Survey { pairs: read Pairs, alphabet: read Alphabet, kerned: Set<(Side, Text)> }
+
+// How one letter of a pair is spaced against the other's plain form, if that isn't as usual.
+data Habit { value: Units, suspicion: Suspicion }
+
+fn Survey.habit(self, pair: Pair, side: Side, usual: Units) -> Habit? {
+  sample = pair.with_letter(side.other(), @alphabet.plain(pair.on(side.other())))
+  value = value_in(@pairs, sample)
+  if value == usual { none } else { Habit { value, suspicion: @suspect(sample, side, usual) } }
+}
+
+fn Survey.suspect(self, pair: Pair, side: Side, usual: Units) -> Suspicion {
+  if not @kerned.has((side, Text(pair.on(side)))) { return :forgotten }
+  judge(@alphabet, pair, side, @pairs.get(pair), usual)
+}
+
+// Where both letters are accented, the pair goes with the one whose habit it follows. The other's
+// habit is kept if it looks deliberate, so Ťä gets the room that Tä was given.
+fn Survey.examine(self, pair: Pair) -> (Subject, Move)? {
+  (from, usual) = (value_in(@pairs, pair), value_in(@pairs, plain_pair(@alphabet, pair)))
+  if from == usual { return none }
+
+  (left, right) = (@habit(pair, :left, usual), @habit(pair, :right, usual))
+  side: Side = if blame(right, from) > blame(left, from) { :right } else { :left }
+  (own, other) = if side == :left { (left, right) } else { (right, left) }
+  to = if other is some(habit) and not habit.suspicion.is_likely and habit.value != from {
+    habit.value
+  } else {
+    usual
+  }
+
+  suspicion = if own is some(habit) and habit.value == from {
+    habit.suspicion
+  } else {
+    @suspect(pair, side, to)
+  }
+
+  (Subject { letter: pair.on(side), side, suspicion }, Move { pair, from, to })
+}
+
+// A habit that looks deliberate comes first, so that accepting the likely fixes never undoes it.
+fn blame(habit: Habit?, value: Units) -> Int {
+  known = habit else return 0
+  if known.value != value {
+    return if known.suspicion.is_likely { 0 } else { -1 }
+  }
+
+  if known.suspicion.is_likely { 1 } else { 2 }
+}

@@ -1,0 +1,79 @@
+import ./helpers { Stroke, alphabet_of, painted, pairs_of }
+
+fn found(rows: [Str]) -> List<Text> {
+  pairs = pairs_of(rows)
+  find(pairs, alphabet_of(pairs)).map(it => {
+    fixes = it.fixes.map(fix => "{fix.pair.left} {fix.pair.right} {fix.from} to {fix.to}")
+    "{it.subject.suspicion.name}, {it.subject.letter} on the {it.subject.side.name}: {fixes.join(", ")}"
+  })
+}
+
+expect found(["A Aacute: Y Yacute -80"]) == []
+
+test "a letter that's kerned on only one side was forgotten on the other" {
+  expect found(["A: V -80", "V: A Aacute -70", "A: T -60"])
+    == ["forgotten, Aacute on the left: Aacute T 0 to -60, Aacute V 0 to -80"]
+}
+
+test "a letter that has some of its pairs is missing the rest" {
+  expect found(["V: A Aacute -70", "T: A -60"]) == ["gap, Aacute on the right: T Aacute 0 to -60"]
+}
+
+test "two accented letters may never have been tried together" {
+  expect found(["A Aacute: Y -80", "A: Yacute -80"])
+    == ["gap, Aacute on the left: Aacute Yacute 0 to -80"]
+}
+
+test "a lost minus sign or an extra zero is a slip" {
+  value = each(80, -800, -8)
+  expect found(["A: V -80", "Aacute: V {value}"])
+    == ["slip, Aacute on the left: Aacute V {value} to -80"]
+}
+
+expect found(["A: V -80", "Aacute: V -60"]) == ["drift, Aacute on the left: Aacute V -60 to -80"]
+expect found(["T: a -90", "T: agrave -85"]) == ["drift, agrave on the right: T agrave -85 to -90"]
+
+expect found(["T: c -90", "T: ccedilla -40"])
+  == ["drift, ccedilla on the right: T ccedilla -40 to -90"]
+
+// It may be the plain pair that was forgotten, so this isn't among the likely ones.
+expect found(["Aacute: V -80", "V: A Aacute -70"])
+  == ["stray, Aacute on the left: Aacute V -80 to 0"]
+
+test "room for an accent looks deliberate, and so does a zero that's written out" {
+  rows: List<Str> = each(
+    ["T: a -90", "T: adieresis -40"],
+    ["f: i igrave 0", "f: igrave 30"],
+    ["L: V -90", "Lcaron: V -20"],
+    ["A: V -80", "Aacute: V 0"],
+  )
+  expect found(rows).map(it => Text(it.cut(',').0)) == ["deliberate"]
+}
+
+test "a forgotten letter inherits the room that its plain one leaves for an accent" {
+  expect found(["T: a -90", "T: adieresis -40", "A: T Tcaron -60"]) == [
+    "forgotten, Tcaron on the left: Tcaron a 0 to -90, Tcaron adieresis 0 to -40",
+    "deliberate, adieresis on the right: T adieresis -40 to -90",
+  ]
+}
+
+test "a pair that's left open for an accent isn't closed up with a forgotten letter" {
+  expect found(["T: a -90", "v: a adieresis -10", "A: T Tcaron -60"]) == [
+    "forgotten, Tcaron on the left: Tcaron a 0 to -90",
+    "deliberate, adieresis on the right: T adieresis 0 to -90, Tcaron adieresis 0 to -90",
+  ]
+}
+
+test "each fix changes a pair that has an accent, and no pair has two" (strokes: List<Stroke>) {
+  pairs = painted(strokes)
+  alphabet = alphabet_of(pairs)
+  var seen = Set<Pair>()
+  for oversight in find(pairs, alphabet) {
+    expect alphabet.is_accented(oversight.subject.letter)
+    for fix in oversight.fixes {
+      expect fix.pair.on(oversight.subject.side) == oversight.subject.letter
+      expect fix.from == value_in(pairs, fix.pair) and fix.to != fix.from
+      expect seen.add(fix.pair)
+    }
+  }
+}
