@@ -1,6 +1,6 @@
 // Kerning by classes: what its rules mean, and how they expand into pairs again.
 import ./classes { Classes, Party }
-import ./pairs { Pair, Pairs, Units, value_in }
+import ./pairs { Pair, Pairs, Side, Units, value_in }
 
 // The pairs that a rule applies to.
 pub data Scope { left: Party, right: Party }
@@ -9,6 +9,10 @@ pub data Kerning {
   left: Classes = Classes {},
   right: Classes = Classes {},
   rules: Map<Scope, Units> = Map(),
+}
+
+pub fn Kerning.classes(self, side: Side) -> read Classes {
+  if side == :left { @left } else { @right }
 }
 
 pub fn only(pair: Pair) -> Scope {

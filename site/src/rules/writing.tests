@@ -1,0 +1,67 @@
+import ./approval { Verdicts, condense }
+import ./compiler { compiled }
+import ./drafting { draft }
+import ./grid { Grid }
+import ./helpers { Stroke, alphabet_of, classes_of, painted, pairs_of }
+import ./tolerance { moves }
+
+fn written(format: Format, pairs: Pairs) -> Text {
+  alphabet = alphabet_of(pairs)
+  (left, right) = (classes_of(["A Aacute Agrave"]), classes_of(["V W Y Yacute"]))
+  drafted = draft(Grid(pairs, alphabet), left, right, 0)
+  write(format, condense(pairs, [], Verdicts(), drafted, 0), alphabet)
+}
+
+const block = "A Aacute Agrave: V W Y Yacute -80"
+
+test "a feature file has its exceptions first" {
+  pairs = pairs_of([block, "A Aacute: W -70", "Agrave: W -70", "A: Y 0", "mark: V W Y Yacute 5"])
+  expect written(:features, pairs) == """
+    @L_A = [A Aacute Agrave];
+    @R_V = [V W Y Yacute];
+
+    feature kern \{
+      # Single pairs
+      pos A Y 0;
+      # Exceptions for one letter after a class
+      enum pos @L_A W -70;
+      # Class pairs
+      pos @L_A @R_V -80;
+      pos [\\mark] @R_V 5;
+    } kern;
+
+    """
+}
+
+fn body(format: Format, pairs: Pairs) -> Text {
+  written(format, pairs).lines()[3..].map(line => line.trim()).join("")
+}
+
+test "a UFO's two files name the same groups" {
+  pairs = pairs_of([block, "A: Y 0"])
+  expect body(:groups, pairs)
+    == "<dict><key>public.kern1.A</key>"
+      + "<array><string>A</string><string>Aacute</string><string>Agrave</string></array>"
+      + "<key>public.kern2.V</key>"
+      + "<array><string>V</string><string>W</string><string>Y</string><string>Yacute</string></array></dict></plist>"
+  expect body(:kerning, pairs)
+    == "<dict>"
+      + "<key>public.kern1.A</key><dict><key>public.kern2.V</key><integer>-80</integer></dict>"
+      + "<key>A</key><dict><key>Y</key><integer>0</integer></dict></dict></plist>"
+}
+
+expect written(:pairs, pairs_of(["T: o -70", "A: o 0", "A: T -60"])) == "A T -60\nT o -70\n"
+
+test "a font built from the feature file has every pair that was listed, and no other" (
+  strokes: List<Stroke>,
+) {
+  pairs = painted(strokes)
+  expect moves(pairs, compiled(written(:features, pairs))) == []
+}
+
+test "a row's exception beats a column's in the feature file too" {
+  pairs = pairs_of([block, "A Aacute: W -70", "Agrave: V W Y Yacute -20"])
+  text = written(:features, pairs)
+  expect text.contains("enum pos Agrave @R_V -20;") and text.contains("enum pos @L_A W -70;")
+  expect moves(pairs, compiled(text)) == []
+}
