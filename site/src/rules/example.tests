@@ -1,0 +1,49 @@
+import ./alphabet { Alphabet }
+import ./approval { Verdicts, condense }
+import ./compiler { compiled }
+import ./duplicates { settle }
+import ./grid { Grid }
+import ./ladder { climb }
+import ./names { unify }
+import ./oversights
+import ./pairs { Pairs }
+import ./reading { read_list }
+import ./tolerance { moves }
+import ./writing { write }
+
+fn example() -> (Pairs, Alphabet) {
+  naming = unify(read_list(list).entries, Set())
+  (settle(naming.entries, :latest, Pairs()), Alphabet.of(naming.names))
+}
+
+expect read_list(list).skipped == []
+
+test "every mistake that was planted in the example is found, and nothing else" {
+  (pairs, alphabet) = example()
+  found = oversights.find(pairs, alphabet).group_by(it => it.subject.suspicion)
+  expect found.map(
+    (
+      suspicion,
+      those,
+    ) => "{suspicion.name}: {those.map(it => alphabet.label(it.subject.letter)).join(" ")}"
+  )
+    == [
+      "slip: Á ó",
+      "forgotten: Ť Ă ř ő Ÿ",
+      "gap: Ø Å ą",
+      "drift: ý Â",
+      "deliberate: Ľ ä ã ö õ ï ì",
+    ]
+}
+
+test "the example's feature file keeps every pair within the tolerance" {
+  (pairs, alphabet) = example()
+  grid = Grid(pairs, alphabet)
+  steps = climb(grid)
+  expect steps[0].rule_count < pairs.size / 5 and steps[5].rule_count < pairs.size / 10
+  for tolerance in [0, 1, 5, 15, 40] {
+    condensed = condense(pairs, [], Verdicts(), steps[tolerance].draft(grid), tolerance)
+    expect condensed.kerning.rules.size == steps[tolerance].rule_count
+    expect moves(pairs, compiled(write(:features, condensed, alphabet)), beyond: tolerance) == []
+  }
+}
