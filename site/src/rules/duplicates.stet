@@ -1,4 +1,5 @@
 // Stage 3 settles each pair that's listed more than once.
+import json { Json }
 import ./pairs { Pair, Pairs, Units }
 import ./reading { Entry }
 
@@ -7,6 +8,8 @@ pub table Policy | label: Str {
   earliest       | "The first one"
   commonest      | "The most common"
 }
+
+pub Policy is Json
 
 // A pair that's listed with different values.
 pub data Conflict { pair: Pair, entries: List<Entry> }

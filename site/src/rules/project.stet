@@ -1,0 +1,34 @@
+// All that the designer has typed or decided. Everything else on the page is worked out from this.
+import json { Json }
+import ./approval { Verdicts }
+import ./coverage { Coverage }
+import ./duplicates { Policy }
+import ./pairs { Pairs }
+import ./tolerance { Tolerance }
+
+// These are OpenType's limits.
+pub type Em = Int where 16 <= it <= 16_384, "An em has from 16 to 16,384 units."
+
+pub data Project {
+  list: Text = "",
+  kept_apart: Set<Text> = Set(),
+  policy: Policy = :latest,
+  choices: Pairs = Map(),
+  coverage: Coverage = :listed,
+  verdicts: Verdicts = Map(),
+  tolerance: Tolerance = 0,
+  units_per_em: Em = 1000,
+}
+
+pub Project is Json
+
+// A list that keeps under half of the old lines is taken to be another font's. What was decided
+// for the old one mustn't count as approval for that.
+pub fn Project.set_list(edit self, list: Str) {
+  (before, after) = (@list.lines(), Set.of(list.lines()))
+  if 2 * before.count(line => after.has(line)) < before.size {
+    self = Project { policy: @policy, tolerance: @tolerance, units_per_em: @units_per_em }
+  }
+
+  @list = list
+}

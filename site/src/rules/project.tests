@@ -1,0 +1,24 @@
+import ./pairs { Pair }
+import ./tolerance { Move }
+
+fn decided() -> Project {
+  var project = Project { list: "A V -80\nAacute W -60\nA W -60\nT o -70", tolerance: 5 }
+  project.verdicts[Move { pair: Pair { left: "Aacute", right: "V" }, from: 0, to: -80 }] = :accepted
+  project.choices[Pair { left: "T", right: "o" }] = -70
+  project.kept_apart.add("uni00C1")
+  project
+}
+
+test "decisions outlast an edit" {
+  var project = decided()
+  project.set_list("A V -80\nAacute W -60\nP A -40")
+  expect project == Project { ..decided(), list: "A V -80\nAacute W -60\nP A -40" }
+}
+
+test "decisions don't carry over to another list" {
+  var project = decided()
+  project.set_list("A V -80\nAacute Y -50")
+  expect project == Project { list: "A V -80\nAacute Y -50", tolerance: 5 }
+}
+
+expect json.try_decode<Project>(json.encode(decided())) == decided()

@@ -1,0 +1,50 @@
+// The project as it's kept in the browser, with undo.
+import storage
+import extra/undo { History }
+import ./rules/example
+import ./rules/project { Project }
+
+// A run of keystrokes, or of the slider's moves, is undone as one step.
+pub type Gesture = typing | sliding
+
+var history = History<Project>.new(max_steps: 100)
+var last_gesture: Gesture? = none
+
+live store =
+  storage.slot("kerning", Project { list: example.list }, on.outside_change: forget_history())
+
+pub live project = @store.value
+pub live is_example = @project.list == example.list
+pub live can_undo = @history.can_undo()
+pub live can_redo = @history.can_redo()
+
+pub fn change(make_change: fn(edit Project), gesture: Gesture? = none) {
+  var changed = copy @project
+  make_change(edit changed)
+  if changed == @project { return }
+  if gesture is none or gesture != @last_gesture { @history.record(@project) }
+  @last_gesture = gesture
+  @store.set(changed)
+}
+
+pub fn end_gesture() { @last_gesture = none }
+
+pub fn start_over(list: Str) { change((edit it) => it = Project { list }) }
+
+pub fn undo() {
+  var restored = copy @project
+  if @history.undo(edit restored) { @store.set(restored) }
+  end_gesture()
+}
+
+pub fn redo() {
+  var restored = copy @project
+  if @history.redo(edit restored) { @store.set(restored) }
+  end_gesture()
+}
+
+// Undoing a step from before another tab's change would erase that change.
+fn forget_history() {
+  @history.clear()
+  end_gesture()
+}

@@ -1,0 +1,119 @@
+// The first stage, where the list is pasted or opened.
+import icons { Icon }
+import uploads
+import extra/code_view
+import widgets/toasts
+import ../pipeline
+import ../rules/example
+import ../session
+import ../stage
+
+// Far more than any font's kerning, and a sign that it's some other kind of file.
+const max_file_size = 20_000_000
+const max_skipped_shown = 50
+
+pub fn start_blank() {
+  session.start_over("")
+  stage.show(:list)
+  Window.focus("list")
+}
+
+action open_file(file: File) {
+  restart if running
+
+  text = if Files.size(file) > max_file_size { none } else { await Files.read_text(file) }
+  if text is some(list) {
+    session.start_over(list)
+  } else {
+    toasts.show("{Files.name(file)} isn't a list of pairs in UTF-8 text.", kind: :error)
+  }
+}
+
+fn open_first(files: [File]) {
+  if files.first() is some(file) { open_file(file) }
+}
+
+pub view ListStage() {
+  <div class="with-aside">
+    <uploads.DropZone class="stack" on.files={open_first(value)}>
+      <div class="row">
+        <h2>"Paste your pairs"</h2>
+        <uploads.FileButton class="end" multiple={false} on.files={open_first(value)}>
+          <Icon name={icons.folder_open}/>"Open a file"
+        </uploads.FileButton>
+        <button disabled={session.is_example} on.click={session.start_over(example.list)}>
+          "Load the example"
+        </button>
+        <button disabled={session.project.list.is_empty()} on.click={start_blank()}>"Clear"</button>
+      </div>
+      <ListField/>
+    </uploads.DropZone>
+    <aside class="stack">
+      <SkippedLines/>
+      <Formats/>
+    </aside>
+  </div>
+}
+
+view ListField() {
+  var typed = session.project.list
+  live marks = pipeline.reading.skipped.map(it => code_view.Mark {
+    line: it.line,
+    start: 0,
+    end: it.text.size,
+  })
+
+  // Undo, a file or another tab may replace the list.
+  task follow_project {
+    restart on session.project.list
+    @typed = session.project.list
+  }
+
+  <code_view.CodeField
+    id="list"
+    aria-label="Kerning pairs"
+    placeholder="A V -80"
+    value={edit @typed}
+    marks={@marks}
+    on.input={session.change((edit it) => it.set_list(value), gesture: :typing)}
+    on.blur={session.end_gesture()}
+  />
+}
+
+view SkippedLines() {
+  skipped = pipeline.reading.skipped
+
+  if skipped.is_empty() { return }
+
+  <section class="card stack skipped">
+    <h3>"{skipped.size.with_noun("line", "lines")} couldn't be read"</h3>
+    <ul class="list">
+      for it in skipped[..min(skipped.size, max_skipped_shown)] key it.line {
+        <li>
+          <div>
+            <code>{it.text.first_bytes(80)}</code><small>"Line {it.line}. {it.fault.advice}"</small>
+          </div>
+        </li>
+      }
+    </ul>
+    if skipped.size > max_skipped_shown {
+      <p class="muted">"These are the first {max_skipped_shown}."</p>
+    }
+  </section>
+}
+
+view Formats() {
+  <section class="card stack">
+    <h3>"One pair to a line"</h3>
+    <dl class="formats">
+      <dt><code>"A V -80"</code></dt><dd>"with spaces or tabs"</dd>
+      <dt><code>"ÁV -80"</code></dt><dd>"as you'd type it"</dd>
+      <dt><code>"Aacute,V,-80"</code></dt><dd>"from a spreadsheet"</dd>
+      <dt><code>"KPX A V -80"</code></dt><dd>"from an AFM file"</dd>
+      <dt><code>"pos A V -80;"</code></dt><dd>"from a feature file"</dd>
+    </dl>
+    <p class="muted">
+      "Mix them as you like. A # starts a comment. Your list stays in this browser."
+    </p>
+  </section>
+}
