@@ -6,6 +6,7 @@
   --serif: "Iowan Old Style", "Palatino Linotype", Palatino, Georgia, "Liberation Serif", serif;
   --font-heading: var(--serif);
   --radius: 6px;
+  --specimen: Times, "Times New Roman", "Liberation Serif", serif;
   --paper: light-dark(#f7f4ee, #171614);
   --sheet: light-dark(#fffefb, #201f1c);
 
@@ -15,7 +16,8 @@
   --flag: light-dark(#cf2a45, #ff7a8c);
 }
 
-body { background: var(--paper) }
+html, body { background: var(--paper) }
+h2, h3 { font-family: var(--serif) }
 main { max-width: 84rem; margin-inline: auto; padding: 1.25rem clamp(1rem, 3vw, 2rem) 4rem }
 h2 { font-size: 1.35rem }
 h3 { font-size: 1.1rem }
@@ -83,3 +85,32 @@ h3 { font-size: 1.1rem }
 .skipped { border-color: var(--flag) }
 .skipped h3 { color: var(--flag) }
 .skipped ul { max-height: 18rem; overflow: auto; overflow-wrap: anywhere }
+
+/* Letters */
+
+.specimen, .inventory { font-family: var(--specimen); font-kerning: none; font-variant-ligatures: none; font-weight: 400 }
+.specimen { display: inline-flex; align-items: baseline; font-size: 1.6rem; line-height: 1.25; white-space: pre; direction: ltr }
+.glyph.small-cap { font-variant-caps: small-caps }
+.glyph.unknown small { padding: .1em .3em; border: 1px solid var(--border); border-radius: 3px; font: .7rem var(--font-sans) }
+.inventory { display: flex; flex-wrap: wrap; gap: .1rem .45rem; font-size: 1.25rem }
+.inventory .accented { color: var(--flag) }
+
+.tiles { display: flex; flex-wrap: wrap; gap: .5rem }
+
+.tile {
+  display: grid;
+  gap: 0;
+  justify-items: center;
+  width: auto;
+  min-width: 5.5rem;
+  padding: .3rem .6rem .4rem;
+  border: 1px solid var(--border);
+  border-radius: var(--radius);
+  background: var(--sheet);
+  font-size: .8rem;
+}
+
+.tile .specimen { font-size: 2.2rem }
+.tile small { color: var(--muted-foreground) }
+.tile:hover { border-color: var(--muted-foreground) }
+.tile[aria-pressed=true] { border-color: var(--tight); box-shadow: inset 0 0 0 1px var(--tight); background: color-mix(in srgb, var(--tight) 8%, var(--sheet)) }

@@ -6,6 +6,8 @@ import widgets/toasts
 import ./pipeline
 import ./session
 import ./stage { Stage }
+import ./views/duplicates { DuplicatesStage }
+import ./views/names { NamesStage }
 import ./views/list { ListStage, start_blank }
 
 type Command = undo | redo
@@ -41,6 +43,8 @@ view Page() {
     <tabs.Panel id="stages" class="stage">
       match stage.current {
         :list => <ListStage/>
+        :names => <NamesStage/>
+        :duplicates => <DuplicatesStage/>
       }
     </tabs.Panel>
     <toasts.ToastList/>
@@ -84,5 +88,7 @@ view Masthead() {
 fn figure(item: Stage) -> Text {
   match item {
     :list => pipeline.reading.entries.size.with_noun("line", "lines") + " read"
+    :names => pipeline.naming.names.size.with_noun("letter", "letters")
+    :duplicates => pipeline.settled.size.with_noun("distinct pair", "distinct pairs")
   }
 }

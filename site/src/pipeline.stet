@@ -1,8 +1,18 @@
 // The stages, each of which is worked out from the one before it.
+import ./rules/alphabet { Alphabet }
+import ./rules/duplicates
+import ./rules/names { unify }
 import ./rules/reading { read_list }
 import ./session
 
 // Each setting is taken out by itself, so that a change to one only repeats the stages after it.
 live list = session.project.list
+live kept_apart = session.project.kept_apart
+live policy = session.project.policy
+live choices = session.project.choices
 
 pub live reading = read_list(@list)
+pub live naming = unify(@reading.entries, @kept_apart)
+pub live alphabet = Alphabet.of(@naming.names)
+pub live conflicts = duplicates.conflicts(@naming.entries)
+pub live settled = duplicates.settle(@naming.entries, @policy, @choices)

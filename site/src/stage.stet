@@ -2,6 +2,8 @@
 
 pub table Stage | title: Str {
   list          | "List"
+  names         | "Names"
+  duplicates    | "Duplicates"
 }
 
 pub var current = Stage.list

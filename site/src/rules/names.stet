@@ -1,4 +1,5 @@
 // Stage 2 gives each letter one name, however many ways the list spells it.
+import fields
 import ./pairs { Pair }
 import ./reading { Entry }
 import ./spelling
@@ -8,9 +9,15 @@ pub data Variant {
   spelling: Text,
   name: Text,
   uses: Int,
-  // Only a glyph name of its own can stand for another glyph in a font. Á and /Aacute can't.
-  can_stand_apart: Bool,
+  // The name that it would have if it were kept apart. Á and /Aacute have none of their own.
+  own_name: Text?,
   is_apart: Bool,
+}
+
+pub Variant is fields.Fields
+
+pub fn Variant.read_as(self) -> Str {
+  if @is_apart and @own_name is some(name) { name } else { @name }
 }
 
 pub data Naming { entries: List<Entry>, names: List<Text>, variants: List<Variant> }
@@ -37,7 +44,7 @@ pub fn unify(entries: [Entry], kept_apart: Set<Text>) -> Naming {
         spelling: written,
         name,
         uses: uses[written],
-        can_stand_apart: own_name != name,
+        own_name: if own_name == name { none } else { own_name },
         is_apart,
       })
     }

@@ -20,14 +20,8 @@ test "a glyph name can be kept apart, and a character can't" {
   list = "Scedilla V 1\nScedilla W 1\nuni015E V 2\nŞ Y 3"
   expect lefts(list, apart: ["uni015E", "Ş"]) == ["Scedilla", "Scedilla", "uni015E", "Scedilla"]
   expect naming(list, apart: ["uni015E"]).variants == [
-    Variant {
-      spelling: "uni015E",
-      name: "Scedilla",
-      uses: 1,
-      can_stand_apart: true,
-      is_apart: true,
-    },
-    Variant { spelling: "Ş", name: "Scedilla", uses: 1, can_stand_apart: false, is_apart: false },
+    Variant { spelling: "uni015E", name: "Scedilla", uses: 1, own_name: "uni015E", is_apart: true },
+    Variant { spelling: "Ş", name: "Scedilla", uses: 1, own_name: none, is_apart: false },
   ]
 }
 
