@@ -11,6 +11,8 @@ pub type Em = Int where 16 <= it <= 16_384, "An em has from 16 to 16,384 units."
 
 pub data Project {
   list: Text = "",
+  // While the list is empty, this is what it had, so that cutting it and pasting it loses nothing.
+  emptied_list: Text = "",
   kept_apart: Set<Text> = Set(),
   policy: Policy = :latest,
   choices: Pairs = Map(),
@@ -25,8 +27,11 @@ pub Project is Json
 // A list that keeps under half of the old lines is taken to be another font's. What was decided
 // for the old one mustn't count as approval for that.
 pub fn Project.set_list(edit self, list: Str) {
-  (before, after) = (@list.lines(), Set.of(list.lines()))
-  if 2 * before.count(line => after.has(line)) < before.size {
+  earlier = if @list.is_blank() { replace(edit @emptied_list, "") } else { copy @list }
+  (before, after) = (earlier.lines(), Set.of(list.lines()))
+  if list.is_blank() {
+    @emptied_list = earlier
+  } else if 2 * before.count(line => after.has(line)) < before.size {
     self = Project { policy: @policy, tolerance: @tolerance, units_per_em: @units_per_em }
   }
 

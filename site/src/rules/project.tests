@@ -15,8 +15,15 @@ test "decisions outlast an edit" {
   expect project == Project { ..decided(), list: "A V -80\nAacute W -60\nP A -40" }
 }
 
-test "decisions don't carry over to another list" {
+test "decisions outlast cutting the whole list and pasting it back" {
   var project = decided()
+  for list in ["", "\n", decided().list[..]] { project.set_list(list) }
+  expect project == decided()
+}
+
+test "decisions don't carry over to another list" (is_emptied_first: Bool) {
+  var project = decided()
+  if is_emptied_first { project.set_list("") }
   project.set_list("A V -80\nAacute Y -50")
   expect project == Project { list: "A V -80\nAacute Y -50", tolerance: 5 }
 }
