@@ -7,7 +7,7 @@
   --font-heading: var(--serif);
   --radius: 6px;
   --specimen: Times, "Times New Roman", "Liberation Serif", serif;
-  --paper: light-dark(#f7f4ee, #171614);
+  --background: light-dark(#f7f4ee, #171614);
   --sheet: light-dark(#fffefb, #201f1c);
 
   /* Blue draws letters together and amber pushes them apart. Red is a proofreader's. */
@@ -16,7 +16,6 @@
   --flag: light-dark(#cf2a45, #ff7a8c);
 }
 
-html, body { background: var(--paper) }
 h2, h3 { font-family: var(--serif) }
 main { max-width: 84rem; margin-inline: auto; padding: 1.25rem clamp(1rem, 3vw, 2rem) 4rem }
 h2 { font-size: 1.35rem }
@@ -52,14 +51,14 @@ h3 { font-size: 1.1rem }
   padding: .55rem 1rem .55rem 1.6rem;
   border: 0;
   border-radius: 0;
-  background: color-mix(in srgb, var(--foreground) 6%, var(--paper));
+  background: color-mix(in srgb, var(--foreground) 6%, var(--background));
   color: var(--foreground);
   clip-path: polygon(0 0, calc(100% - 11px) 0, 100% 50%, calc(100% - 11px) 100%, 0 100%, 11px 50%);
 }
 
 .stages [role=tab]:last-child { margin: 0 }
-.stages [role=tab]:hover { background: color-mix(in srgb, var(--foreground) 11%, var(--paper)) }
-.stages [role=tab][aria-selected=true] { background: var(--foreground); color: var(--paper); box-shadow: none }
+.stages [role=tab]:hover { background: color-mix(in srgb, var(--foreground) 11%, var(--background)) }
+.stages [role=tab][aria-selected=true] { background: var(--foreground); color: var(--background); box-shadow: none }
 .stages [role=tab]:focus-visible .stage-title { text-decoration: underline; text-underline-offset: 3px }
 .stage-title { font: 600 1.05rem var(--serif) }
 .stage-title::before { counter-increment: stage; content: counter(stage) "\2002"; opacity: .6 }
@@ -90,8 +89,8 @@ h3 { font-size: 1.1rem }
 
 .specimen, .inventory { font-family: var(--specimen); font-kerning: none; font-variant-ligatures: none; font-weight: 400 }
 .specimen { display: inline-flex; align-items: baseline; font-size: 1.6rem; line-height: 1.25; white-space: pre; direction: ltr }
-.glyph.small-cap { font-variant-caps: small-caps }
-.glyph.unknown small { padding: .1em .3em; border: 1px solid var(--border); border-radius: 3px; font: .7rem var(--font-sans) }
+.letterform.small-cap { font-variant-caps: small-caps }
+.letterform.unknown small { padding: .1em .3em; border: 1px solid var(--border); border-radius: 3px; font: .7rem var(--font-sans) }
 .inventory { display: flex; flex-wrap: wrap; gap: .1rem .45rem; font-size: 1.25rem }
 .inventory .accented { color: var(--flag) }
 
@@ -114,3 +113,26 @@ h3 { font-size: 1.1rem }
 .tile small { color: var(--muted-foreground) }
 .tile:hover { border-color: var(--muted-foreground) }
 .tile[aria-pressed=true] { border-color: var(--tight); box-shadow: inset 0 0 0 1px var(--tight); background: color-mix(in srgb, var(--tight) 8%, var(--sheet)) }
+
+/* Oversights */
+
+.sticky { position: sticky; top: 1rem }
+.oversight { display: grid; grid-template-columns: 4.5rem minmax(0, 1fr) auto; gap: .6rem 1rem; align-items: start }
+.oversight .subject { grid-row: span 2; justify-content: center; color: var(--flag); font-size: 4rem; line-height: 1.2 }
+.oversight:not([data-standing=open]) .subject { color: var(--tight) }
+.oversight[data-standing=rejected] .subject { color: var(--muted-foreground) }
+.oversight h3 { font-family: var(--specimen); font-size: 1.25rem }
+.oversight .tiles { grid-column: 2 / -1; align-items: center }
+.verdicts [aria-pressed=true] { background: var(--foreground); color: var(--background) }
+.verdicts .accept[aria-pressed=true] { background: var(--tight) }
+.fix { grid-template-columns: auto auto; column-gap: .9rem }
+.fix .specimen:first-child { color: var(--muted-foreground) }
+
+@media (width < 60rem) {
+  .sticky { position: static }
+  .aside-first > aside { order: -1 }
+  .oversight { grid-template-columns: 3rem minmax(0, 1fr) }
+  .oversight .subject { grid-row: auto; font-size: 3rem }
+  .oversight .tiles, .oversight .verdicts { grid-column: 1 / -1 }
+  .oversight .verdicts { order: 1 }
+}

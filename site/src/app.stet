@@ -8,6 +8,7 @@ import ./session
 import ./stage { Stage }
 import ./views/duplicates { DuplicatesStage }
 import ./views/names { NamesStage }
+import ./views/oversights { OversightsStage }
 import ./views/list { ListStage, start_blank }
 
 type Command = undo | redo
@@ -45,6 +46,7 @@ view Page() {
         :list => <ListStage/>
         :names => <NamesStage/>
         :duplicates => <DuplicatesStage/>
+        :oversights => <OversightsStage/>
       }
     </tabs.Panel>
     <toasts.ToastList/>
@@ -90,5 +92,9 @@ fn figure(item: Stage) -> Text {
     :list => pipeline.reading.entries.size.with_noun("line", "lines") + " read"
     :names => pipeline.naming.names.size.with_noun("letter", "letters")
     :duplicates => pipeline.settled.size.with_noun("distinct pair", "distinct pairs")
+    :oversights => match pipeline.open_oversights.size {
+      0 => "none to review"
+      count => "{count.with_commas()} to review"
+    }
   }
 }

@@ -5,8 +5,15 @@ import test_tabs { BrowserTab, css, open_tab, wait }
 pub fn open_with(list: Str) -> BrowserTab {
   tab = open_tab("/")
   tab.click("Paste your own list")
-  tab.type("Kerning pairs", list)
+  tab.paste("Kerning pairs", list)
   tab
+}
+
+// Deletes the list, and pastes another.
+pub fn paste_over(tab: BrowserTab, list: Str) {
+  go_to(tab, "List")
+  tab.type("Kerning pairs", "")
+  tab.paste("Kerning pairs", list)
 }
 
 // Goes to a stage, and lets the grouping finish.

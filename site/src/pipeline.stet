@@ -2,7 +2,9 @@
 import ./rules/alphabet { Alphabet }
 import ./rules/duplicates
 import ./rules/names { unify }
+import ./rules/oversights { find }
 import ./rules/reading { read_list }
+import ./rules/review
 import ./session
 
 // Each setting is taken out by itself, so that a change to one only repeats the stages after it.
@@ -10,9 +12,15 @@ live list = session.project.list
 live kept_apart = session.project.kept_apart
 live policy = session.project.policy
 live choices = session.project.choices
+live coverage = session.project.coverage
+pub live verdicts = session.project.verdicts
 
 pub live reading = read_list(@list)
 pub live naming = unify(@reading.entries, @kept_apart)
-pub live alphabet = Alphabet.of(@naming.names)
+pub live alphabet = Alphabet.of(@naming.names + @coverage.unlisted(@naming.names))
 pub live conflicts = duplicates.conflicts(@naming.entries)
 pub live settled = duplicates.settle(@naming.entries, @policy, @choices)
+
+pub live oversights = find(@settled, @alphabet)
+pub live open_oversights = @oversights.filter(it => review.standing(it, @verdicts) == :open)
+pub live fixes = @oversights.flat_map(it => it.fixes)

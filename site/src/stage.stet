@@ -4,6 +4,7 @@ pub table Stage | title: Str {
   list          | "List"
   names         | "Names"
   duplicates    | "Duplicates"
+  oversights    | "Oversights"
 }
 
 pub var current = Stage.list

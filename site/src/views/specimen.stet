@@ -13,7 +13,7 @@ pub view Glyph(name: Str, after: Units = 0) {
   shift = F64(after) / F64(@units_per_em)
 
   <span
-    class="glyph"
+    class="letterform"
     class.unknown={text is none}
     class.small-cap={suffix is ".sc" | ".smcp"}
     style.margin-left="{shift.clamp(-1.0, 1.0)}em"

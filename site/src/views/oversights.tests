@@ -1,0 +1,89 @@
+import test_tabs { BrowserTab, css }
+import ../helpers { figures, go_to, open_with, paste_over }
+
+with test_tabs
+
+// Á has no pairs on the left, Ý lost its minus sign, and ä was given room after T.
+const list = """
+  A T -60
+  A V -80
+  V A -70
+  V Á -70
+  Y a -90
+  Ý a 90
+  T a -85
+  T ä -40
+  Y ä -90
+  Ý ä -90
+  """
+
+fn open_oversights() -> BrowserTab {
+  tab = open_with(list)
+  go_to(tab, "Oversights")
+  tab
+}
+
+fn progress(tab: BrowserTab) -> List<Text> {
+  tab.texts(css(".progress h3, .progress [role=status]"))
+}
+
+test "each oversight says what's wrong, and how its pairs would change" {
+  tab = open_oversights()
+  expect tab.texts(css(".oversight h3")) == ["Ý on the left", "Á on the left", "ä on the right"]
+  expect tab.texts(css(".oversight .badge")) == ["Typing slip", "Forgotten", "Perhaps deliberate"]
+  expect tab.is_visible("Á has no kerning on this side, so it lacks 2 pairs that A has.")
+  expect tab.texts(css(".fix small")) == ["+90", "0", "0", "−40"]
+  expect tab.texts(css(".fix b")) == ["→ −90", "→ −60", "→ −80", "→ −85"]
+  expect figures(tab)[3] == "3 to review"
+}
+
+test "a verdict is taken back by pressing it again" {
+  tab = open_oversights()
+  tab.click("Accept Á on the left: Forgotten")
+  expect progress(tab) == ["1 of 3 reviewed", "You've approved changes to 2 pairs."]
+  tab.click("Reject Á on the left: Forgotten")
+  expect progress(tab) == ["1 of 3 reviewed", "You've approved changes to 0 pairs."]
+  tab.click("Reject Á on the left: Forgotten")
+  expect progress(tab) == ["0 of 3 reviewed", "You've approved changes to 0 pairs."]
+}
+
+test "one pair can be accepted by itself" {
+  tab = open_oversights()
+  tab.click("Change Á V from 0 to −80")
+  expect tab.texts(css(".fix[aria-pressed=true] b")) == ["→ −80"]
+  expect tab.is_visible("1 of 2 accepted") and figures(tab)[3] == "2 to review"
+}
+
+test "accepting the likely ones leaves the rejected and the deliberate ones alone" {
+  tab = open_oversights()
+  tab.click("Reject Ý on the left: Typing slip")
+  tab.click("Accept 1 likely oversight")
+  expect tab.texts(css(".fix[aria-pressed=true] b")) == ["→ −60", "→ −80"]
+  expect tab.is_disabled("No likely ones are left") and figures(tab)[3] == "1 to review"
+  tab.press("ctrl+z")
+  expect progress(tab) == ["1 of 3 reviewed", "You've approved changes to 0 pairs."]
+}
+
+test "an approval lapses when the plain pair is edited" {
+  tab = open_oversights()
+  tab.click("Accept Á on the left: Forgotten")
+  paste_over(tab, list.replace("A V -80", "A V -100"))
+  go_to(tab, "Oversights")
+  expect progress(tab) == ["0 of 3 reviewed", "You've approved changes to 1 pair."]
+}
+
+test "a character set brings in letters that the list never mentions" {
+  tab = open_with("F c -20")
+  go_to(tab, "Oversights")
+  expect tab.is_visible("Nothing looks forgotten or inconsistent.")
+  tab.type("Accented letters in my font", "western")
+  expect tab.texts(css(".oversight h3")) == ["ç on the right"]
+}
+
+test "a long oversight shows its largest changes until it's opened" {
+  tab = open_with("A T -60\nA V -90\nA W -70\nA Y -80\nA O -10\nV A -5\nV Á -5")
+  go_to(tab, "Oversights")
+  expect tab.texts(css(".fix b")) == ["→ −90", "→ −80", "→ −70", "→ −60"]
+  tab.click("Show all 5")
+  expect tab.count(css(".fix")) == 5
+}
