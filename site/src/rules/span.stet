@@ -15,7 +15,8 @@ pub fn Span.rounds_to_zero(self, tolerance: Tolerance) -> Bool {
   -tolerance <= @low and @high <= tolerance
 }
 
-// The span that fits and has the most of these values in it.
+// The span that fits and has the most of these values in it. A tie goes to the first value,
+// which is the plain letter's, so that it's the accented one that becomes an exception.
 pub fn fullest(values: [Units], tolerance: Tolerance) -> Span {
   require values.size > 0
 
@@ -26,7 +27,10 @@ pub fn fullest(values: [Units], tolerance: Tolerance) -> Span {
   var start = 0, best_start = 0, best_end = 0
   for end, high in sorted {
     while high - sorted[start] > 2 * tolerance { start += 1 }
-    if end - start > best_end - best_start { (best_start, best_end) = (start, end) }
+    lead = (end - start) - (best_end - best_start)
+    if lead > 0 or (lead == 0 and sorted[start] <= values[0] <= high) {
+      (best_start, best_end) = (start, end)
+    }
   }
 
   Span { low: sorted[best_start], high: sorted[best_end] }
@@ -46,3 +50,4 @@ expect stand_in([-80, -80, -80, -76], 5) == -80
 expect stand_in([-80, -80, -80, -70], 5) == -75
 expect stand_in([-80, -80, -80, -70], 4) == -80
 expect stand_in([0, 30, 31, 32, 90, 90], 1) == 31
+expect stand_in([-100, -120], 0) == -100 and stand_in([-120, -100], 0) == -120
