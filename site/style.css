@@ -136,3 +136,27 @@ h3 { font-size: 1.1rem }
   .oversight .tiles, .oversight .verdicts { grid-column: 1 / -1 }
   .oversight .verdicts { order: 1 }
 }
+
+/* The tolerance */
+
+.tolerance { display: grid; grid-template-columns: minmax(21rem, 1fr) minmax(0, 1.3fr) 18.75rem; gap: .75rem 2.25rem; align-items: center; padding-block: .75rem }
+.tolerance p { margin: 0 }
+.tolerance.is-stale :is(.savings, .fidelity, .rule-counts) { opacity: .45; transition: opacity .2s .25s }
+.headline { font: 1.65rem/1.3 var(--serif); font-variant-numeric: lining-nums tabular-nums }
+.headline b { color: var(--tight) }
+.slider { display: grid; position: relative }
+.slider label { position: absolute; top: 0; right: 0; display: block; font-variant-numeric: tabular-nums }
+.slider input { width: 100%; margin: 0; accent-color: var(--tight) }
+.rule-counts { display: flex; gap: 2px; align-items: end; height: 3rem; padding-inline: 4px }
+.rule-counts span { flex: 1; min-height: 1px; border-radius: 2px 2px 0 0; background: color-mix(in srgb, var(--tight) 25%, var(--sheet)); transition: height .25s }
+.rule-counts .chosen { background: var(--tight) }
+
+@media (width < 70rem) {
+  .tolerance { grid-template-columns: minmax(0, 1fr) }
+}
+
+/* The listings */
+
+.class-list dl { display: grid; grid-template-columns: auto 1fr; align-items: baseline; margin: 0 }
+.class-list :is(dt, dd) { margin: 0; padding: .35rem 1rem .35rem 0 }
+.class-list { align-content: start }

@@ -9,6 +9,8 @@ import ./stage { Stage }
 import ./views/duplicates { DuplicatesStage }
 import ./views/names { NamesStage }
 import ./views/oversights { OversightsStage }
+import ./outcome
+import ./views/classes { ClassesStage }
 import ./views/list { ListStage, start_blank }
 
 type Command = undo | redo
@@ -47,6 +49,7 @@ view Page() {
         :names => <NamesStage/>
         :duplicates => <DuplicatesStage/>
         :oversights => <OversightsStage/>
+        :classes => <ClassesStage/>
       }
     </tabs.Panel>
     <toasts.ToastList/>
@@ -96,5 +99,7 @@ fn figure(item: Stage) -> Text {
       0 => "none to review"
       count => "{count.with_commas()} to review"
     }
+    :classes if outcome.is_searching => "grouping…"
+    :classes => outcome.kerning.rules.size.with_noun("rule", "rules")
   }
 }

@@ -23,3 +23,30 @@ pub fn go_to(tab: BrowserTab, stage: Str) {
 }
 
 pub fn figures(tab: BrowserTab) -> List<Text> { tab.texts(css(".stage-figure")) }
+
+// A and Á agree but for Y, where Á is 20 tighter. After them, V and W are 6 apart.
+pub const small_font = """
+  A T -60
+  A V -80
+  A W -74
+  A Y -100
+  Á T -60
+  Á V -80
+  Á W -74
+  Á Y -120
+  L V -50
+  L W -50
+  L o 0
+  """
+
+pub fn open_classes() -> BrowserTab {
+  tab = open_with(small_font)
+  go_to(tab, "Classes")
+  tab
+}
+
+// Each row of the table that's showing, without its specimen.
+pub fn rows(tab: BrowserTab) -> List<Text> {
+  cells = tab.texts(css("tbody td:not(:first-child)"))
+  cells.chunks(tab.count(css("thead th")) - 1).list().map(row => row.join(" "))
+}

@@ -5,8 +5,9 @@ pub table Stage | title: Str {
   names         | "Names"
   duplicates    | "Duplicates"
   oversights    | "Oversights"
+  classes       | "Classes"
 }
 
-pub var current = Stage.list
+pub var current = Stage.classes
 
 pub fn show(stage: Stage) { @current = stage }

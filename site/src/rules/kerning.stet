@@ -53,6 +53,16 @@ pub fn Kerning.is_exception(self, scope: Scope) -> Bool {
     or (scope.right is :letter(second) and @right.class_of.has(second))
 }
 
+// What an exception's pairs would get from their classes alone.
+pub fn Kerning.class_value(self, scope: Scope) -> Units {
+  block = Scope {
+    left: @left.party_of(scope.left.name()),
+    right: @right.party_of(scope.right.name()),
+  }
+
+  @rules.get(block) else 0
+}
+
 fn Kerning.covers(self, scope: Scope, pair: Pair) -> Bool {
   @left.covers(scope.left, pair.left) and @right.covers(scope.right, pair.right)
 }

@@ -1,4 +1,5 @@
 // Pairs of letters, and the spacing that each pair is given.
+import fields
 import json { Json }
 
 // An adjustment in font units. OpenType stores one in 16 bits.
@@ -12,6 +13,7 @@ pub fn Side.other(self) -> Side {
 
 pub data Pair { left: Text, right: Text }
 pub Pair is Json
+pub Pair is fields.Fields
 
 pub fn Pair.on(self, side: Side) -> Str {
   if side == :left { @left } else { @right }

@@ -30,7 +30,11 @@ pub fn scopes_of(kerning: Kerning, alphabet: Alphabet) -> List<Scope> {
     .sorted_by(scope => (alphabet.rank(scope.left.name()), alphabet.rank(scope.right.name())))
 }
 
-pub fn class_name(side: Side, name: Str) -> Text {
+pub fn party_name(side: Side, party: Party) -> Text {
+  if party is :class(name) { class_name(side, name) } else { party.name() }
+}
+
+fn class_name(side: Side, name: Str) -> Text {
   if side == :left { "@L_{name}" } else { "@R_{name}" }
 }
 
