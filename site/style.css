@@ -139,15 +139,15 @@ h3 { font-size: 1.1rem }
 
 /* The tolerance */
 
-.tolerance { display: grid; grid-template-columns: minmax(21rem, 1fr) minmax(0, 1.3fr) 18.75rem; gap: .75rem 2.25rem; align-items: center; padding-block: .75rem }
+.tolerance { display: grid; grid-template-columns: minmax(21rem, 1fr) minmax(0, 1.3fr) 18.75rem; gap: .75rem 2.25rem; align-items: center; padding-block: .75rem; border: 1px solid var(--border) }
 .tolerance p { margin: 0 }
 .tolerance.is-stale :is(.savings, .fidelity, .rule-counts) { opacity: .45; transition: opacity .2s .25s }
 .headline { font: 1.65rem/1.3 var(--serif); font-variant-numeric: lining-nums tabular-nums }
 .headline b { color: var(--tight) }
-.slider { display: grid; position: relative }
-.slider label { position: absolute; top: 0; right: 0; display: block; font-variant-numeric: tabular-nums }
+.slider { display: grid }
+.slider label { display: block; justify-self: end; font-variant-numeric: tabular-nums }
 .slider input { width: 100%; margin: 0; accent-color: var(--tight) }
-.rule-counts { display: flex; gap: 2px; align-items: end; height: 3rem; padding-inline: 4px }
+.rule-counts { display: flex; gap: 2px; align-items: end; height: 2.25rem; padding-inline: 4px }
 .rule-counts span { flex: 1; min-height: 1px; border-radius: 2px 2px 0 0; background: color-mix(in srgb, var(--tight) 25%, var(--sheet)); transition: height .25s }
 .rule-counts .chosen { background: var(--tight) }
 
@@ -157,6 +157,39 @@ h3 { font-size: 1.1rem }
 
 /* The listings */
 
-.class-list dl { display: grid; grid-template-columns: auto 1fr; align-items: baseline; margin: 0 }
-.class-list :is(dt, dd) { margin: 0; padding: .35rem 1rem .35rem 0 }
+.class-list dl { display: grid; gap: 0; grid-template-columns: auto 1fr; align-items: baseline; margin: 0 }
+.class-list :is(dt, dd) { margin: 0; padding: .2rem 1rem .2rem 0 }
 .class-list { align-content: start }
+
+/* The map */
+
+.map { margin: 0; padding: .75rem }
+/* The space below is for the zoom buttons. */
+.drawing { display: block; width: 100%; margin: 0 auto 3rem; cursor: crosshair }
+.map .cells { fill: var(--tight) }
+.map .cells.loose { fill: var(--loose) }
+.drawing line { stroke: var(--foreground); stroke-opacity: .13 }
+.drawing text { fill: var(--foreground); font: 17px var(--specimen); text-anchor: middle; dominant-baseline: central }
+.drawing text.suspect { fill: var(--flag) }
+.exception-marks { stroke: var(--foreground); stroke-width: 4; stroke-linecap: round }
+.oversight-marks { stroke: var(--flag); stroke-width: 6.5; stroke-linecap: round }
+.crosshair { fill: var(--foreground); fill-opacity: .05; stroke: var(--foreground); stroke-opacity: .55 }
+
+.legend { display: flex; flex-wrap: wrap; gap: .1rem 1rem; margin: 0 0 .4rem; color: var(--muted-foreground); font-size: .8rem }
+.legend > :first-child { margin-right: auto }
+.legend i { display: inline-block; width: .65rem; height: .65rem; margin-right: .35rem }
+.legend .tight { background: var(--tight) }
+.legend .loose { background: var(--loose) }
+.legend .exception { border-radius: 50%; background: var(--foreground); scale: .6 }
+.legend .flag { border-radius: 50%; background: var(--flag); scale: .85 }
+
+.inspector { --gap: .75rem }
+.inspector > .specimen { justify-content: center; overflow: hidden; font-size: 6rem }
+.inspector .letters { display: grid; grid-template-columns: 1fr 1fr; gap: .5rem }
+.inspector select { width: 100%; min-width: 0 }
+.facts { display: grid; grid-template-columns: 6.5rem minmax(0, 1fr); gap: .35rem .75rem; align-items: baseline; margin: 0; overflow-wrap: anywhere }
+.facts dt { color: var(--muted-foreground); font-weight: 400 }
+.facts dd { margin: 0 }
+.facts .inventory { font-size: 1.1rem }
+.suggestion { --gap: .5rem; padding: .7rem .8rem; border-radius: var(--radius); background: color-mix(in srgb, var(--flag) 8%, var(--sheet)) }
+.suggestion b { color: var(--flag) }

@@ -3,11 +3,13 @@ import ../outcome
 import ../pipeline
 import ../stage
 import ./listings { Listings }
+import ./map { PairMap }
 import ./tolerance { TolerancePanel }
 
 pub view ClassesStage() {
   <WhenCondensed>
     <TolerancePanel/>
+    <PairMap/>
     <Listings/>
   </WhenCondensed>
 }

@@ -101,7 +101,7 @@ view Tally(oversight: Oversight, standing: Standing) {
   }
 }
 
-fn explanation(oversight: Oversight) -> Text {
+pub fn explanation(oversight: Oversight) -> Text {
   subject = oversight.subject
   (letter, plain) = (label(subject.letter), label(pipeline.alphabet.plain(subject.letter)))
   pairs = oversight.fixes.size.with_noun("pair", "pairs")

@@ -1,0 +1,98 @@
+// One pair, followed from the list to the rule that decides it.
+import ../outcome
+import ../pipeline
+import ../rules/oversights { Oversight }
+import ../rules/pairs { Pair, Side, value_in }
+import ../rules/review
+import ../rules/writing { party_name }
+import ../session
+import ./oversight_card { explanation }
+import ./specimen { Specimen, label, signed }
+
+pub view Inspector(pair: Pair, lefts: [Text], rights: [Text], on.choose: Pair) {
+  <section class="card stack inspector">
+    <Specimen pair={pair} value={outcome.kerning.value(pair)}/>
+    <div class="letters">
+      <LetterChoice
+        title="Left letter"
+        name={pair.left}
+        names={lefts}
+        on.choose={on.choose(pair.with_letter(:left, value))}
+      />
+      <LetterChoice
+        title="Right letter"
+        name={pair.right}
+        names={rights}
+        on.choose={on.choose(pair.with_letter(:right, value))}
+      />
+    </div>
+    <Facts pair={pair}/>
+    if open_oversight(pair) is some(oversight) {
+      <div class="stack suggestion">
+        <p><b>"{oversight.subject.suspicion.label}. "</b>{explanation(oversight)}</p>
+        <div class="row">
+          <button
+            class="small"
+            on.click={
+              on.choose(pair)
+              session.change((edit it) => review.decide(edit it.verdicts, oversight, :accepted))
+            }
+          >
+            "Fix {oversight.fixes.size.with_noun("pair", "pairs")}"
+          </button>
+          <button
+            class="small ghost"
+            on.click={
+              on.choose(pair)
+              session.change((edit it) => review.decide(edit it.verdicts, oversight, :rejected))
+            }
+          >
+            "Leave as is"
+          </button>
+        </div>
+      </div>
+    }
+  </section>
+}
+
+fn open_oversight(pair: Pair) -> Oversight? {
+  pipeline.open_oversights.first_where(it => it.fixes.any(fix => fix.pair == pair))
+}
+
+view LetterChoice(title: Str, name: Text, names: [Text], on.choose: Text) {
+  <select aria-label={title} value={name} on.change={on.choose(value)}>
+    for option in names { <option value={option}>{option}</option> }
+  </select>
+}
+
+view Facts(pair: Pair) {
+  kerning = outcome.kerning
+  wanted = value_in(outcome.wanted, pair)
+
+  <dl class="facts">
+    <dt>"In your list"</dt>
+    <dd>
+      if pipeline.settled.get(pair) is some(listed) { {signed(listed)} } else { "not there" }
+    </dd>
+    if wanted != value_in(pipeline.settled, pair) {
+      <dt>"You approved"</dt><dd>{signed(wanted)}</dd>
+    } else if open_oversight(pair)?.fixes.first_where(fix => fix.pair == pair) is some(fix) {
+      <dt>"Suggested"</dt><dd>{signed(fix.to)}</dd>
+    }
+    <dt>"Result"</dt><dd><b>{signed(kerning.value(pair))}</b></dd>
+    if kerning.deciding(pair) is some(scope) {
+      <dt>
+        if kerning.is_exception(scope) { "Exception" } else { "Adjustment" }
+      </dt>
+      <dd><code>"{party_name(:left, scope.left)} {party_name(:right, scope.right)}"</code></dd>
+    }
+    for side in Side.all {
+      classes = kerning.classes(side)
+      party = classes.party_of(pair.on(side))
+      if party is :class(_) {
+        <dt>{party_name(side, party)}</dt>
+        <dd class="inventory">{classes.members(party).map(letter => label(letter)).join(" ")}</dd>
+      }
+    }
+  </dl>
+}
