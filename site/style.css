@@ -6,7 +6,7 @@
   --serif: "Iowan Old Style", "Palatino Linotype", Palatino, Georgia, "Liberation Serif", serif;
   --font-heading: var(--serif);
   --radius: 6px;
-  --specimen: Times, "Times New Roman", "Liberation Serif", serif;
+  --specimen: "Preview font", Times, "Times New Roman", "Liberation Serif", serif;
   --background: light-dark(#f7f4ee, #171614);
   --sheet: light-dark(#fffefb, #201f1c);
 
@@ -121,7 +121,7 @@ h3 { font-size: 1.1rem }
 .oversight .subject { grid-row: span 2; justify-content: center; color: var(--flag); font-size: 4rem; line-height: 1.2 }
 .oversight:not([data-standing=open]) .subject { color: var(--tight) }
 .oversight[data-standing=rejected] .subject { color: var(--muted-foreground) }
-.oversight h3 { font-family: var(--specimen); font-size: 1.25rem }
+.oversight h3 { font-size: 1.25rem }
 .oversight .tiles { grid-column: 2 / -1; align-items: center }
 .verdicts [aria-pressed=true] { background: var(--foreground); color: var(--background) }
 .verdicts .accept[aria-pressed=true] { background: var(--tight) }
@@ -169,7 +169,7 @@ h3 { font-size: 1.1rem }
 .map .cells { fill: var(--tight) }
 .map .cells.loose { fill: var(--loose) }
 .drawing line { stroke: var(--foreground); stroke-opacity: .13 }
-.drawing text { fill: var(--foreground); font: 17px var(--specimen); text-anchor: middle; dominant-baseline: central }
+.drawing text { fill: var(--foreground); font: 17px Times, "Liberation Serif", serif; text-anchor: middle; dominant-baseline: central }
 .drawing text.suspect { fill: var(--flag) }
 .exception-marks { stroke: var(--foreground); stroke-width: 4; stroke-linecap: round }
 .oversight-marks { stroke: var(--flag); stroke-width: 6.5; stroke-linecap: round }
@@ -193,3 +193,14 @@ h3 { font-size: 1.1rem }
 .facts .inventory { font-size: 1.1rem }
 .suggestion { --gap: .5rem; padding: .7rem .8rem; border-radius: var(--radius); background: color-mix(in srgb, var(--flag) 8%, var(--sheet)) }
 .suggestion b { color: var(--flag) }
+
+/* The proof */
+
+.proof > .row { align-items: end }
+.proof-text { flex: 1 1 16rem }
+.proof .em { width: 7rem }
+.proof-lines { display: grid; grid-template-columns: 4.5rem auto; gap: 0 .5rem; align-items: baseline; justify-content: start; overflow-x: auto }
+.proof-line { position: relative; margin: 0; padding-bottom: 1rem; font-size: 3.6rem }
+.gap { position: relative; align-self: stretch }
+.gap small { position: absolute; top: 100%; translate: -65% -.3rem; color: var(--muted-foreground); font: .66rem var(--font-sans) }
+.gap.changed small { color: var(--flag); font-weight: 700 }

@@ -11,7 +11,7 @@ pub data Letter {
 }
 
 // The letters are in the order that they're shown in.
-pub data Alphabet { letters: Map<Text, Letter> = Map() }
+pub data Alphabet { letters: Map<Text, Letter>, name_by_standard: Map<Text, Text> }
 
 // If two of the names mean the same letter, accents are taken to be built on the first.
 pub fn Alphabet.of(names: [Text]) -> Alphabet {
@@ -31,13 +31,22 @@ pub fn Alphabet.of(names: [Text]) -> Alphabet {
     letters[name] = Letter { text: spelling.text_of(name), base }
   }
 
-  unsorted = Alphabet { letters }
-  Alphabet { letters: Map.of(unsorted.sorted_names(), name => (name, letters[name])) }
+  unsorted = Alphabet { letters, name_by_standard }
+  Alphabet {
+    letters: Map.of(unsorted.sorted_names(), name => (name, letters[name])),
+    name_by_standard,
+  }
 }
 
 // The letter without its accents, which for most is the letter itself.
 pub fn Alphabet.plain(self, name: Str) -> Str {
   if @letters.get(name) is some(letter) and letter.base is some(base) { base } else { name }
+}
+
+// The name that this list has for a letter, however it's spelled.
+pub fn Alphabet.name_of(self, written: Str) -> Text {
+  standard = spelling.standard_name(written) else written
+  @name_by_standard.get(standard) else standard
 }
 
 pub fn Alphabet.is_accented(self, name: Str) -> Bool { @plain(name) != name }

@@ -4,12 +4,14 @@ import ../pipeline
 import ../stage
 import ./listings { Listings }
 import ./map { PairMap }
+import ./proof { Proof }
 import ./tolerance { TolerancePanel }
 
 pub view ClassesStage() {
   <WhenCondensed>
     <TolerancePanel/>
     <PairMap/>
+    <Proof/>
     <Listings/>
   </WhenCondensed>
 }
