@@ -63,6 +63,7 @@ h3 { font-size: 1.1rem }
 .stage-title { font: 600 1.05rem var(--serif) }
 .stage-title::before { counter-increment: stage; content: counter(stage) "\2002"; opacity: .6 }
 .stage-figure { font-size: .82rem; font-weight: 400; opacity: .8 }
+[aria-selected=false] .needs-attention { color: var(--flag); font-weight: 600; opacity: 1 }
 .stage { display: grid; grid-template-columns: minmax(0, 1fr); gap: 1.25rem; padding: 0 }
 
 .with-aside { display: grid; grid-template-columns: minmax(0, 1fr) 21rem; gap: 1.25rem; align-items: start }
@@ -204,3 +205,9 @@ h3 { font-size: 1.1rem }
 .gap { position: relative; align-self: stretch }
 .gap small { position: absolute; top: 100%; translate: -65% -.3rem; color: var(--muted-foreground); font: .66rem var(--font-sans) }
 .gap.changed small { color: var(--flag); font-weight: 700 }
+
+/* The export */
+
+.export { --code-max-height: 62vh }
+.export-formats label { display: flex; gap: .6rem; align-items: start }
+.export-formats small { display: block; color: var(--muted-foreground) }

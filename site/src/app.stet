@@ -11,6 +11,7 @@ import ./views/names { NamesStage }
 import ./views/oversights { OversightsStage }
 import ./outcome
 import ./views/classes { ClassesStage }
+import ./views/export { ExportStage }
 import ./views/list { ListStage, start_blank }
 
 type Command = undo | redo
@@ -40,7 +41,9 @@ view Page() {
     >
       view label(item) {
         <span class="stage-title">{item.title}</span>
-        <span class="stage-figure">{figure(item)}</span>
+        <span class="stage-figure" class.needs-attention={needs_attention(item)}>
+          {figure(item)}
+        </span>
       }
     </tabs.Tabs>
     <tabs.Panel id="stages" class="stage">
@@ -50,6 +53,7 @@ view Page() {
         :duplicates => <DuplicatesStage/>
         :oversights => <OversightsStage/>
         :classes => <ClassesStage/>
+        :export => <ExportStage/>
       }
     </tabs.Panel>
     <toasts.ToastList/>
@@ -92,6 +96,8 @@ view Masthead() {
 // What a stage has come to, in a few words.
 fn figure(item: Stage) -> Text {
   match item {
+    :list if not pipeline.reading.skipped.is_empty() =>
+      pipeline.reading.skipped.size.with_noun("line", "lines") + " not read"
     :list => pipeline.reading.entries.size.with_noun("line", "lines") + " read"
     :names => pipeline.naming.names.size.with_noun("letter", "letters")
     :duplicates => pipeline.settled.size.with_noun("distinct pair", "distinct pairs")
@@ -101,5 +107,14 @@ fn figure(item: Stage) -> Text {
     }
     :classes if outcome.is_searching => "grouping…"
     :classes => outcome.kerning.rules.size.with_noun("rule", "rules")
+    :export => "features or UFO"
+  }
+}
+
+fn needs_attention(item: Stage) -> Bool {
+  match item {
+    :list => not pipeline.reading.skipped.is_empty()
+    :oversights => not pipeline.open_oversights.is_empty()
+    else => false
   }
 }

@@ -5,7 +5,7 @@ with test_tabs
 
 test "a pasted list is read, and its bad lines are named" {
   tab = open_with("A V -80\n# a note\nT o\nAV -12.5\nTo -70")
-  expect figures(tab)[0] == "2 lines read"
+  expect figures(tab)[..3] == ["2 lines not read", "4 letters", "2 distinct pairs"]
   expect tab.texts(css(".skipped small")) == [
     "Line 3. Write two letters and then a number.",
     "Line 4. The adjustment isn't a whole number.",
@@ -16,7 +16,7 @@ test "the list is still there after a reload" {
   tab = open_with("A V -80")
   tab.reload()
   go_to(tab, "List")
-  expect tab.value("Kerning pairs") == "A V -80"
+  expect tab.value("Kerning pairs") == "A V -80" and figures(tab)[0] == "1 line read"
 }
 
 test "clearing the list or loading the example can be undone" {

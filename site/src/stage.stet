@@ -6,6 +6,7 @@ pub table Stage | title: Str {
   duplicates    | "Duplicates"
   oversights    | "Oversights"
   classes       | "Classes"
+  export        | "Export"
 }
 
 pub var current = Stage.classes

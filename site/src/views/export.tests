@@ -1,0 +1,53 @@
+import test_tabs { BrowserTab, css }
+import ../helpers { go_to, open_classes, open_with, small_font }
+
+with test_tabs
+
+fn download(tab: BrowserTab, name: Str) -> Text {
+  tab.click(name)
+  tab.click("Download {name}")
+  file = tab.downloads().last() else panic("nothing was downloaded")
+  expect file.name == name
+  file.text()
+}
+
+test "at zero tolerance the flat export is the list itself" {
+  tab = open_classes()
+  go_to(tab, "Export")
+  expect download(tab, "pairs.txt") == small_font.replace("Á", "Aacute").replace("L o 0", "")
+  expect tab.has_text(css(".loose-ends"), "Nothing has been done about 1 oversight.")
+}
+
+test "the feature file follows the tolerance and the verdicts" {
+  tab = open_classes()
+  tab.click("Fix 1 pair")
+  go_to(tab, "Export")
+  tab.type("Tolerance", "3")
+  expect download(tab, "kern.fea") == """
+    @L_A = [A Aacute];
+    @R_V = [V W];
+
+    feature kern \{
+      # Class pairs
+      pos @L_A [T] -60;
+      pos @L_A @R_V -77;
+      pos @L_A [Y] -100;
+      pos [L] @R_V -50;
+    } kern;
+
+    """
+  expect tab.count(css(".loose-ends")) == 0
+
+  tab.click("Undo")
+  tab.click("Undo")
+  go_to(tab, "Export")
+  expect download(tab, "pairs.txt").contains("Aacute W -74\nAacute Y -120\n")
+}
+
+test "the export says when it leaves out lines that couldn't be read" {
+  tab = open_with("A V -80\nT o -7.5")
+  go_to(tab, "Export")
+  expect tab.has_text(css(".loose-ends"), "This leaves out 1 line that couldn't be read.")
+  tab.click("See the list")
+  expect tab.is_visible("1 line couldn't be read")
+}
