@@ -35,9 +35,9 @@ test "a dropped file replaces the list, unless it isn't text" {
   tab.drop_files("Kerning pairs", ["font.otf"])
   expect tab.is_visible("font.otf isn't a list of pairs in UTF-8 text.")
   expect tab.value("Kerning pairs") == "A V -80"
-  tab.add_file("kern.csv", "text/csv", "T,o,-70".bytes)
+  tab.add_file("kern.csv", "text/csv", "T,o,-70\rP,A,-40\r\n".bytes)
   tab.drop_files("Kerning pairs", ["kern.csv"])
-  expect tab.value("Kerning pairs") == "T,o,-70"
+  expect tab.value("Kerning pairs") == "T,o,-70\nP,A,-40\n" and figures(tab)[0] == "2 lines read"
 }
 
 test "a second tab's edit shows in the first, whose Undo can't erase it" {

@@ -21,13 +21,10 @@ pub data Skipped { line: Int, text: Text, fault: Fault }
 pub data Reading { entries: List<Entry> = [], skipped: List<Skipped> = [] }
 
 pub fn read_list(list: Str) -> Reading {
-  var reading = Reading {}, is_in_afm = false, letters = Set<Text>()
+  var reading = Reading {}, letters = Set<Text>()
   for index, raw in list.replace("\u{feff}", "").replace("\u{a0}", " ").lines() {
     text = raw.trim()
-    if text.starts_with("StartFontMetrics") { is_in_afm = true }
-    is_metrics = is_in_afm and not text.starts_with("KPX")
-    if text.starts_with("EndFontMetrics") { is_in_afm = false }
-    if is_metrics or is_filler(text) { continue }
+    if is_filler(text) { continue }
 
     (pair, value) = read_line(text, edit letters) catch fault {
       reading.skipped.push(Skipped { line: index + 1, text, fault })
@@ -40,13 +37,25 @@ pub fn read_list(list: Str) -> Reading {
   reading
 }
 
+const afm_keys = Set.of(
+  """
+    Ascender CapHeight CharacterSet Comment Descender EncodingScheme EndCharMetrics EndComposites
+    EndFontMetrics EndKernData EndKernPairs FamilyName FontBBox FontName FullName IsFixedPitch
+    ItalicAngle Notice StartCharMetrics StartComposites StartFontMetrics StartKernData
+    StartKernPairs StdHW StdVW UnderlinePosition UnderlineThickness Version Weight XHeight
+    """.words()
+    .list()
+    .map(word => Text(word))
+)
+
 // Blank lines, comments, and what AFM and feature files put around their pairs.
 fn is_filler(text: Str) -> Bool {
   match text.words().list() {
     [] => true
     ["#", other, number] if unicode.grapheme_count(other) == 1 and number.to_int() is not none =>
       false
-    ["StartKernData" | "EndKernData" | "StartKernPairs" | "EndKernPairs", ..] => true
+    ["C" | "CH", _, ";", _, ..] | ["CC", _, _, ";", ..] => true
+    [first, ..] if afm_keys.has(first) => true
     ["feature", "kern", "\{"] | ["}", "kern;"] => true
     else => text.starts_with("#")
   }

@@ -51,6 +51,11 @@ test "only the pairs of an AFM file are read, and the list can go on after it" {
   expect read_pairs(list) == ["A V -80", "T o -70"] and faults(list).is_empty()
 }
 
+test "no pair goes missing from an AFM file that's cut short, or that kerns both ways" {
+  list = "StartFontMetrics 4.1\nKP A V -80 0\nT o -70\nC 4 -10"
+  expect read_pairs(list) == ["T o -70", "C 4 -10"] and faults(list) == [:shape]
+}
+
 test "a line that can't be read is reported with its number" {
   reading = read_list("# since 2019\n\nA V\nfeature kern \{\npos T o -70;\n} kern;")
   expect reading.skipped == [Skipped { line: 3, text: "A V", fault: :shape }]

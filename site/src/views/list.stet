@@ -23,7 +23,8 @@ action open_file(file: File) {
 
   text = if Files.size(file) > max_file_size { none } else { await Files.read_text(file) }
   if text is some(list) {
-    session.start_over(list)
+    // Old Mac files end their lines in a carriage return alone.
+    session.start_over(list.replace("\r\n", "\n").replace("\r", "\n"))
   } else {
     toasts.show("{Files.name(file)} isn't a list of pairs in UTF-8 text.", kind: :error)
   }
