@@ -2,7 +2,7 @@
 // It looks at the pairs and not at the classes, so the slider doesn't change what it finds.
 import ./alphabet { Alphabet }
 import ./pairs { Pair, Pairs, Side, Units, value_in }
-import ./suspicion { Suspicion, judge }
+import ./suspicion { Suspicion, judge, judge_unkerned }
 import ./tolerance { Move }
 
 // What seems to be wrong with one side of one letter.
@@ -57,7 +57,10 @@ fn Survey.habit(self, pair: Pair, side: Side, usual: Units) -> Habit? {
 }
 
 fn Survey.suspect(self, pair: Pair, side: Side, usual: Units) -> Suspicion {
-  if not @kerned.has((side, Text(pair.on(side)))) { return :forgotten }
+  if not @kerned.has((side, Text(pair.on(side)))) {
+    return judge_unkerned(@alphabet, pair.on(side), side)
+  }
+
   judge(@alphabet, pair, side, @pairs.get(pair), usual)
 }
 

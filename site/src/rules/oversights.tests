@@ -15,6 +15,13 @@ test "a letter that's kerned on only one side was forgotten on the other" {
     == ["forgotten, Aacute on the left: Aacute T 0 to -60, Aacute V 0 to -80"]
 }
 
+test "a forgotten letter whose mark sticks out isn't simply given its plain one's pairs" {
+  expect found(["L: T -90", "A: L Lcaron -5"])
+    == ["reshaped, Lcaron on the left: Lcaron T 0 to -90"]
+  expect found(["L Lcaron: T -90", "A: L -5"])
+    == ["forgotten, Lcaron on the right: A Lcaron 0 to -5"]
+}
+
 test "a letter that has some of its pairs is missing the rest" {
   expect found(["V: A Aacute -70", "T: A -60"]) == ["gap, Aacute on the right: T Aacute 0 to -60"]
 }

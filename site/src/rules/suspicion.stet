@@ -4,13 +4,14 @@ import ./alphabet { Alphabet }
 import ./pairs { Pair, Side, Units, distance }
 
 // They're in order of urgency.
-pub table Suspicion | label: Str             | is_likely: Bool {
-  slip              | "Typing slip"          | true
-  forgotten         | "Forgotten"            | true
-  gap               | "Missing pairs"        | true
-  drift             | "Inconsistent"         | true
-  stray             | "Only with the accent" | false
-  deliberate        | "Perhaps deliberate"   | false
+pub table Suspicion | label: Str                    | is_likely: Bool {
+  slip              | "Typing slip"                 | true
+  forgotten         | "Forgotten"                   | true
+  gap               | "Missing pairs"               | true
+  drift             | "Inconsistent"                | true
+  reshaped          | "Unkerned, but another shape" | false
+  stray             | "Only with the accent"        | false
+  deliberate        | "Perhaps deliberate"          | false
 }
 
 // Less than this makes no room for an accent, and is more likely left over from an older value.
@@ -20,8 +21,8 @@ const least_clearance = 15
 const overhanging = "TVWYFPfЃГТУΓΤΥ’”‘“'\"*?!)]}"
 
 // The accent or stroke of these sticks out on one side, and so changes how they fit there.
-const protruding_before = "ďľťĽŀĿąęįųĄĘĮơưƠƯłđ"
-const protruding_after = "ŁłĐÐĦħ"
+const protruding_before = "ďľťĽŀĿąęįųĄĘĮơưƠƯłđŦ"
+const protruding_after = "ŁłĐÐĦħŦ"
 
 // `pair` has the accented letter on `side`. `listed` is its value, and `usual` is the plain one's.
 pub fn judge(
@@ -43,12 +44,21 @@ pub fn judge(
   if is_room and (is_tight_spot or value > 0) { :deliberate } else { :drift }
 }
 
-fn needs_room(alphabet: Alphabet, pair: Pair, side: Side) -> Bool {
-  letter = alphabet.letters.get(pair.on(side))?.text else return false
-  if (if side == :left { protruding_before } else { protruding_after }).contains(letter) {
-    return true
-  }
+// For a letter that has no pairs at all on one side. Ľ would collide if it were kerned as L is.
+pub fn judge_unkerned(alphabet: Alphabet, name: Str, side: Side) -> Suspicion {
+  if protrudes(alphabet, name, side) { :reshaped } else { :forgotten }
+}
 
+fn protrudes(alphabet: Alphabet, name: Str, side: Side) -> Bool {
+  letter = alphabet.letters.get(name)?.text else return false
+  protruding = if side == :left { protruding_before } else { protruding_after }
+  protruding.contains(letter)
+}
+
+fn needs_room(alphabet: Alphabet, pair: Pair, side: Side) -> Bool {
+  if protrudes(alphabet, pair.on(side), side) { return true }
+
+  letter = alphabet.letters.get(pair.on(side))?.text else return false
   partner = alphabet.letters.get(alphabet.plain(pair.on(side.other())))?.text else return false
   overhanging.contains(partner) and unicode.upper(letter) != letter and has_mark_above(letter)
 }

@@ -107,6 +107,7 @@ pub fn explanation(oversight: Oversight) -> Text {
   pairs = oversight.fixes.size.with_noun("pair", "pairs")
   match subject.suspicion {
     :forgotten => "{letter} has no kerning on this side, so it lacks {pairs} that {plain} has."
+    :reshaped => "{letter} lacks {pairs} that {plain} has, but its mark sticks out on this side and may collide."
     :gap => "{letter} is kerned on this side, but lacks {pairs} that {plain} has."
     :slip => "In {pairs}, {letter} matches {plain} except for a minus sign or a zero."
     :drift => "{letter} is spaced differently from {plain} in {pairs}."
