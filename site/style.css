@@ -199,7 +199,8 @@ h3 { font-size: 1.1rem }
 
 .proof > .row { align-items: end }
 .proof-text { flex: 1 1 16rem }
-.proof .em { width: 7rem }
+.font-settings { align-items: end }
+.font-settings label { width: 6rem }
 .proof-lines { display: grid; grid-template-columns: 4.5rem auto; gap: 0 .5rem; align-items: baseline; justify-content: start; overflow-x: auto }
 .proof-line { position: relative; margin: 0; padding-bottom: 1rem; font-size: 3.6rem }
 .gap { position: relative; align-self: stretch }

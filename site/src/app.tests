@@ -47,3 +47,15 @@ test "a second tab's edit shows in the first, whose Undo can't erase it" {
   second.type("Kerning pairs", "A V -80\nT o -70")
   expect first.value("Kerning pairs") == "A V -80\nT o -70" and first.is_disabled("Undo")
 }
+
+test "opening a newer copy of the list keeps the em and the verdicts" {
+  tab = open_with("A V -80\nÁ V -60")
+  tab.type("Units per em", "2048")
+  go_to(tab, "Oversights")
+  tab.click("Accept 1 likely oversight")
+  go_to(tab, "List")
+  tab.add_file("newer.txt", "text/plain", "A V -80\nÁ V -60\nT o -70".bytes)
+  tab.drop_files("Kerning pairs", ["newer.txt"])
+  expect figures(tab)[0] == "3 lines read" and figures(tab)[3] == "none to review"
+  expect tab.value("Units per em") == "2048"
+}

@@ -7,6 +7,7 @@ import ../pipeline
 import ../rules/example
 import ../session
 import ../stage
+import ./font_settings { FontSettings }
 
 // Far more than any font's kerning, and a sign that it's some other kind of file.
 const max_file_size = 20_000_000
@@ -24,7 +25,7 @@ action open_file(file: File) {
   text = if Files.size(file) > max_file_size { none } else { await Files.read_text(file) }
   if text is some(list) {
     // Old Mac files end their lines in a carriage return alone.
-    session.start_over(list.replace("\r\n", "\n").replace("\r", "\n"))
+    session.change((edit it) => it.set_list(list.replace("\r\n", "\n").replace("\r", "\n")))
   } else {
     toasts.show("{Files.name(file)} isn't a list of pairs in UTF-8 text.", kind: :error)
   }
@@ -52,6 +53,11 @@ pub view ListStage() {
     <aside class="stack">
       <SkippedLines/>
       <Formats/>
+      <section class="card stack">
+        <h3>"Your font"</h3>
+        <FontSettings/>
+        <p class="muted">"These only affect how the pairs are drawn."</p>
+      </section>
     </aside>
   </div>
 }

@@ -1,13 +1,9 @@
 // A line of text set twice, with the listed kerning and with the result.
-import icons { Icon }
 import unicode
-import uploads
 import ../outcome
 import ../pipeline
-import ../preview_font
 import ../rules/pairs { Pair, Pairs, Units, value_in }
-import ../rules/project { Em }
-import ../session
+import ./font_settings { FontSettings }
 import ./specimen { Glyph, signed }
 
 var text = "“ÁVATAR” Ťava, Tőke, HAŸ, Two Wózki."
@@ -18,22 +14,7 @@ pub view Proof() {
   <section class="card stack proof">
     <div class="row">
       <label class="proof-text">"Try some text" <input maxlength="80" value={edit @text}/></label>
-      <label>
-        "Units per em"
-        <input
-          class="em"
-          inputmode="numeric"
-          value={session.project.units_per_em}
-          on.change={set_em(value)}
-        />
-      </label>
-      <uploads.FileButton
-        accept=".otf,.ttf,.woff,.woff2"
-        multiple={false}
-        on.files={if value.first() is some(file) { preview_font.load(file) }}
-      >
-        <Icon name={icons.type}/>{preview_font.loaded else "Preview in your font"}
-      </uploads.FileButton>
+      <FontSettings/>
     </div>
     <div class="proof-lines">
       <ProofLine title="Your list" pairs={pipeline.settled}/>
@@ -41,8 +22,6 @@ pub view Proof() {
     </div>
   </section>
 }
-
-fn set_em(units: Em) { session.change((edit it) => it.units_per_em = units) }
 
 view ProofLine(title: Str, pairs: Pairs) {
   <span class="muted">{title}</span>
