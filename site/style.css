@@ -24,7 +24,14 @@ h3 { font-size: 1.1rem }
 
 /* The frame */
 
-.masthead { display: flex; flex-wrap: wrap; gap: .75rem 2rem; align-items: center; justify-content: space-between }
+.masthead {
+  display: flex;
+  flex-wrap: wrap;
+  gap: .75rem 2rem;
+  align-items: center;
+  justify-content: space-between;
+}
+
 .masthead h1 { font-size: clamp(1.5rem, 4vw, 2.1rem); font-weight: 500; letter-spacing: -.01em }
 .masthead h1 em { color: var(--flag) }
 .masthead hgroup p { color: var(--muted-foreground) }
@@ -53,20 +60,39 @@ h3 { font-size: 1.1rem }
   border-radius: 0;
   background: color-mix(in srgb, var(--foreground) 6%, var(--background));
   color: var(--foreground);
+  transition: none;
   clip-path: polygon(0 0, calc(100% - 11px) 0, 100% 50%, calc(100% - 11px) 100%, 0 100%, 11px 50%);
 }
 
 .stages [role=tab]:last-child { margin: 0 }
-.stages [role=tab]:hover { background: color-mix(in srgb, var(--foreground) 11%, var(--background)) }
-.stages [role=tab][aria-selected=true] { background: var(--foreground); color: var(--background); box-shadow: none }
-.stages [role=tab]:focus-visible .stage-title { text-decoration: underline; text-underline-offset: 3px }
+
+.stages [role=tab]:hover {
+  background: color-mix(in srgb, var(--foreground) 11%, var(--background));
+}
+
+.stages [role=tab][aria-selected=true] {
+  background: var(--foreground);
+  color: var(--background);
+  box-shadow: none;
+}
+
+.stages [role=tab]:focus-visible .stage-title {
+  text-decoration: underline;
+  text-underline-offset: 3px;
+}
+
 .stage-title { font: 600 1.05rem var(--serif) }
 .stage-title::before { counter-increment: stage; content: counter(stage) "\2002"; opacity: .6 }
 .stage-figure { font-size: .82rem; font-weight: 400; opacity: .8 }
 [aria-selected=false] .needs-attention { color: var(--flag); font-weight: 600; opacity: 1 }
 .stage { display: grid; grid-template-columns: minmax(0, 1fr); gap: 1.25rem; padding: 0 }
 
-.with-aside { display: grid; grid-template-columns: minmax(0, 1fr) 21rem; gap: 1.25rem; align-items: start }
+.with-aside {
+  display: grid;
+  grid-template-columns: minmax(0, 1fr) 21rem;
+  gap: 1.25rem;
+  align-items: start;
+}
 
 @media (width < 60rem) {
   .with-aside { grid-template-columns: minmax(0, 1fr) }
@@ -80,7 +106,15 @@ h3 { font-size: 1.1rem }
 /* The list */
 
 .drop-zone { --code-min-height: 22rem; --code-max-height: 65vh }
-.formats { display: grid; grid-template-columns: auto 1fr; gap: .5rem .9rem; align-items: baseline; margin: 0 }
+
+.formats {
+  display: grid;
+  grid-template-columns: auto 1fr;
+  gap: .5rem .9rem;
+  align-items: baseline;
+  margin: 0;
+}
+
 .formats dd { margin: 0; color: var(--muted-foreground) }
 .skipped { border-color: var(--flag) }
 .skipped h3 { color: var(--flag) }
@@ -88,10 +122,31 @@ h3 { font-size: 1.1rem }
 
 /* Letters */
 
-.specimen, .inventory { font-family: var(--specimen); font-kerning: none; font-variant-ligatures: none; font-weight: 400 }
-.specimen { display: inline-flex; align-items: baseline; font-size: 1.6rem; line-height: 1.25; white-space: pre; direction: ltr }
+.specimen, .inventory {
+  font-family: var(--specimen);
+  font-kerning: none;
+  font-variant-ligatures: none;
+  font-weight: 400;
+}
+
+.specimen {
+  display: inline-flex;
+  align-items: baseline;
+  font-size: 1.6rem;
+  line-height: 1.25;
+  white-space: pre;
+  direction: ltr;
+}
+
 .letterform.small-cap { font-variant-caps: small-caps }
-.letterform.unknown small { padding: .1em .3em; border: 1px solid var(--border); border-radius: 3px; font: .7rem var(--font-sans) }
+
+.letterform.unknown small {
+  padding: .1em .3em;
+  border: 1px solid var(--border);
+  border-radius: 3px;
+  font: .7rem var(--font-sans);
+}
+
 .inventory { display: flex; flex-wrap: wrap; gap: .1rem .45rem; font-size: 1.25rem }
 .inventory .accented { color: var(--flag) }
 
@@ -113,13 +168,32 @@ h3 { font-size: 1.1rem }
 .tile .specimen { font-size: 2.2rem }
 .tile small { color: var(--muted-foreground) }
 .tile:hover { border-color: var(--muted-foreground) }
-.tile[aria-pressed=true] { border-color: var(--tight); box-shadow: inset 0 0 0 1px var(--tight); background: color-mix(in srgb, var(--tight) 8%, var(--sheet)) }
+
+.tile[aria-pressed=true] {
+  border-color: var(--tight);
+  box-shadow: inset 0 0 0 1px var(--tight);
+  background: color-mix(in srgb, var(--tight) 8%, var(--sheet));
+}
 
 /* Oversights */
 
 .sticky { position: sticky; top: 1rem }
-.oversight { display: grid; grid-template-columns: 4.5rem minmax(0, 1fr) auto; gap: .6rem 1rem; align-items: start }
-.oversight .subject { grid-row: span 2; justify-content: center; color: var(--flag); font-size: 4rem; line-height: 1.2 }
+
+.oversight {
+  display: grid;
+  grid-template-columns: 4.5rem minmax(0, 1fr) auto;
+  gap: .6rem 1rem;
+  align-items: start;
+}
+
+.oversight .subject {
+  grid-row: span 2;
+  justify-content: center;
+  color: var(--flag);
+  font-size: 4rem;
+  line-height: 1.2;
+}
+
 .oversight:not([data-standing=open]) .subject { color: var(--tight) }
 .oversight[data-standing=rejected] .subject { color: var(--muted-foreground) }
 .oversight h3 { font-size: 1.25rem }
@@ -140,25 +214,59 @@ h3 { font-size: 1.1rem }
 
 /* The tolerance */
 
-.tolerance { display: grid; grid-template-columns: minmax(21rem, 1fr) minmax(0, 1.3fr) 18.75rem; gap: .75rem 2.25rem; align-items: center; padding-block: .75rem; border: 1px solid var(--border) }
+.tolerance {
+  display: grid;
+  grid-template-columns: minmax(21rem, 1fr) minmax(0, 1.3fr) 18.75rem;
+  gap: .75rem 2.25rem;
+  align-items: center;
+  padding-block: .75rem;
+  border: 1px solid var(--border);
+}
+
 .tolerance p { margin: 0 }
-.tolerance.is-stale :is(.savings, .fidelity, .rule-counts) { opacity: .45; transition: opacity .2s .25s }
+
+.tolerance.is-stale :is(.savings, .fidelity, .rule-counts) {
+  opacity: .45;
+  transition: opacity .2s .25s;
+}
+
 .headline { font: 1.65rem/1.3 var(--serif); font-variant-numeric: lining-nums tabular-nums }
 .headline b { color: var(--tight) }
 .slider { display: grid }
 .slider label { display: block; justify-self: end; font-variant-numeric: tabular-nums }
 .slider input { width: 100%; margin: 0; accent-color: var(--tight) }
 .rule-counts { display: flex; gap: 2px; align-items: end; height: 2.25rem; padding-inline: 4px }
-.rule-counts span { flex: 1; min-height: 1px; border-radius: 2px 2px 0 0; background: color-mix(in srgb, var(--tight) 25%, var(--sheet)); transition: height .25s }
+
+.rule-counts span {
+  flex: 1;
+  min-height: 1px;
+  border-radius: 2px 2px 0 0;
+  background: color-mix(in srgb, var(--tight) 25%, var(--sheet));
+  transition: height .25s;
+}
+
 .rule-counts .chosen { background: var(--tight) }
 
 @media (width < 70rem) {
+  .tolerance { grid-template-columns: minmax(0, 1fr) 18.75rem }
+  .slider { grid-column: 1 / -1; order: 1 }
+}
+
+@media (width < 48rem) {
   .tolerance { grid-template-columns: minmax(0, 1fr) }
+  .slider { order: 0 }
 }
 
 /* The listings */
 
-.class-list dl { display: grid; gap: 0; grid-template-columns: auto 1fr; align-items: baseline; margin: 0 }
+.class-list dl {
+  display: grid;
+  gap: 0;
+  grid-template-columns: auto 1fr;
+  align-items: baseline;
+  margin: 0;
+}
+
 .class-list :is(dt, dd) { margin: 0; padding: .2rem 1rem .2rem 0 }
 .class-list { align-content: start }
 
@@ -170,13 +278,34 @@ h3 { font-size: 1.1rem }
 .map .cells { fill: var(--tight) }
 .map .cells.loose { fill: var(--loose) }
 .drawing line { stroke: var(--foreground); stroke-opacity: .13 }
-.drawing text { fill: var(--foreground); font: 17px Times, "Liberation Serif", serif; text-anchor: middle; dominant-baseline: central }
+
+.drawing text {
+  fill: var(--foreground);
+  font: 17px Times, "Liberation Serif", serif;
+  text-anchor: middle;
+  dominant-baseline: central;
+}
+
 .drawing text.suspect { fill: var(--flag) }
 .exception-marks { stroke: var(--foreground); stroke-width: 4; stroke-linecap: round }
 .oversight-marks { stroke: var(--flag); stroke-width: 6.5; stroke-linecap: round }
-.crosshair { fill: var(--foreground); fill-opacity: .05; stroke: var(--foreground); stroke-opacity: .55 }
 
-.legend { display: flex; flex-wrap: wrap; gap: .1rem 1rem; margin: 0 0 .4rem; color: var(--muted-foreground); font-size: .8rem }
+.crosshair {
+  fill: var(--foreground);
+  fill-opacity: .05;
+  stroke: var(--foreground);
+  stroke-opacity: .55;
+}
+
+.legend {
+  display: flex;
+  flex-wrap: wrap;
+  gap: .1rem 1rem;
+  margin: 0 0 .4rem;
+  color: var(--muted-foreground);
+  font-size: .8rem;
+}
+
 .legend > :first-child { margin-right: auto }
 .legend i { display: inline-block; width: .65rem; height: .65rem; margin-right: .35rem }
 .legend .tight { background: var(--tight) }
@@ -188,11 +317,27 @@ h3 { font-size: 1.1rem }
 .inspector > .specimen { justify-content: center; overflow: hidden; font-size: 6rem }
 .inspector .letters { display: grid; grid-template-columns: 1fr 1fr; gap: .5rem }
 .inspector select { width: 100%; min-width: 0 }
-.facts { display: grid; grid-template-columns: 6.5rem minmax(0, 1fr); gap: .35rem .75rem; align-items: baseline; margin: 0; overflow-wrap: anywhere }
+
+.facts {
+  display: grid;
+  grid-template-columns: 6.5rem minmax(0, 1fr);
+  gap: .35rem .75rem;
+  align-items: baseline;
+  margin: 0;
+  overflow-wrap: anywhere;
+}
+
 .facts dt { color: var(--muted-foreground); font-weight: 400 }
 .facts dd { margin: 0 }
 .facts .inventory { font-size: 1.1rem }
-.suggestion { --gap: .5rem; padding: .7rem .8rem; border-radius: var(--radius); background: color-mix(in srgb, var(--flag) 8%, var(--sheet)) }
+
+.suggestion {
+  --gap: .5rem;
+  padding: .7rem .8rem;
+  border-radius: var(--radius);
+  background: color-mix(in srgb, var(--flag) 8%, var(--sheet));
+}
+
 .suggestion b { color: var(--flag) }
 
 /* The proof */
@@ -201,10 +346,33 @@ h3 { font-size: 1.1rem }
 .proof-text { flex: 1 1 16rem }
 .font-settings { align-items: end }
 .font-settings label { width: 6rem }
-.proof-lines { display: grid; grid-template-columns: 4.5rem auto; gap: 0 .5rem; align-items: baseline; justify-content: start; overflow-x: auto }
-.proof-line { position: relative; margin: 0; padding-bottom: 1rem; font-size: 3.6rem }
+
+.proof-lines {
+  display: grid;
+  grid-template-columns: 4.5rem auto;
+  gap: 0 .5rem;
+  align-items: baseline;
+  justify-content: start;
+  overflow-x: auto;
+}
+
+.proof-line {
+  position: relative;
+  margin: 0;
+  padding-bottom: 1rem;
+  font-size: clamp(2.4rem, 5vw, 3.6rem);
+}
+
 .gap { position: relative; align-self: stretch }
-.gap small { position: absolute; top: 100%; translate: -65% -.3rem; color: var(--muted-foreground); font: .66rem var(--font-sans) }
+
+.gap small {
+  position: absolute;
+  top: 100%;
+  translate: -65% -.3rem;
+  color: var(--muted-foreground);
+  font: .66rem var(--font-sans);
+}
+
 .gap.changed small { color: var(--flag); font-weight: 700 }
 
 /* The export */

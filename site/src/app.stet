@@ -100,7 +100,7 @@ fn figure(item: Stage) -> Text {
       pipeline.reading.skipped.size.with_noun("line", "lines") + " not read"
     :list => pipeline.reading.entries.size.with_noun("line", "lines") + " read"
     :names => pipeline.naming.names.size.with_noun("letter", "letters")
-    :duplicates => pipeline.settled.size.with_noun("distinct pair", "distinct pairs")
+    :duplicates => pipeline.settled.size.with_noun("pair", "pairs")
     :oversights => match pipeline.open_oversights.size {
       0 => "none to review"
       count => "{count.with_commas()} to review"

@@ -1,11 +1,11 @@
 import test_tabs { css, open_tab }
-import ./helpers { figures, go_to, open_with }
+import ./helpers { figures, go_to, open_classes, open_with, paste_over }
 
 with test_tabs
 
 test "a pasted list is read, and its bad lines are named" {
   tab = open_with("A V -80\n# a note\nT o\nAV -12.5\nTo -70")
-  expect figures(tab)[..3] == ["2 lines not read", "4 letters", "2 distinct pairs"]
+  expect figures(tab)[..3] == ["2 lines not read", "4 letters", "2 pairs"]
   expect tab.texts(css(".skipped small")) == [
     "Line 3. Write two letters and then a number.",
     "Line 4. The adjustment isn't a whole number.",
@@ -58,4 +58,28 @@ test "opening a newer copy of the list keeps the em and the verdicts" {
   tab.drop_files("Kerning pairs", ["newer.txt"])
   expect figures(tab)[0] == "3 lines read" and figures(tab)[3] == "none to review"
   expect tab.value("Units per em") == "2048"
+}
+
+test "the page opens on the example, and every stage fits a phone" {
+  set_time_limit(120s)
+  tab = open_tab("/")
+  tab.resize(390, 800)
+  for stage in ["List", "Names", "Duplicates", "Oversights", "Classes", "Export"] {
+    go_to(tab, stage)
+    expect not tab.overflows_horizontally(css("html"))
+  }
+
+  expect figures(tab)[..4] == ["2,294 lines read", "127 letters", "2,285 pairs", "19 to review"]
+}
+
+test "the page goes on working when the browser can't save" {
+  tab = open_with("A V -80")
+  tab.set_storage_full(true)
+  paste_over(tab, "A V -80\nT o -70")
+  expect figures(tab)[0] == "2 lines read"
+}
+
+test "no run of clicks and keys breaks the page" {
+  set_time_limit(120s)
+  open_classes().run_random_steps(150)
 }

@@ -51,3 +51,14 @@ test "the export says when it leaves out lines that couldn't be read" {
   tab.click("See the list")
   expect tab.is_visible("1 line couldn't be read")
 }
+
+test "a change that's undone leaves the export at once, before the letters are regrouped" {
+  tab = open_classes()
+  tab.click("Fix 1 pair")
+  go_to(tab, "Export")
+  tab.click("pairs.txt")
+  expect tab.has_text(css(".export"), "Aacute Y -100")
+  tab.click("Undo")
+  expect tab.is_disabled("Download pairs.txt")
+  expect tab.has_text(css(".export"), "Aacute Y -120")
+}

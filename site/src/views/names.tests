@@ -10,11 +10,11 @@ test "spellings are unified, and a glyph name can be kept apart" {
   expect tab.texts(css(".inventory span")) == ["S", "Ş", "V", "W", "Y", "f_i"]
   expect tab.texts(css(".inventory .accented")) == ["Ş"]
   expect tab.has_text(css("aside"), "1 name isn't known.")
-  expect figures(tab)[1..3] == ["6 letters", "4 distinct pairs"]
+  expect figures(tab)[1..3] == ["6 letters", "4 pairs"]
 
   tab.click("Keep uni015E apart")
   expect tab.texts(css("td code")) == ["uni015E", "uni015E", "Ş", "Scedilla"]
-  expect figures(tab)[1..3] == ["7 letters", "5 distinct pairs"]
+  expect figures(tab)[1..3] == ["7 letters", "5 pairs"]
   tab.click("Keep uni015E apart")
-  expect figures(tab)[1..3] == ["6 letters", "4 distinct pairs"]
+  expect figures(tab)[1..3] == ["6 letters", "4 pairs"]
 }
