@@ -83,3 +83,11 @@ test "no run of clicks and keys breaks the page" {
   set_time_limit(120s)
   open_classes().run_random_steps(150)
 }
+
+test "a run of typing is undone in one step" {
+  tab = open_with("A V -80")
+  tab.click(css("h1"))
+  tab.type("Kerning pairs", "T o -70")
+  tab.click("Undo")
+  expect tab.value("Kerning pairs") == "A V -80"
+}

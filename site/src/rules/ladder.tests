@@ -49,3 +49,7 @@ test "each step has as many rules as it says, and never more than there are pair
   expect kerning.rules.size == step.rule_count <= pairs.count((_, value) => value != 0)
   expect moves(pairs, kerning.expand(), beyond: tolerance) == []
 }
+
+test "a class doesn't take in a letter that's only near some of its members" {
+  expect letters(condensed(["P: a -50", "Q: a -58", "R: a -42"], 4).left) == ["P Q"]
+}

@@ -1,4 +1,4 @@
-import test_tabs { BrowserTab, css }
+import test_tabs { BrowserTab, css, wait }
 import ../helpers { figures, go_to, open_classes, open_with, paste_over, rows }
 
 with test_tabs
@@ -71,4 +71,17 @@ test "with no pairs there's nothing to condense" {
   paste_over(tab, "not a pair")
   go_to(tab, "Classes")
   expect tab.is_visible("There are no pairs to condense yet.")
+}
+
+test "the furthest move is reported, and a letter's rules can be searched for" {
+  tab = open_with("V a -90\nV o -82\nW a -90\nW o -87\nT y -20")
+  go_to(tab, "Classes")
+  tab.type("Tolerance", "4")
+  expect summary(tab)[2] == "4 pairs move, by at most 4 units."
+  tab.click("Adjustments")
+  expect rows(tab) == ["T y −20 1", "@L_V @R_a −86 4"]
+  tab.type("Search", "W")
+  wait(1s)
+  expect rows(tab) == ["@L_V @R_a −86 4"]
+  expect tab.attribute(css("td .letterform", text: "a"), "style") == "margin-left: -0.086em;"
 }

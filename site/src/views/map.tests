@@ -1,5 +1,5 @@
 import test_tabs { BrowserTab, css }
-import ../helpers { open_classes }
+import ../helpers { go_to, open_classes, open_with }
 
 with test_tabs
 
@@ -52,4 +52,14 @@ test "an oversight that's left as it is stays an exception" {
   expect facts(tab) == "In your list | −120 | Result | −120 | Exception | Aacute Y | @L_A | A Á"
   expect tab.attribute(css(".oversight-marks"), "d") == ""
   expect tab.attribute(css(".exception-marks"), "d") == "M70 12h0"
+}
+
+test "a forgotten letter is marked on its own side, and a loosened pair has its own color" {
+  tab = open_with("A V -80\nV A -70\nV Á -70\nf ’ 30")
+  go_to(tab, "Classes")
+  expect tab.texts(css(".row-bands text")) == ["A", "Á", "V", "f"]
+  expect tab.texts(css(".row-bands .suspect")) == ["Á"]
+    and tab.count(css(".column-bands .suspect")) == 0
+  expect tab.attribute(css(".oversight-marks"), "d") == "M30 24h0"
+  expect tab.attribute(css(".cells.loose"), "d") == "M40 48h20v16h-20z"
 }

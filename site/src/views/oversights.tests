@@ -87,3 +87,12 @@ test "a long oversight shows its largest changes until it's opened" {
   tab.click("Show all 5")
   expect tab.count(css(".fix")) == 5
 }
+
+test "a long list of oversights is shown a part at a time" {
+  tab = open_with("AEIOUaeiou".chars.list().map(vowel => "{vowel} V -20").join("\n"))
+  go_to(tab, "Oversights")
+  tab.type("Accented letters in my font", "western")
+  expect tab.count(css(".oversight")) == 30
+  tab.click("Show more (18 left)")
+  expect tab.count(css(".oversight")) == 48
+}
