@@ -316,7 +316,7 @@ h3 { font-size: 1.1rem }
 .inspector { --gap: .75rem }
 .inspector > .specimen { justify-content: center; overflow: hidden; font-size: 6rem }
 .inspector .letters { display: grid; grid-template-columns: 1fr 1fr; gap: .5rem }
-.inspector select { width: 100%; min-width: 0 }
+.inspector input { width: 100%; min-width: 0 }
 
 .facts {
   display: grid;

@@ -1,4 +1,6 @@
 // One pair, followed from the list to the rule that decides it.
+import text_search
+import widgets/combobox
 import ../outcome
 import ../pipeline
 import ../rules/oversights { Oversight }
@@ -8,6 +10,8 @@ import ../rules/writing { party_name }
 import ../session
 import ./oversight_card { explanation }
 import ./specimen { Specimen, label, signed }
+
+const max_options = 100
 
 pub view Inspector(pair: Pair, lefts: [Text], rights: [Text], on.choose: Pair) {
   <section class="card stack inspector">
@@ -60,9 +64,31 @@ fn open_oversight(pair: Pair) -> Oversight? {
 }
 
 view LetterChoice(title: Str, name: Text, names: [Text], on.choose: Text) {
-  <select aria-label={title} value={name} on.change={on.choose(value)}>
-    for option in names { <option value={option}>{option}</option> }
-  </select>
+  var typed: Text? = none
+  live options = matching(names, @typed else "")
+
+  <combobox.Combobox
+    aria-label={title}
+    text={@typed else name}
+    options={@options}
+    mode={:auto_highlight}
+    on.input={@typed = value}
+    on.pick={
+      @typed = none
+      on.choose(value)
+    }
+    on.blur={@typed = none}
+  >
+    view row(option) { "{label(option)}\u{2003}" <small class="muted">{option}</small> }
+  </combobox.Combobox>
+}
+
+// The very letter that was typed comes first, and then the names that have it in them.
+fn matching(names: [Text], typed: Str) -> List<Text> {
+  exact = pipeline.alphabet.name_of(typed)
+  var found = names.filter(name => name == exact) + names.filter(name => name != exact and text_search.contains(name, typed))
+  found.truncate(max_options)
+  found
 }
 
 view Facts(pair: Pair) {

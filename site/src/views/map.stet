@@ -60,7 +60,7 @@ fn pair_at(event: PointerEvent) -> Pair? {
   }
 }
 
-// The inspector's two lists reach every pair by the keyboard.
+// The inspector's two fields reach every pair by the keyboard.
 view Drawing(pair: Pair, on.hover: Pair?, on.choose: Pair) {
   (width, height) = (@chart.columns.length, @chart.rows.length)
 

@@ -32,8 +32,22 @@ test "the inspector follows a pair through the tolerance" {
   tab = open_classes()
   tab.type("Tolerance", "3")
   tab.type("Right letter", "W")
+  tab.press("enter")
   expect facts(tab)
     == "In your list | −74 | Result | −77 | Adjustment | @L_A @R_V | @L_A | A Á | @R_V | V W"
+}
+
+test "a letter is picked by typing it, and half a name is dropped on leaving the field" {
+  tab = open_classes()
+  tab.type("Left letter", "A")
+  tab.press("enter")
+  expect tab.value("Left letter") == "A"
+  tab.type("Left letter", "Á")
+  tab.press("enter")
+  expect tab.value("Left letter") == "Aacute"
+  tab.type("Left letter", "zz")
+  tab.click(css("h1"))
+  expect tab.value("Left letter") == "Aacute"
 }
 
 test "an oversight can be fixed from the map" {
