@@ -259,16 +259,8 @@ h3 { font-size: 1.1rem }
 
 /* The listings */
 
-.class-list dl {
-  display: grid;
-  gap: 0;
-  grid-template-columns: auto 1fr;
-  align-items: baseline;
-  margin: 0;
-}
-
-.class-list :is(dt, dd) { margin: 0; padding: .2rem 1rem .2rem 0 }
 .class-list { align-content: start }
+.listings .columns { --gap: 2.5rem; --column-width: 24rem }
 
 /* The map */
 
@@ -316,6 +308,7 @@ h3 { font-size: 1.1rem }
 .inspector { --gap: .75rem }
 .inspector > .specimen { justify-content: center; overflow: hidden; font-size: 6rem }
 .inspector .letters { display: grid; grid-template-columns: 1fr 1fr; gap: .5rem }
+.inspector [role=listbox] { max-height: 16rem; overflow: auto }
 .inspector input { width: 100%; min-width: 0 }
 
 .facts {

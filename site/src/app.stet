@@ -3,6 +3,7 @@ import icons { Icon }
 import widgets/shortcuts
 import widgets/tabs
 import widgets/toasts
+import widgets/tooltips
 import ./pipeline
 import ./session
 import ./stage { Stage }
@@ -57,6 +58,7 @@ view Page() {
       }
     </tabs.Panel>
     <toasts.ToastList/>
+    <tooltips.Tooltips/>
   </main>
 }
 
@@ -70,7 +72,7 @@ view Masthead() {
       <button
         class="ghost icon"
         aria-label="Undo"
-        title="Undo"
+        data-tip="Undo"
         disabled={not session.can_undo}
         on.click={session.undo()}
       >
@@ -79,7 +81,7 @@ view Masthead() {
       <button
         class="ghost icon"
         aria-label="Redo"
-        title="Redo"
+        data-tip="Redo"
         disabled={not session.can_redo}
         on.click={session.redo()}
       >

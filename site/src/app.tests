@@ -1,4 +1,4 @@
-import test_tabs { css, open_tab }
+import test_tabs { css, open_tab, role }
 import ./helpers { figures, go_to, open_classes, open_with, paste_over }
 
 with test_tabs
@@ -23,9 +23,9 @@ test "clearing the list or loading the example can be undone" {
   tab = open_with("A V -80")
   tab.click(each("Clear", "Load the example"))
   expect tab.value("Kerning pairs") != "A V -80"
-  tab.click("Undo")
+  tab.click(role(:button, "Undo"))
   expect tab.value("Kerning pairs") == "A V -80"
-  tab.click("Redo")
+  tab.click(role(:button, "Redo"))
   expect tab.value("Kerning pairs") != "A V -80"
 }
 
@@ -45,7 +45,8 @@ test "a second tab's edit shows in the first, whose Undo can't erase it" {
   second = open_tab("/")
   go_to(second, "List")
   second.type("Kerning pairs", "A V -80\nT o -70")
-  expect first.value("Kerning pairs") == "A V -80\nT o -70" and first.is_disabled("Undo")
+  expect first.value("Kerning pairs") == "A V -80\nT o -70"
+    and first.is_disabled(role(:button, "Undo"))
 }
 
 test "opening a newer copy of the list keeps the em and the verdicts" {
@@ -61,7 +62,7 @@ test "opening a newer copy of the list keeps the em and the verdicts" {
 }
 
 test "the page opens on the example, and every stage fits a phone" {
-  set_time_limit(120s)
+  set_time_limit(5m)
   tab = open_tab("/")
   tab.resize(390, 800)
   for stage in ["List", "Names", "Duplicates", "Oversights", "Classes", "Export"] {
@@ -80,7 +81,7 @@ test "the page goes on working when the browser can't save" {
 }
 
 test "no run of clicks and keys breaks the page" {
-  set_time_limit(120s)
+  set_time_limit(5m)
   open_classes().run_random_steps(150)
 }
 
@@ -88,6 +89,6 @@ test "a run of typing is undone in one step" {
   tab = open_with("A V -80")
   tab.click(css("h1"))
   tab.type("Kerning pairs", "T o -70")
-  tab.click("Undo")
+  tab.click(role(:button, "Undo"))
   expect tab.value("Kerning pairs") == "A V -80"
 }

@@ -13,7 +13,8 @@ test "at zero tolerance the page lists the classes, their adjustments and the ex
     "Every pair comes back exactly.",
   ]
   expect figures(tab)[4] == "7 rules"
-  expect tab.texts(css("[data-side=left] dt, [data-side=left] dd span")) == ["@L_A", "A", "Á"]
+  expect tab.texts(css("[data-side=left] code, [data-side=left] .inventory span"))
+    == ["@L_A", "A", "Á"]
   expect tab.is_visible("No two letters behave alike on this side.")
 
   tab.click("Adjustments")
@@ -35,7 +36,7 @@ test "the slider trades small differences for fewer rules" {
     "2 classes, 4 adjustments and 1 exception",
     "4 pairs move, by at most 3 units.",
   ]
-  expect tab.attribute(css(".rule-counts .chosen"), "title") == "± 3: 5 rules"
+  expect tab.attribute(css(".rule-counts .chosen"), "data-tip") == "± 3: 5 rules"
   expect tab.attribute(css(".rule-counts .chosen"), "style") == "height: 71%;"
   tab.click("Moved pairs")
   expect rows(tab).sorted()

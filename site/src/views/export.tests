@@ -1,4 +1,4 @@
-import test_tabs { BrowserTab, css }
+import test_tabs { BrowserTab, css, role }
 import ../helpers { go_to, open_classes, open_with, small_font }
 
 with test_tabs
@@ -38,8 +38,8 @@ test "the feature file follows the tolerance and the verdicts" {
     """
   expect tab.count(css(".loose-ends")) == 0
 
-  tab.click("Undo")
-  tab.click("Undo")
+  tab.click(role(:button, "Undo"))
+  tab.click(role(:button, "Undo"))
   go_to(tab, "Export")
   expect download(tab, "pairs.txt").contains("Aacute W -74\nAacute Y -120\n")
 }
@@ -58,7 +58,7 @@ test "a change that's undone leaves the export at once, before the letters are r
   go_to(tab, "Export")
   tab.click("pairs.txt")
   expect tab.has_text(css(".export"), "Aacute Y -100")
-  tab.click("Undo")
+  tab.click(role(:button, "Undo"))
   expect tab.is_disabled("Download pairs.txt")
   expect tab.has_text(css(".export"), "Aacute Y -120")
 }

@@ -67,26 +67,31 @@ view LetterChoice(title: Str, name: Text, names: [Text], on.choose: Text) {
   var typed: Text? = none
   live options = matching(names, @typed else "")
 
-  <combobox.Combobox
-    aria-label={title}
-    text={@typed else name}
-    options={@options}
-    mode={:auto_highlight}
-    on.input={@typed = value}
-    on.pick={
-      @typed = none
-      on.choose(value)
-    }
-    on.blur={@typed = none}
-  >
-    view row(option) { "{label(option)}\u{2003}" <small class="muted">{option}</small> }
-  </combobox.Combobox>
+  <div>
+    <combobox.Combobox
+      aria-label={title}
+      text={@typed else name}
+      options={@options}
+      mode={:auto_highlight}
+      on.input={@typed = value}
+      on.pick={
+        @typed = none
+        on.choose(value)
+      }
+      on.blur={@typed = none}
+    >
+      view row(option) {
+        "{label(option)}\u{2003}" <small class="muted">{option}</small>
+      }
+    </combobox.Combobox>
+  </div>
 }
 
 // The very letter that was typed comes first, and then the names that have it in them.
 fn matching(names: [Text], typed: Str) -> List<Text> {
   exact = pipeline.alphabet.name_of(typed)
-  var found = names.filter(name => name == exact) + names.filter(name => name != exact and text_search.contains(name, typed))
+  var found = names.filter(name => name == exact)
+    + names.filter(name => name != exact and text_search.contains(name, typed))
   found.truncate(max_options)
   found
 }

@@ -42,22 +42,42 @@ pub view Listings() {
   </section>
 }
 
+data ClassRow { name: Text, letters: List<Text>, size: Int }
+ClassRow is fields.Fields
+
 view ClassList(side: Side) {
-  live classes = outcome.kerning.classes(side).list()
+  live rows = outcome.kerning.classes(side).list().map(class => ClassRow {
+    name: party_name(side, :class(class.name)),
+    letters: class.letters,
+    size: class.letters.size,
+  })
+
+  live columns = [
+    data_table.column("name", "Class", width: 140),
+    data_table.column("members", "Letters", cell_class: "wrap", has_data: false),
+    data_table.column("size", "Size", width: 64),
+  ]
+  live table = data_table.table(@rows, row => row.name, @columns, is_paged: false)
 
   <section class="stack class-list" data-side={side}>
     <h3>"On the {side.name} of a pair"</h3>
-    if @classes.is_empty() {
-      <p class="muted">"No two letters behave alike on this side."</p>
-    }
-    <dl>
-      for class in @classes {
-        <dt><code>{party_name(side, :class(class.name))}</code></dt>
-        <dd class="inventory">
-          for letter in class.letters { <span title={letter}>{label(letter)}</span> }
-        </dd>
+    <data_table.Table
+      table={@table}
+      label="Classes on the {side.name}"
+      empty="No two letters behave alike on this side."
+      cards={false}
+      style.max-height="50rem"
+    >
+      view cell(row, field) {
+        match field {
+          "name" => <code>{row.name}</code>
+          "members" => <span class="inventory">
+            for letter in row.letters { <span data-tip={letter}>{label(letter)}</span> }
+          </span>
+          else => "{@table.cell_text(row, field)}"
+        }
       }
-    </dl>
+    </data_table.Table>
   </section>
 }
 

@@ -73,7 +73,9 @@ view Inventory() {
     <h3>"Your letters"</h3>
     <p class="inventory">
       for name in @names[..min(@names.size, max_letters_shown)] {
-        <span title={name} class.accented={pipeline.alphabet.is_accented(name)}>{label(name)}</span>
+        <span data-tip={name} class.accented={pipeline.alphabet.is_accented(name)}>
+          {label(name)}
+        </span>
       }
     </p>
     if @names.size > max_letters_shown {

@@ -30,7 +30,7 @@ pub view OversightCard(oversight: Oversight) {
   title = "{label(subject.letter)} on the {subject.side.name}"
 
   <article class="card oversight" data-standing={@standing}>
-    <div class="specimen subject" title={subject.letter}><Glyph name={subject.letter}/></div>
+    <div class="specimen subject" data-tip={subject.letter}><Glyph name={subject.letter}/></div>
     <hgroup>
       <div class="row">
         <h3>{title}</h3>

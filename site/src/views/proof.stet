@@ -20,6 +20,9 @@ pub view Proof() {
       <ProofLine title="Your list" pairs={pipeline.settled}/>
       <ProofLine title="Result" pairs={outcome.condensed.expanded}/>
     </div>
+    <p class="muted">
+      "Numbers in red differ from your list. A slip stays in the result until you accept its fix."
+    </p>
   </section>
 }
 

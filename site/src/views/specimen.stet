@@ -23,7 +23,7 @@ pub view Glyph(name: Str, after: Units = 0) {
 }
 
 pub view Specimen(pair: Pair, value: Units) {
-  <span class="specimen" title="{pair.left} {pair.right}">
+  <span class="specimen" data-tip="{pair.left} {pair.right}">
     <Glyph name={pair.left}/>
     <Glyph name={pair.right} after={value}/>
   </span>

@@ -60,7 +60,7 @@ view RuleCounts() {
       <span
         class.chosen={tolerance == outcome.tolerance}
         style.height="{100 * step.rule_count / most}%"
-        title="± {tolerance}: {step.rule_count.with_noun("rule", "rules")}"
+        data-tip="± {tolerance}: {step.rule_count.with_noun("rule", "rules")}"
       ></span>
     }
   </div>
