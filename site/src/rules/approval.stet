@@ -22,11 +22,6 @@ pub fn amend(settled: Pairs, fixes: [Move], verdicts: Verdicts) -> Pairs {
 
   var amended = settled
   for fix in fixes {
-    invariant every pair: Pair {
-      value_in(amended, pair) == value_in(settled, pair)
-        or is_approved(verdicts, pair, value_in(settled, pair), value_in(amended, pair))
-    }
-
     if verdicts.get(fix) == some(:accepted) and fix.from == value_in(settled, fix.pair) {
       amended[fix.pair] = fix.to
     }

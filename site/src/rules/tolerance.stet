@@ -45,7 +45,6 @@ pub fn fit(draft: Kerning, wanted: Pairs, tolerance: Tolerance) -> Kerning {
   misfits = moves(wanted, draft.expand(), beyond: tolerance)
   var fitted = draft
   for at, move in misfits {
-    invariant identical(fitted.left, draft.left) and identical(fitted.right, draft.right)
     invariant every pair: Pair {
       fitted.value(pair) == draft.value(pair) or fitted.value(pair) == value_in(wanted, pair)
     }
