@@ -30,7 +30,11 @@ pub fn base_of(name: Str) -> Text? {
   is_accented = chars.size > 1
     and unicode.is_letter(chars[0])
     and chars[1..].all(c => unicode.mark_category(c) is not none)
-  if is_accented { name_of_text("{chars[0]}") + suffix } else { none }
+  if not is_accented { return none }
+
+  // Without its acute, ǿ is still ø.
+  bare = "{chars[0]}"
+  name_of_text(base_by_text.get(bare) else bare) + suffix
 }
 
 // Splits a.sc into a and .sc.

@@ -32,6 +32,7 @@ expect standard_name("uniD800") == "uniD800" and text_of("uniD800") is none
 expect ["", "12", "@A", "a<b", "ÁV"].all(spelling => standard_name(spelling) is none)
 
 expect base_of("Aogonek") == "A" and base_of("aacute.sc") == "a.sc" and base_of("Lslash") == "L"
+expect base_of("uni01FF") == "o"
 expect base_of("uni0451") == "uni0435"
 expect ["A", "AE", "f_i", "uni2260", "uniAC00"].all(name => base_of(name) is none)
 
