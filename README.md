@@ -9,7 +9,7 @@ A web page for type designers. It condenses thousands of kerning pairs into clas
 
 ## Using it
 
-It opens on a made-up example. Press **Paste your own list**, and go through the stages. Any change can be undone.
+It opens on a made-up example. Press **Paste your own list**, and go through the stages. Undo takes back the last hundred changes, until the page is reloaded.
 
 1. **List.** Paste or open pairs such as `A V -80`, `ÁV -80`, `Aacute,V,-80`, `KPX A V -80` or `pos A V -80;`. You can also set the units per em, and choose a font file to see the pairs in.
 2. **Names.** `Á`, `Aacute` and `uni00C1` become one letter, unless you keep two glyph names apart.

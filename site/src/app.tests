@@ -78,6 +78,7 @@ test "the page goes on working when the browser can't save" {
   tab.set_storage_full(true)
   paste_over(tab, "A V -80\nT o -70")
   expect figures(tab)[0] == "2 lines read"
+  expect tab.has_text(role(:alert), "Your changes couldn't be saved on this device.")
 }
 
 test "no run of clicks and keys breaks the page" {

@@ -3,6 +3,7 @@ import text_search
 import widgets/combobox
 import ../outcome
 import ../pipeline
+import ../rules/approval { Verdict }
 import ../rules/oversights { Oversight }
 import ../rules/pairs { Pair, Side, value_in }
 import ../rules/review
@@ -32,31 +33,27 @@ pub view Inspector(pair: Pair, lefts: [Text], rights: [Text], on.choose: Pair) {
     </div>
     <Facts pair={pair}/>
     if open_oversight(pair) is some(oversight) {
-      <div class="stack suggestion">
-        <p><b>"{oversight.subject.suspicion.label}. "</b>{explanation(oversight)}</p>
-        <div class="row">
-          <button
-            class="small"
-            on.click={
-              on.choose(pair)
-              session.change((edit it) => review.decide(edit it.verdicts, oversight, :accepted))
-            }
-          >
-            "Fix {oversight.fixes.size.with_noun("pair", "pairs")}"
-          </button>
-          <button
-            class="small ghost"
-            on.click={
-              on.choose(pair)
-              session.change((edit it) => review.decide(edit it.verdicts, oversight, :rejected))
-            }
-          >
-            "Leave as is"
-          </button>
-        </div>
-      </div>
+      // The pair is held, so that the next oversight doesn't slide under a second click.
+      <Suggestion oversight={oversight} on.decide={on.choose(pair)}/>
     }
   </section>
+}
+
+view Suggestion(oversight: Oversight, on.decide) {
+  fn decide(verdict: Verdict) {
+    on.decide()
+    session.change((edit it) => review.decide(edit it.verdicts, oversight, verdict))
+  }
+
+  <div class="stack suggestion">
+    <p><b>"{oversight.subject.suspicion.label}. "</b>{explanation(oversight)}</p>
+    <div class="row">
+      <button class="small" on.click={decide(:accepted)}>
+        "Fix {oversight.fixes.size.with_noun("pair", "pairs")}"
+      </button>
+      <button class="small ghost" on.click={decide(:rejected)}>"Leave as is"</button>
+    </div>
+  </div>
 }
 
 fn open_oversight(pair: Pair) -> Oversight? {
