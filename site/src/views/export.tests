@@ -62,3 +62,10 @@ test "a change that's undone leaves the export at once, before the letters are r
   expect tab.is_disabled("Download pairs.txt")
   expect tab.has_text(css(".export"), "Aacute Y -120")
 }
+
+test "Tcommaaccent and uni021A each keep their pairs" {
+  list = "A T -159\nA Tcommaaccent -159\nA uni021A -159\n"
+  tab = open_with(list)
+  go_to(tab, "Export")
+  expect download(tab, "pairs.txt") == list
+}
