@@ -12,7 +12,7 @@ A web page for type designers. It condenses thousands of kerning pairs into clas
 It opens on a made-up example. Press **Paste your own list**, and go through the stages. Undo takes back the last hundred changes, until the page is reloaded.
 
 1. **List.** Paste or open pairs such as `A V -80`, `ÁV -80`, `Aacute,V,-80`, `KPX A V -80` or `pos A V -80;`. You can also set the units per em, and choose a font file to see the pairs in.
-2. **Names.** `Á`, `Aacute` and `uni00C1` become one letter, unless you keep two glyph names apart.
+2. **Names.** `Á`, `Aacute` and `uni00C1` become one letter, unless you keep two glyph names apart. `Tcommaaccent` and `uni021A` start apart, unless you join them.
 3. **Duplicates.** The last, the first or the most common value wins, or the one that you click.
 4. **Oversights.** Each accented letter is compared with its plain one. Accept or reject a suggestion whole, or pair by pair.
 5. **Classes.** Slide the tolerance, and see the result on a map, in a line of proof text and in tables.
@@ -35,15 +35,17 @@ These are proved, for every input on which the code returns:
 These are only tested:
 
 - Reading the list, unifying names, which duplicate wins, and finding oversights.
+- That a list with both `Tcommaaccent` and `uni021A` gets each one's pairs back in every export, at zero tolerance with no fix accepted and nothing joined.
 - That an accepted fix is applied, and that the buttons record the verdicts that they say.
 - That the classes are sensible and the rules few. They aren't always the fewest possible.
-- The exported text. The tests read feature files back with a small reader of their own, and compare the plists with an example. No real font compiler has been run on either.
+- The exported text. The tests read each format back with a small reader of their own. No real font compiler has been run on any.
 - All that the page shows, saves and undoes. Loading a real font for the previews was only tried by hand.
 
 ## What was decided, where the brief is silent
 
 - A line that can't be read is listed and left out, and never guessed at. That includes fractions and class rules. A `#` starts a comment.
 - A letter takes the glyph name that the list uses most, since that's likely the font's. One that's only ever typed gets its usual name, or `uniXXXX`.
+- Fonts disagree about what `Tcommaaccent` means, so this rule is a guess. In a list that has both it and `uni021A`, they start as two letters, each exported under its own name and compared with T. `Ț`, `U+021A` and the letter's other spellings then go with `uni021A`. Joined, they take the name that's used most. The same goes, separately, for `tcommaaccent` and `uni021B`. A list with only one of the two is unified as usual, and so are alternates such as `uni021A.sc`.
 - The most specific rule wins, as in a UFO. An exception can be for one pair, or for one letter against a class. A letter that's like no other has no class.
 - The tolerance runs from 0 to 40 units. It may give a small adjustment to a pair that had none, and the page says how many. It also applies to accepted values.
 - A verdict is on an exact change, and lapses if either value changes. A list that keeps under half of the old lines counts as another font's, and starts with no verdicts.

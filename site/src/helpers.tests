@@ -1,5 +1,7 @@
 // What the page tests share.
 import test_tabs { BrowserTab, css, open_tab, wait }
+import ./rules/compiler { compiled, compiled_flat, compiled_ufo }
+import ./rules/tolerance { moves }
 
 // Opens the page, and pastes a list in place of the example.
 pub fn open_with(list: Str) -> BrowserTab {
@@ -49,4 +51,22 @@ pub fn open_classes() -> BrowserTab {
 pub fn rows(tab: BrowserTab) -> List<Text> {
   cells = tab.texts(css("tbody td:not(:first-child)"))
   cells.chunks(tab.count(css("thead th")) - 1).list().map(row => row.join(" "))
+}
+
+pub fn download(tab: BrowserTab, name: Str) -> Text {
+  tab.click(name)
+  tab.click("Download {name}")
+  file = tab.downloads().last() else panic("nothing was downloaded")
+  expect file.name == name
+  file.text()
+}
+
+// Expects each export to expand to just these pairs, in any order.
+pub fn expect_exports(tab: BrowserTab, list: Str) {
+  go_to(tab, "Export")
+  wanted = compiled_flat(list)
+  expect moves(wanted, compiled_flat(download(tab, "pairs.txt"))) == []
+  expect moves(wanted, compiled(download(tab, "kern.fea"))) == []
+  expect moves(wanted, compiled_ufo(download(tab, "groups.plist"), download(tab, "kerning.plist")))
+    == []
 }

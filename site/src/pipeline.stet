@@ -10,13 +10,14 @@ import ./session
 // Each setting is taken out by itself, so that a change to one only repeats the stages after it.
 live list = session.project.list
 live kept_apart = session.project.kept_apart
+live joined = session.project.joined
 live policy = session.project.policy
 live choices = session.project.choices
 live coverage = session.project.coverage
 pub live verdicts = session.project.verdicts
 
 pub live reading = read_list(@list)
-pub live naming = unify(@reading.entries, @kept_apart)
+pub live naming = unify(@reading.entries, @kept_apart, @joined)
 pub live alphabet = Alphabet.of(@naming.names + @coverage.unlisted(@naming.names))
 pub live conflicts = duplicates.conflicts(@naming.entries)
 pub live settled = duplicates.settle(@naming.entries, @policy, @choices)

@@ -156,7 +156,7 @@ fn name_of(letter: Char) -> Text {
 
 // The spreadsheet had some letters typed out, and some by their codes.
 fn respelled(letter: Char, at: Int) -> Text {
-  if not "ĄČĎŁŘȚąčě".contains("{letter}") { return name_of(letter) }
+  if not "ĄČĎŁŘąčě".contains("{letter}") { return name_of(letter) }
   match at % 5 {
     0 => "{letter}"
     1 => "uni{Int(letter).hex(4).upper_ascii()}"

@@ -12,7 +12,7 @@ import ./tolerance { moves }
 import ./writing { write }
 
 fn example() -> (Pairs, Alphabet) {
-  naming = unify(read_list(list).entries, Set())
+  naming = unify(read_list(list).entries, Set(), Set())
   (settle(naming.entries, :latest, Pairs()), Alphabet.of(naming.names))
 }
 

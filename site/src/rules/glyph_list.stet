@@ -1,5 +1,6 @@
 // The usual names of glyphs, after the Adobe Glyph List. Most accented letters aren't here, since
 // their names are made of a letter's and an accent's.
+import json { Json }
 
 const named = """
   ! exclam  " quotedbl  # numbersign  $ dollar  % percent  & ampersand  ' quotesingle
@@ -27,6 +28,14 @@ pub const name_by_text = Map.of_pairs(couples(named) + [(" ", "space")])
 
 pub const text_by_name =
   Map.of(couples(named) + couples(also_named) + [(" ", "space")], ((text, name)) => (name, text))
+
+// Fonts disagree about whether these are two names for one glyph, or are two glyphs.
+pub table Twins | named: Str     | coded: Str {
+  capital       | "Tcommaaccent" | "uni021A"
+  lowercase     | "tcommaaccent" | "uni021B"
+}
+
+pub Twins is Json
 
 // Letters that Unicode doesn't split into a plain letter and a mark, though a designer would.
 pub const base_by_text =

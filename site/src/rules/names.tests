@@ -1,10 +1,12 @@
 import ./alphabet { Alphabet }
 import ./reading { read_list }
 
-fn naming(list: Str, apart: [Text] = []) -> Naming { unify(read_list(list).entries, Set.of(apart)) }
+fn naming(list: Str, apart: [Text] = [], joined: [Twins] = []) -> Naming {
+  unify(read_list(list).entries, Set.of(apart), Set.of(joined))
+}
 
-fn lefts(list: Str, apart: [Text] = []) -> List<Text> {
-  naming(list, apart: apart).entries.map(entry => entry.pair.left)
+fn lefts(list: Str, apart: [Text] = [], joined: [Twins] = []) -> List<Text> {
+  naming(list, apart: apart, joined: joined).entries.map(entry => entry.pair.left)
 }
 
 test "a letter takes the glyph name that's used most" {
@@ -23,6 +25,28 @@ test "a glyph name can be kept apart, and a character can't" {
     Variant { spelling: "uni015E", name: "Scedilla", uses: 1, own_name: "uni015E", is_apart: true },
     Variant { spelling: "Ş", name: "Scedilla", uses: 1, own_name: none, is_apart: false },
   ]
+}
+
+test "where both twins are listed, the letter's other spellings go with its code" {
+  other = each("Ț", "T\u{326}", "U+021A", "u021A", "uni021a")
+  expect lefts("/Tcommaaccent V 1\n/Tcommaaccent W 1\nuni021A V 2\n{other} Y 3")
+    == ["Tcommaaccent", "Tcommaaccent", "uni021A", "uni021A"]
+}
+
+test "one twin alone, and an alternate of either, is unified like any other name" {
+  expect lefts("Tcommaaccent V 1\nȚ V 1\nU+021A V 1\nuni021B V 1\nț V 1")
+    == ["Tcommaaccent", "Tcommaaccent", "Tcommaaccent", "uni021B", "uni021B"]
+  expect lefts("Tcommaaccent.alt V 1\nuni021A.alt V 2") == ["Tcommaaccent.alt", "Tcommaaccent.alt"]
+}
+
+test "joined twins take the name that's used most, and the other case stays apart" {
+  list = "Tcommaaccent V 1\nTcommaaccent W 1\nuni021A V 2\nȚ Y 3\ntcommaaccent V 4\nuni021B V 5\nuni021B W 6"
+  expect lefts(list, joined: [:capital]) == [
+    "Tcommaaccent", "Tcommaaccent", "Tcommaaccent", "Tcommaaccent", "tcommaaccent", "uni021B",
+    "uni021B",
+  ]
+  expect lefts(list, joined: [:lowercase])
+    == ["Tcommaaccent", "Tcommaaccent", "uni021A", "uni021A", "uni021B", "uni021B", "uni021B"]
 }
 
 test "an accented letter is built on its base, under the name that the list gives that" {

@@ -3,6 +3,7 @@ import json { Json }
 import ./approval { Verdicts }
 import ./coverage { Coverage }
 import ./duplicates { Policy }
+import ./glyph_list { Twins }
 import ./pairs { Pairs }
 import ./tolerance { Tolerance }
 
@@ -14,6 +15,7 @@ pub data Project {
   // While the list is empty, this is what it had, so that cutting it and pasting it loses nothing.
   emptied_list: Text = "",
   kept_apart: Set<Text> = Set(),
+  joined: Set<Twins> = Set(),
   policy: Policy = :latest,
   choices: Pairs = Map(),
   coverage: Coverage = :listed,

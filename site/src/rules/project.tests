@@ -6,6 +6,7 @@ fn decided() -> Project {
   project.verdicts[Move { pair: Pair { left: "Aacute", right: "V" }, from: 0, to: -80 }] = :accepted
   project.choices[Pair { left: "T", right: "o" }] = -70
   project.kept_apart.add("uni00C1")
+  project.joined.add(:capital)
   project
 }
 

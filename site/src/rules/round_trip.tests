@@ -14,7 +14,7 @@ import ./writing { write }
 
 // The pairs that a font would get from each export, at zero tolerance.
 fn rebuilt(list: Str) -> List<Pairs> {
-  naming = unify(read_list(list).entries, Set())
+  naming = unify(read_list(list).entries, Set(), Set())
   (pairs, alphabet) = (settle(naming.entries, :latest, Pairs()), Alphabet.of(naming.names))
   grid = Grid(pairs, alphabet)
   condensed = condense(pairs, [], Verdicts(), climb(grid)[0].draft(grid), 0)

@@ -1,15 +1,7 @@
-import test_tabs { BrowserTab, css, role }
-import ../helpers { go_to, open_classes, open_with, small_font }
+import test_tabs { css, role }
+import ../helpers { download, go_to, open_classes, open_with, small_font }
 
 with test_tabs
-
-fn download(tab: BrowserTab, name: Str) -> Text {
-  tab.click(name)
-  tab.click("Download {name}")
-  file = tab.downloads().last() else panic("nothing was downloaded")
-  expect file.name == name
-  file.text()
-}
 
 test "at zero tolerance the flat export is the list itself" {
   tab = open_classes()
@@ -61,11 +53,4 @@ test "a change that's undone leaves the export at once, before the letters are r
   tab.click(role(:button, "Undo"))
   expect tab.is_disabled("Download pairs.txt")
   expect tab.has_text(css(".export"), "Aacute Y -120")
-}
-
-test "Tcommaaccent and uni021A each keep their pairs" {
-  list = "A T -159\nA Tcommaaccent -159\nA uni021A -159\n"
-  tab = open_with(list)
-  go_to(tab, "Export")
-  expect download(tab, "pairs.txt") == list
 }

@@ -1,6 +1,7 @@
 // The second stage, which shows the spellings that were taken to mean the same letter.
 import extra/data_table
 import ../pipeline
+import ../rules/glyph_list { Twins }
 import ../rules/spelling
 import ../session
 import ./specimen { Glyph, label }
@@ -16,10 +17,25 @@ pub view NamesStage() {
           "Each letter takes the glyph name that your list uses most. If two names are different glyphs in your font, keep them apart."
         </p>
       </hgroup>
+      <TwinNotes/>
       <Variants/>
     </section>
     <aside class="stack"><Inventory/></aside>
   </div>
+}
+
+view TwinNotes() {
+  for twins in Twins.all {
+    variant = pipeline.naming.variants.first_where(it => it.twins == twins) else continue
+    <p class="alert twins">
+      "Your list has both {twins.named} and {twins.coded}, which some fonts have as two glyphs. "
+      if variant.is_apart {
+        "They're kept apart. If they're one glyph in yours, untick either to join them."
+      } else {
+        "You've joined them, so only {variant.name} is exported."
+      }
+    </p>
+  }
 }
 
 view Variants() {
@@ -48,7 +64,7 @@ view Variants() {
             type="checkbox"
             aria-label="Keep {variant.spelling} apart"
             checked={variant.is_apart}
-            on.change={keep_apart(name, checked)}
+            on.change={keep_apart(name, variant.twins, checked)}
           />
         }
         else => "{@table.cell_text(variant, field)}"
@@ -57,11 +73,10 @@ view Variants() {
   </data_table.DataTable>
 }
 
-fn keep_apart(name: Str, is_apart: Bool) {
-  session.change((edit it) => if is_apart {
-    it.kept_apart.add(name)
-  } else {
-    it.kept_apart.swap_remove(name)
+fn keep_apart(name: Str, twins: Twins?, is_apart: Bool) {
+  session.change((edit it) => match twins {
+    some(both) => if is_apart { it.joined.swap_remove(both) } else { it.joined.add(both) }
+    none => if is_apart { it.kept_apart.add(name) } else { it.kept_apart.swap_remove(name) }
   })
 }
 
