@@ -45,7 +45,7 @@ These are only tested:
 
 - A line that can't be read is listed and left out, and never guessed at. That includes fractions and class rules. A `#` starts a comment.
 - A letter takes the glyph name that the list uses most, since that's likely the font's. One that's only ever typed gets its usual name, or `uniXXXX`.
-- Fonts disagree about what `Tcommaaccent` means, so this rule is a guess. In a list that has both it and `uni021A`, they start as two letters, each exported under its own name and compared with T. `Ț`, `U+021A` and the letter's other spellings then go with `uni021A`. Joined, they take the name that's used most. The same goes, separately, for `tcommaaccent` and `uni021B`. A list with only one of the two is unified as usual, and so are alternates such as `uni021A.sc`.
+- Fonts disagree about what `Tcommaaccent` means, so this rule is a guess. In a list that has both it and `uni021A`, they start as two letters, each exported under its own name and compared with T. `Ț`, `U+021A` and the letter's other spellings then go with `uni021A`, and the page calls the other by its name. Joined, they take the name that's used most. The same goes, separately, for `tcommaaccent` and `uni021B`. A list with only one of the two is unified as usual, and so are alternates such as `uni021A.sc`.
 - The most specific rule wins, as in a UFO. An exception can be for one pair, or for one letter against a class. A letter that's like no other has no class.
 - The tolerance runs from 0 to 40 units. It may give a small adjustment to a pair that had none, and the page says how many. It also applies to accepted values.
 - A verdict is on an exact change, and lapses if either value changes. A list that keeps under half of the old lines counts as another font's, and starts with no verdicts.

@@ -1,5 +1,6 @@
 // What's known of each letter in the list, under the name that it ended up with.
 import unicode
+import ./glyph_list { Twins }
 import ./pairs { Pair }
 import ./spelling
 
@@ -13,7 +14,7 @@ pub data Letter {
 // The letters are in the order that they're shown in.
 pub data Alphabet { letters: Map<Text, Letter>, name_by_standard: Map<Text, Text> }
 
-// If two of the names mean the same letter, accents are taken to be built on the first.
+// If two of the names mean the same letter, typing it gives the first, and accents are built on that.
 pub fn Alphabet.of(names: [Text]) -> Alphabet {
   var name_by_standard = Map<Text, Text>()
   for name in names {
@@ -45,6 +46,8 @@ pub fn Alphabet.plain(self, name: Str) -> Str {
 
 // The name that this list has for a letter, however it's spelled.
 pub fn Alphabet.name_of(self, written: Str) -> Text {
+  if @letters.has(written) { return written }
+
   standard = spelling.standard_name(written) else written
   @name_by_standard.get(standard) else standard
 }
@@ -53,6 +56,9 @@ pub fn Alphabet.is_accented(self, name: Str) -> Bool { @plain(name) != name }
 
 // The shortest way to show a letter: Á for Aacute, á.sc for aacute.sc, and f_i for f_i.
 pub fn Alphabet.label(self, name: Str) -> Text {
+  // Beside its twin, which is shown as Ț, Tcommaaccent is told apart by its name.
+  if Twins.all.any(it => it.named == name and @letters.has(it.coded)) { return name }
+
   text = @letters.get(name)?.text else return name
   if text.chars.list().all(is_visible) { text + spelling.split_suffix(name).1 } else { name }
 }

@@ -61,3 +61,10 @@ test "letters are shown as they're typed, in a type designer's order" {
   expect alphabet.names().map(name => alphabet.label(name)).join(" ")
     == "L Ł M a à b 1 space , f_i a.sc"
 }
+
+test "typing Ț gives uni021A, and its twin is shown and found by its name" {
+  alphabet = Alphabet.of(naming("Tcommaaccent T 1\nuni021A tcommaaccent 1").names)
+  expect ["Ț", "U+021A", "uni021A", "Tcommaaccent", "ț"].map(it => alphabet.name_of(it))
+    == ["uni021A", "uni021A", "uni021A", "Tcommaaccent", "tcommaaccent"]
+  expect alphabet.names().map(name => alphabet.label(name)) == ["T", "Tcommaaccent", "Ț", "ț"]
+}

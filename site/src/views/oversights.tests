@@ -1,5 +1,5 @@
 import test_tabs { BrowserTab, css }
-import ../helpers { figures, go_to, open_with, paste_over }
+import ../helpers { expect_exports, figures, go_to, open_with, paste_over }
 
 with test_tabs
 
@@ -95,4 +95,12 @@ test "a long list of oversights is shown a part at a time" {
   expect tab.count(css(".oversight")) == 30
   tab.click("Show more (18 left)")
   expect tab.count(css(".oversight")) == 48
+}
+
+test "each twin is compared with T, on a card that says which it is" {
+  tab = open_with("A T -159\nA Tcommaaccent -100\nA uni021A -150")
+  go_to(tab, "Oversights")
+  expect tab.texts(css(".oversight h3")) == ["Tcommaaccent on the right", "Ț on the right"]
+  tab.click("Change A Ț from −150 to −159")
+  expect_exports(tab, "A T -159\nA Tcommaaccent -100\nA uni021A -159")
 }
