@@ -104,3 +104,12 @@ test "each twin is compared with T, on a card that says which it is" {
   tab.click("Change A Ț from −150 to −159")
   expect_exports(tab, "A T -159\nA Tcommaaccent -100\nA uni021A -159")
 }
+
+test "a slip in the plain pair is suggested there, and isn't spread to the good pairs" {
+  tab = open_with("A W -700\nÁ W -70\nÀ W -70\nÄ W -70")
+  go_to(tab, "Oversights")
+  expect tab.texts(css(".fix b")) == ["→ −70"]
+  expect tab.is_disabled("No likely ones are left")
+  tab.click("Change A W from −700 to −70")
+  expect_exports(tab, "A W -70\nAacute W -70\nAgrave W -70\nAdieresis W -70")
+}
