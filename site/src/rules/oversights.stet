@@ -11,7 +11,31 @@ pub data Subject { letter: Text, side: Side, suspicion: Suspicion }
 // No pair is in two oversights, so each can be decided by itself.
 pub data Oversight { key subject: Subject, fixes: List<Move> }
 
+// How many of a family's listed pairs have this value. A family is a plain pair, and those that
+// differ from it only by accents.
+spec fn support(pairs: Pairs, alphabet: Alphabet, plain: Pair, value: Int) -> Int {
+  pairs.keys().count(pair => plain_pair(alphabet, pair) == plain and value_in(pairs, pair) == value)
+}
+
+// A value that's a minus sign or a zero away from the plain pair's is listed at least as often.
+spec fn is_in_doubt(pairs: Pairs, alphabet: Alphabet, plain: Pair) -> Bool {
+  usual = value_in(pairs, plain)
+  any rival: Units {
+    rival != usual
+      and (rival == -usual or rival == 10 * usual or 10 * rival == usual)
+      and support(pairs, alphabet, plain, rival) >= support(pairs, alphabet, plain, usual)
+  }
+}
+
 pub fn find(pairs: Pairs, alphabet: Alphabet) -> List<Oversight> {
+  // Where the plain pair may be the slip, no change to its family is offered as likely.
+  claim every oversight in result {
+    every fix in oversight.fixes {
+      not (oversight.subject.suspicion.is_likely
+        and is_in_doubt(pairs, alphabet, plain_pair(alphabet, fix.pair)))
+    }
+  }
+
   kerned = Set.of(pairs.keys().flat_map(pair => Side.all.map(side => (side, Text(pair.on(side))))))
   survey = Survey { pairs, alphabet, kerned }
   var found = Map<Subject, List<Move>>()

@@ -1,4 +1,6 @@
+import ./approval { Verdicts, amend }
 import ./helpers { Stroke, alphabet_of, painted, pairs_of }
+import ./review { accept_likely }
 
 fn found(rows: [Str]) -> List<Text> {
   pairs = pairs_of(rows)
@@ -82,5 +84,60 @@ test "each fix changes a pair that has an accent, and no pair has two" (strokes:
       expect fix.from == value_in(pairs, fix.pair) and fix.to != fix.from
       expect seen.add(fix.pair)
     }
+  }
+}
+
+// Each name starts with its plain letter's, and most of the values are slips for each other.
+const lefts: List<Text> = ["T", "Tcaron", "Tcedilla", "L", "Lcaron"]
+const rights: List<Text> = ["a", "adieresis", "aogonek", "W"]
+const values: List<Units> = [-700, -70, 70, -7, 700, -40, 0]
+data Cell { left: u8, right: u8, value: u8 }
+
+fn family_of(pair: Pair) -> Pair { Pair { left: pair.left[..1], right: pair.right[..1] } }
+
+fn votes(pairs: Pairs, plain: Pair, value: Int) -> Int {
+  pairs.count((pair, listed) => family_of(pair) == plain and listed == value)
+}
+
+// The first of the rivals with most pairs, which are tried from the one nearest zero.
+fn best_rival(pairs: Pairs, plain: Pair) -> Int? {
+  usual = value_in(pairs, plain)
+  if usual == 0 { return none }
+
+  var best = if usual % 10 == 0 { usual / 10 } else { -usual }
+  for rival in [-usual, 10 * usual] {
+    if votes(pairs, plain, rival) > votes(pairs, plain, best) { best = rival }
+  }
+
+  best
+}
+
+test "a family follows its plain pair unless a rival outnumbers it, and a doubt is left to the designer" (
+  cells: List<Cell>,
+) {
+  var pairs = pairs_of(["T L: a W -70"])
+  for cell in cells {
+    pair = Pair { left: lefts[cell.left % lefts.size], right: rights[cell.right % rights.size] }
+    pairs[pair] = values[cell.value % values.size]
+  }
+
+  oversights = find(pairs, alphabet_of(pairs))
+  fixes = oversights.flat_map(it => it.fixes)
+  var verdicts = Verdicts()
+  accept_likely(edit verdicts, oversights)
+  (after_likely, after_all) =
+    (amend(pairs, fixes, verdicts), amend(pairs, fixes, Map.of(fixes, fix => (fix, :accepted))))
+
+  for pair, _ in after_all {
+    plain = family_of(pair)
+    var wanted: Int = value_in(pairs, plain)
+    if best_rival(pairs, plain) is some(rival) {
+      lead = votes(pairs, plain, rival) - votes(pairs, plain, wanted)
+      if lead >= 0 { expect value_in(after_likely, pair) == value_in(pairs, pair) }
+      if lead > 0 { wanted = rival }
+    }
+
+    // A pair with two accents may keep the room that one of them was given.
+    if pair.left == plain.left or pair.right == plain.right { expect after_all[pair] == wanted }
   }
 }

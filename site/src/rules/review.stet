@@ -41,6 +41,12 @@ pub fn accept_likely(edit verdicts: Verdicts, oversights: [Oversight]) {
   // What has been decided stays that way.
   claim every fix, verdict in old verdicts { verdicts.get(fix) == verdict }
 
+  // Nothing is decided but the fixes of likely oversights.
+  claim every fix, _ in verdicts {
+    (old verdicts).has(fix)
+      or any oversight in oversights { oversight.subject.suspicion.is_likely and oversight.fixes.has(fix) }
+  }
+
   likely = oversights.filter(it => it.subject.suspicion.is_likely).flat_map(it => it.fixes)
   for fix in likely {
     if not verdicts.has(fix) { verdicts[fix] = :accepted }
