@@ -14,7 +14,7 @@ It opens on a made-up example. Press **Paste your own list**, and go through the
 1. **List.** Paste or open pairs such as `A V -80`, `ÁV -80`, `Aacute,V,-80`, `KPX A V -80` or `pos A V -80;`. You can also set the units per em, and choose a font file to see the pairs in.
 2. **Names.** `Á`, `Aacute` and `uni00C1` become one letter, unless you keep two glyph names apart. `Tcommaaccent` and `uni021A` start apart, unless you join them.
 3. **Duplicates.** The last, the first or the most common value wins, or the one that you click.
-4. **Oversights.** Each accented letter is compared with its plain one. Accept or reject a suggestion whole, or pair by pair.
+4. **Oversights.** Each accented letter is compared with its plain one, unless the plain pair looks like the slip. Accept or reject a suggestion whole, or pair by pair.
 5. **Classes.** Slide the tolerance, and see the result on a map, in a line of proof text and in tables.
 6. **Export.** Take an OpenType feature file, a UFO's `groups.plist` and `kerning.plist`, or the flat pairs.
 
@@ -31,6 +31,7 @@ These are proved, for every input on which the code returns:
 - The list of moved pairs has every pair that moved, with its right values, and no other. (`moves`)
 - The count of rules over the slider never rises with the tolerance. (`climb`) That it equals the number of rules in the result is only tested.
 - Accepting all the likely oversights changes no verdict that was already given. (`accept_likely`)
+- **Accepting the likely oversights approves no change in a family whose plain value is matched or outnumbered by a rival.** (`find` and `accept_likely`) Which letters are accents of which, and the values that are suggested, are only tested.
 
 These are only tested:
 
@@ -50,6 +51,10 @@ These are only tested:
 - The tolerance runs from 0 to 40 units. It may give a small adjustment to a pair that had none, and the page says how many. It also applies to accepted values.
 - A verdict is on an exact change, and lapses if either value changes. A list that keeps under half of the old lines counts as another font's, and starts with no verdicts.
 - "Accept the likely ones" leaves out room that seems to have been left for an accent, a zero that's written out, a pair that only the accented letter has, and an unkerned letter such as Ľ whose mark sticks out. Those are judged by short lists of letters in suspicion.stet, and not from outlines.
+- Which pair has a typing slip is a guess, made by counting. A *family* is a plain pair and the pairs that differ from it only by accents. A *rival* is another value that matches the plain pair's except for a minus sign or a zero. The family's listed pairs are counted once duplicates are settled, the plain pair among them.
+  - If a rival has more pairs than the plain value, the family is compared with the rival, so the plain pair gets a suggestion too. Of several rivals, the one with most pairs is taken, and then the one nearest zero.
+  - If it has just as many, the family is still compared with the plain pair.
+  - In both cases, each of the family's cards says that the plain pair may be the slip, and "Accept the likely ones" leaves them all to you, even a missing pair. A change that you had already accepted stays accepted for as long as it's suggested.
 - A letter that the list never mentions is only suggested if you choose a character set.
 - Pairs are drawn from left to right.
 

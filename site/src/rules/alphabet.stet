@@ -14,7 +14,8 @@ pub data Letter {
 // The letters are in the order that they're shown in.
 pub data Alphabet { letters: Map<Text, Letter>, name_by_standard: Map<Text, Text> }
 
-// If two of the names mean the same letter, typing it gives the first, and accents are built on that.
+// If two of the names mean the same letter, typing it gives the first, and accents are built on
+// that.
 pub fn Alphabet.of(names: [Text]) -> Alphabet {
   var name_by_standard = Map<Text, Text>()
   for name in names {

@@ -2,7 +2,7 @@
 // It looks at the pairs and not at the classes, so the slider doesn't change what it finds.
 import ./alphabet { Alphabet }
 import ./pairs { Pair, Pairs, Side, Units, value_in }
-import ./suspicion { Suspicion, judge, judge_unkerned }
+import ./suspicion { Suspicion, is_slip, judge, judge_unkerned }
 import ./tolerance { Move }
 
 // What seems to be wrong with one side of one letter.
@@ -23,7 +23,7 @@ spec fn is_in_doubt(pairs: Pairs, alphabet: Alphabet, plain: Pair) -> Bool {
   any rival: Units {
     rival != usual
       and (rival == -usual or rival == 10 * usual or 10 * rival == usual)
-      and support(pairs, alphabet, plain, rival) >= support(pairs, alphabet, plain, usual)
+      and support(pairs, alphabet, plain, rival) >= max(1, support(pairs, alphabet, plain, usual))
   }
 }
 
@@ -37,9 +37,16 @@ pub fn find(pairs: Pairs, alphabet: Alphabet) -> List<Oversight> {
   }
 
   kerned = Set.of(pairs.keys().flat_map(pair => Side.all.map(side => (side, Text(pair.on(side))))))
-  survey = Survey { pairs, alphabet, kerned }
+  listed = pairs.keys().group_by(pair => plain_pair(alphabet, pair))
+  survey = Survey { pairs, alphabet, kerned, rivals: rivals_in(pairs, alphabet, listed) }
   var found = Map<Subject, List<Move>>()
-  for pair in related_pairs(pairs, alphabet) {
+  for pair in related_pairs(listed.keys(), alphabet) {
+    invariant every subject, fixes in found {
+      every fix in fixes {
+        not (subject.suspicion.is_likely and survey.rivals.has(plain_pair(alphabet, fix.pair)))
+      }
+    }
+
     (subject, fix) = survey.examine(pair) else continue
     found.get_or_insert(subject, []).push(fix)
   }
@@ -52,11 +59,55 @@ pub fn find(pairs: Pairs, alphabet: Alphabet) -> List<Oversight> {
     .sorted_by(it => (Int(it.subject.suspicion), -it.fixes.size, alphabet.rank(it.subject.letter)))
 }
 
-// Every pair that differs from a listed one only by its accents.
-fn related_pairs(pairs: Pairs, alphabet: Alphabet) -> List<Pair> {
+// A value that the plain pair's may be a slip for, and that has at least as many of a family's
+// pairs.
+data Rival { value: Units, is_ahead: Bool }
+
+// `listed` has each family's listed pairs, by its plain pair. Most families have no rival.
+fn rivals_in(pairs: Pairs, alphabet: Alphabet, listed: Map<Pair, List<Pair>>) -> Map<Pair, Rival> {
+  proved require every pair in pairs.keys() { listed.has(plain_pair(alphabet, pair)) }
+  proved require every plain, family in listed {
+    identical(family, pairs.keys().filter(pair => plain_pair(alphabet, pair) == plain))
+  }
+
+  claim every plain: Pair { result.has(plain) or not is_in_doubt(pairs, alphabet, plain) }
+
+  var rivals = Map<Pair, Rival>()
+  for plain, family in listed {
+    invariant every done, _ in listed {
+      _rest.has(done) or rivals.has(done) or not is_in_doubt(pairs, alphabet, done)
+    }
+
+    values = family.map(pair => value_in(pairs, pair))
+    prove every value: Units {
+      values.count(it => it == value) == support(pairs, alphabet, plain, value)
+    }
+
+    prove every value: Units { values.has(value) or values.count(it => it == value) == 0 }
+    if rival_of(value_in(pairs, plain), values) is some(rival) { rivals[plain] = rival }
+  }
+
+  rivals
+}
+
+fn rival_of(usual: Units, values: [Units]) -> Rival? {
+  claim if result is none {
+    every value in values {
+      not is_slip(value, usual) or values.count(it => it == value) < values.count(it => it == usual)
+    }
+  }
+
+  slips = Set.of(values.filter(value => is_slip(value, usual))).keys()
+  value = try slips.min_by(slip => (-values.count(it => it == slip), Int(slip).abs()))
+  lead = values.count(it => it == value) - values.count(it => it == usual)
+  if lead < 0 { none } else { Rival { value, is_ahead: lead > 0 } }
+}
+
+// Every pair that differs from one of these only by its accents.
+fn related_pairs(plain_pairs: [Pair], alphabet: Alphabet) -> List<Pair> {
   families = alphabet.names().group_by(name => Text(alphabet.plain(name)))
   var related = List<Pair>()
-  for plain in Set.of(pairs.keys().map(pair => plain_pair(alphabet, pair))) {
+  for plain in plain_pairs {
     for left in families[plain.left] {
       for right in families[plain.right] { related.push(Pair { left, right }) }
     }
@@ -69,12 +120,19 @@ fn plain_pair(alphabet: Alphabet, pair: Pair) -> Pair {
   Pair { left: alphabet.plain(pair.left), right: alphabet.plain(pair.right) }
 }
 
-data Survey { pairs: read Pairs, alphabet: read Alphabet, kerned: Set<(Side, Text)> }
+data Survey {
+  pairs: read Pairs,
+  alphabet: read Alphabet,
+  kerned: Set<(Side, Text)>,
+  rivals: Map<Pair, Rival>,
+}
 
 // How one letter of a pair is spaced against the other's plain form, if that isn't as usual.
 data Habit { value: Units, suspicion: Suspicion }
 
 fn Survey.habit(self, pair: Pair, side: Side, usual: Units) -> Habit? {
+  if not @alphabet.is_accented(pair.on(side)) { return none }
+
   sample = pair.with_letter(side.other(), @alphabet.plain(pair.on(side.other())))
   value = value_in(@pairs, sample)
   if value == usual { none } else { Habit { value, suspicion: @suspect(sample, side, usual) } }
@@ -88,10 +146,32 @@ fn Survey.suspect(self, pair: Pair, side: Side, usual: Units) -> Suspicion {
   judge(@alphabet, pair, side, @pairs.get(pair), usual)
 }
 
+// A family that has a rival is left to the designer, even where a pair is simply missing.
+fn Survey.examine(self, pair: Pair) -> (Subject, Move)? {
+  claim if result is some((subject, fix)) {
+    fix.pair == pair
+      and not (subject.suspicion.is_likely and @rivals.has(plain_pair(@alphabet, pair)))
+  }
+
+  plain = plain_pair(@alphabet, pair)
+  usual = value_in(@pairs, plain)
+  rival = @rivals.get(plain) else return @compare(pair, usual)
+  (subject, fix) = try @compare(pair, if rival.is_ahead { rival.value } else { usual })
+  suspicion: Suspicion = if pair == plain {
+    :outnumbered
+  } else if subject.suspicion.is_likely {
+    :disputed
+  } else {
+    :disputed_room
+  }
+
+  (Subject { ..subject, suspicion }, fix)
+}
+
 // Where both letters are accented, the pair goes with the one whose habit it follows. The other's
 // habit is kept if it looks deliberate, so Ťä gets the room that Tä was given.
-fn Survey.examine(self, pair: Pair) -> (Subject, Move)? {
-  (from, usual) = (value_in(@pairs, pair), value_in(@pairs, plain_pair(@alphabet, pair)))
+fn Survey.compare(self, pair: Pair, usual: Units) -> (Subject, Move)? {
+  from = value_in(@pairs, pair)
   if from == usual { return none }
 
   (left, right) = (@habit(pair, :left, usual), @habit(pair, :right, usual))

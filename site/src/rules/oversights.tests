@@ -35,8 +35,37 @@ test "two accented letters may never have been tried together" {
 
 test "a lost minus sign or an extra zero is a slip" {
   value = each(80, -800, -8)
-  expect found(["A: V -80", "Aacute: V {value}"])
+  expect found(["A Agrave: V -80", "Aacute: V {value}"])
     == ["slip, Aacute on the left: Aacute V {value} to -80"]
+}
+
+test "of several rivals, the one with most pairs wins, and then the one nearest zero" {
+  expect found(["A: V -80", "Aacute Agrave: V -8", "Aring Atilde Abreve: V 80"])[0]
+    == "outnumbered, A on the left: A V -80 to 80"
+  expect found(["A: V -80", "Aacute Agrave: V -800", "Aring Atilde: V 80"])[0]
+    == "outnumbered, A on the left: A V -80 to 80"
+  expect found(["A: V -80", "Aacute Agrave: V 80", "Aring Atilde: V -8"])[0]
+    == "outnumbered, A on the left: A V -80 to -8"
+}
+
+test "a value that's both a minus sign and a zero away is no rival, however common" {
+  expect found(["A: V 800", "Aacute Agrave: V -80"]).map(it => Text(it.cut(',').0))
+    == ["drift", "drift"]
+}
+
+test "a slip that was copied to an accented pair is laid at that letter's door" {
+  expect found(["T: a aogonek -900", "T: aacute agrave aring -90"]) == [
+    "outnumbered, T on the left: T a -900 to -90",
+    "disputed, aogonek on the right: T aogonek -900 to -90",
+  ]
+}
+
+test "room for an accent is judged against the rival, and is still inherited" {
+  expect found(["T: a -9", "T Tcaron: agrave -90", "Tcaron: a -90", "T: adieresis -40"]) == [
+    "outnumbered, T on the left: T a -9 to -90",
+    "disputed, Tcaron on the left: Tcaron adieresis 0 to -40",
+    "disputed_room, adieresis on the right: T adieresis -40 to -90",
+  ]
 }
 
 expect found(["A: V -80", "Aacute: V -60"]) == ["drift, Aacute on the left: Aacute V -60 to -80"]
@@ -73,13 +102,17 @@ test "a pair that's left open for an accent isn't closed up with a forgotten let
   ]
 }
 
-test "each fix changes a pair that has an accent, and no pair has two" (strokes: List<Stroke>) {
+test "each fix is for an accented letter or an outnumbered plain pair, and no pair has two" (
+  strokes: List<Stroke>,
+) {
   pairs = painted(strokes)
   alphabet = alphabet_of(pairs)
   var seen = Set<Pair>()
   for oversight in find(pairs, alphabet) {
-    expect alphabet.is_accented(oversight.subject.letter)
+    is_outnumbered = oversight.subject.suspicion == :outnumbered
+    expect alphabet.is_accented(oversight.subject.letter) != is_outnumbered
     for fix in oversight.fixes {
+      expect (fix.pair == plain_pair(alphabet, fix.pair)) == is_outnumbered
       expect fix.pair.on(oversight.subject.side) == oversight.subject.letter
       expect fix.from == value_in(pairs, fix.pair) and fix.to != fix.from
       expect seen.add(fix.pair)

@@ -43,8 +43,9 @@ pub fn accept_likely(edit verdicts: Verdicts, oversights: [Oversight]) {
 
   // Nothing is decided but the fixes of likely oversights.
   claim every fix, _ in verdicts {
-    (old verdicts).has(fix)
-      or any oversight in oversights { oversight.subject.suspicion.is_likely and oversight.fixes.has(fix) }
+    (old verdicts).has(fix) or any oversight in oversights {
+      oversight.subject.suspicion.is_likely and oversight.fixes.has(fix)
+    }
   }
 
   likely = oversights.filter(it => it.subject.suspicion.is_likely).flat_map(it => it.fixes)

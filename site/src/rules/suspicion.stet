@@ -5,6 +5,9 @@ import ./pairs { Pair, Side, Units, distance }
 
 // They're in order of urgency.
 pub table Suspicion | label: Str                    | is_likely: Bool {
+  outnumbered       | "Plain pair may be the slip"  | false
+  disputed          | "Plain value in doubt"        | false
+  disputed_room     | "In doubt, or deliberate"     | false
   slip              | "Typing slip"                 | true
   forgotten         | "Forgotten"                   | true
   gap               | "Missing pairs"               | true
@@ -38,10 +41,15 @@ pub fn judge(
   // Nobody writes out a zero by accident.
   if value == 0 { return :deliberate }
   if usual == 0 and value < 0 { return :stray }
-  if value == -usual or value == 10 * usual or 10 * value == usual { return :slip }
+  if is_slip(value, usual) { return :slip }
 
   is_room = value > usual and distance(value, usual) >= least_clearance
   if is_room and (is_tight_spot or value > 0) { :deliberate } else { :drift }
+}
+
+// Whether two values match except for a minus sign or a zero.
+pub fn is_slip(value: Units, usual: Units) -> Bool {
+  value != usual and (value == -usual or value == 10 * usual or 10 * value == usual)
 }
 
 // For a letter that has no pairs at all on one side. Ľ would collide if it were kerned as L is.

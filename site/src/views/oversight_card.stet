@@ -105,7 +105,11 @@ pub fn explanation(oversight: Oversight) -> Text {
   subject = oversight.subject
   (letter, plain) = (label(subject.letter), label(pipeline.alphabet.plain(subject.letter)))
   pairs = oversight.fixes.size.with_noun("pair", "pairs")
+  doubt = "The plain pair may be the slip, since its value is no more common than one that matches it except for a minus sign or a zero."
   match subject.suspicion {
+    :outnumbered => "In {pairs}, {letter} is outnumbered by accented pairs that match it except for a minus sign or a zero. The plain pair may be the slip."
+    :disputed => "{letter} has {pairs} to check. {doubt}"
+    :disputed_room => "{letter} has {pairs} that may leave room for its accent. {doubt}"
     :forgotten => "{letter} has no kerning on this side, so it lacks {pairs} that {plain} has."
     :reshaped => "{letter} lacks {pairs} that {plain} has, but its mark sticks out on this side and may collide."
     :gap => "{letter} is kerned on this side, but lacks {pairs} that {plain} has."

@@ -61,7 +61,7 @@ view Progress() {
       }
     </button>
     <p class="muted">
-      "That leaves alone any that may be deliberate, and any that you've rejected."
+      "That leaves alone any that may be deliberate, any where the plain pair may be the slip, and any that you've rejected."
     </p>
   </section>
 }

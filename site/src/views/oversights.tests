@@ -109,7 +109,50 @@ test "a slip in the plain pair is suggested there, and isn't spread to the good 
   tab = open_with("A W -700\nÁ W -70\nÀ W -70\nÄ W -70")
   go_to(tab, "Oversights")
   expect tab.texts(css(".fix b")) == ["→ −70"]
+  expect tab.texts(css(".oversight .badge")) == ["Plain pair may be the slip"]
   expect tab.is_disabled("No likely ones are left")
   tab.click("Change A W from −700 to −70")
   expect_exports(tab, "A W -70\nAacute W -70\nAgrave W -70\nAdieresis W -70")
+}
+
+test "accepting the likely ones leaves even a missing pair alone if its plain one is outnumbered" {
+  pairs =
+    "A W -700\nÁ W -70\nÀ W -70\nA V -80\nÁ V -80\nÀ V -80\nÂ V -80\nA T -60\nÁ T -60\nÀ T -60"
+  tab = open_with(pairs)
+  go_to(tab, "Oversights")
+  expect tab.texts(css(".fix b")) == ["→ −70", "→ −70", "→ −60"]
+  expect tab.is_visible("Change A W from −700 to −70")
+    and tab.is_visible("Change Â W from 0 to −70")
+  tab.click("Accept 1 likely oversight")
+  expect_exports(
+    tab,
+    "{pairs}\nÂ T -60".replace("Á", "Aacute").replace("À", "Agrave").replace("Â", "Acircumflex"),
+  )
+}
+
+test "on a tie the plain value is suggested, but it's for the designer to decide" {
+  // A line that's repeated still counts as one pair.
+  tab = open_with(
+    each("A V 80\nÁ V -80", "A V 80\nA V 80\nÁ V -80", "A V 80\nÁ V -80\nAacute V -80")
+  )
+  go_to(tab, "Oversights")
+  expect tab.count(css(".fix")) == 1 and tab.is_disabled("No likely ones are left")
+  expect tab.has_text(css(".oversight"), "The plain pair may be the slip")
+  tab.click("Change Á V from −80 to +80")
+  expect_exports(tab, "A V 80\nAacute V 80")
+}
+
+test "a slip that the plain value outnumbers is likely" {
+  tab = open_with("A V -80\nÀ V -80\nÁ V 80")
+  go_to(tab, "Oversights")
+  expect tab.texts(css(".oversight .badge")) == ["Typing slip"]
+  tab.click("Accept 1 likely oversight")
+  expect_exports(tab, "A V -80\nAgrave V -80\nAacute V -80")
+}
+
+test "a card says so if its pairs may be deliberate and their plain one may be the slip" {
+  tab = open_with("T a -900\nT à -90\nT ä -40")
+  go_to(tab, "Oversights")
+  expect tab.texts(css(".oversight .badge")) == ["Plain value in doubt", "In doubt, or deliberate"]
+  expect tab.texts(css(".oversight p")).all(it => it.contains("The plain pair may be the slip"))
 }
