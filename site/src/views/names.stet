@@ -27,13 +27,16 @@ pub view NamesStage() {
 view TwinNotes() {
   for twins in Twins.all {
     variant = pipeline.naming.variants.first_where(it => it.twins == twins) else continue
-    <p class="alert twins">
+    <p class="card twins">
       "Your list has both {twins.named} and {twins.coded}, which some fonts have as two glyphs. "
       if variant.is_apart {
-        "They're kept apart. If they're one glyph in yours, untick either to join them."
+        "They're kept apart. "
       } else {
-        "You've joined them, so only {variant.name} is exported."
+        "You've joined them, so only {variant.name} is exported. "
       }
+      <button class="link" on.click={keep_apart(twins.named, twins, not variant.is_apart)}>
+        "{if variant.is_apart { "Join" } else { "Separate" }} {twins.named} and {twins.coded}"
+      </button>
     </p>
   }
 }

@@ -34,7 +34,7 @@ test "Tcommaaccent and uni021A each keep their pairs" {
 test "twins can be joined, and that's undone like any other change" {
   tab = open_with(dejavu)
   go_to(tab, "Names")
-  tab.click(each("Keep Tcommaaccent apart", "Keep uni021A apart"))
+  tab.click(each("Join Tcommaaccent and uni021A", "Keep Tcommaaccent apart", "Keep uni021A apart"))
   expect figures(tab)[1..3] == ["3 letters", "2 pairs"]
   expect tab.has_text(css(".twins"), "You've joined them, so only Tcommaaccent is exported.")
   expect_exports(tab, "A T -159\nA Tcommaaccent -159")
@@ -50,7 +50,7 @@ test "joined twins stay joined after a reload, until they're kept apart again" {
   tab.reload()
   go_to(tab, "Names")
   expect figures(tab)[1..3] == ["3 letters", "2 pairs"] and not tab.is_checked("Keep uni021A apart")
-  tab.click("Keep uni021A apart")
+  tab.click(each("Separate Tcommaaccent and uni021A", "Keep uni021A apart"))
   expect figures(tab)[1..3] == ["4 letters", "3 pairs"]
 }
 
