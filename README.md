@@ -31,7 +31,7 @@ These are proved, for every input on which the code returns:
 - The list of moved pairs has every pair that moved, with its right values, and no other. (`moves`)
 - The count of rules over the slider never rises with the tolerance. (`climb`) That it equals the number of rules in the result is only tested.
 - Accepting all the likely oversights changes no verdict that was already given. (`accept_likely`)
-- **Accepting the likely oversights approves no change in a family whose plain value is matched or outnumbered by a rival.** (`find` and `accept_likely`) Which letters are accents of which, and the values that are suggested, are only tested.
+- **Accepting the likely oversights approves no change in a family whose plain value is matched or outnumbered by a rival.** (`find` and `accept_likely`) Families and rivals are defined below. Telling which family a pair is in, and which value to suggest, are only tested.
 
 These are only tested:
 
