@@ -10,14 +10,32 @@ pub Verdict is Json
 // A verdict is on an exact change, so it lapses if either of its values is no longer the same.
 pub type Verdicts = Map<Move, Verdict>
 
-spec fn is_approved(verdicts: Verdicts, pair: Pair, from: Units, to: Units) -> Bool {
-  verdicts.get(Move { pair, from, to }) == some(:accepted)
+// The fix was accepted, and its pair still has the value that it was accepted for.
+spec fn is_approved(fix: Move, settled: Pairs, verdicts: Verdicts) -> Bool {
+  verdicts.get(fix) == some(:accepted) and fix.from == value_in(settled, fix.pair)
+}
+
+// A pair should have the value of a fix that's suggested and approved for it. Only a pair with no
+// such fix should have its own.
+spec fn is_wanted(
+  pair: Pair,
+  value: Units,
+  settled: Pairs,
+  fixes: [Move],
+  verdicts: Verdicts,
+) -> Bool {
+  if any fix in fixes { fix.pair == pair and is_approved(fix, settled, verdicts) } {
+    any fix in fixes {
+      fix.pair == pair and is_approved(fix, settled, verdicts) and fix.to == value
+    }
+  } else {
+    value == value_in(settled, pair)
+  }
 }
 
 pub fn amend(settled: Pairs, fixes: [Move], verdicts: Verdicts) -> Pairs {
   claim every pair: Pair {
-    value_in(result, pair) == value_in(settled, pair)
-      or is_approved(verdicts, pair, value_in(settled, pair), value_in(result, pair))
+    is_wanted(pair, value_in(result, pair), settled, fixes, verdicts)
   }
 
   var amended = settled
@@ -59,6 +77,23 @@ pub fn condense(
           and fix.from == value_in(settled, pair)
           and distance(value_in(result.expanded, pair), fix.to) <= tolerance
       }
+  }
+
+  // An approved fix is never ignored. Had its pair several, one of them would be applied.
+  claim every fix in fixes {
+    if is_approved(fix, settled, verdicts) {
+      any applied in fixes {
+        applied.pair == fix.pair
+          and is_approved(applied, settled, verdicts)
+          and distance(value_in(result.expanded, fix.pair), applied.to) <= tolerance
+      }
+    }
+  }
+
+  // An approval counts for nothing once its fix is no longer suggested.
+  claim every pair: Pair {
+    distance(value_in(result.expanded, pair), value_in(settled, pair)) <= tolerance
+      or any fix in fixes { fix.pair == pair and is_approved(fix, settled, verdicts) }
   }
 
   kerning = fit(draft, amend(settled, fixes, verdicts), tolerance)

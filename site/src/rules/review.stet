@@ -8,7 +8,15 @@ import ./tolerance { Move }
 // An oversight is open for as long as any of its fixes has no verdict.
 pub type Standing = open | accepted | rejected | mixed
 
+spec fn is_accepted(verdicts: Verdicts, fix: Move) -> Bool { verdicts.get(fix) == some(:accepted) }
+
 pub fn standing(oversight: Oversight, verdicts: Verdicts) -> Standing {
+  claim (result == :open) == any fix in oversight.fixes { not verdicts.has(fix) }
+  claim (result == :accepted) == every fix in oversight.fixes { is_accepted(verdicts, fix) }
+  claim if result == :rejected {
+    every fix in oversight.fixes { verdicts.get(fix) == some(:rejected) }
+  }
+
   if oversight.fixes.any(fix => not verdicts.has(fix)) { return :open }
   accepted = count_accepted(oversight.fixes, verdicts)
   if accepted == oversight.fixes.size {
@@ -26,6 +34,10 @@ pub fn count_accepted(fixes: [Move], verdicts: Verdicts) -> Int {
 
 // With no verdict, the oversight is open again.
 pub fn decide(edit verdicts: Verdicts, oversight: Oversight, verdict: Verdict?) {
+  claim every fix: Move {
+    verdicts.get(fix) == if oversight.fixes.has(fix) { verdict } else { (old verdicts).get(fix) }
+  }
+
   for fix in oversight.fixes {
     if verdict is some(given) { verdicts[fix] = given } else { verdicts.swap_remove(fix) }
   }
@@ -33,7 +45,22 @@ pub fn decide(edit verdicts: Verdicts, oversight: Oversight, verdict: Verdict?) 
 
 // Picking one fix by hand passes over the others that haven't been picked.
 pub fn toggle(edit verdicts: Verdicts, oversight: Oversight, fix: Move) {
-  for other in oversight.fixes { _ = verdicts.get_or_insert(other, :rejected) }
+  // The click changes whether this fix is accepted, and no other.
+  claim every other: Move {
+    (is_accepted(verdicts, other) != is_accepted(old verdicts, other)) == (other == fix)
+  }
+
+  // It leaves the whole oversight decided, and decides nothing outside it.
+  claim every other: Move {
+    verdicts.has(other) == ((old verdicts).has(other) or oversight.fixes.has(other) or other == fix)
+  }
+
+  for other in oversight.fixes {
+    invariant every it: Move { is_accepted(verdicts, it) == is_accepted(old verdicts, it) }
+
+    _ = verdicts.get_or_insert(other, :rejected)
+  }
+
   verdicts[fix] = if verdicts.get(fix) == some(:accepted) { :rejected } else { :accepted }
 }
 
@@ -45,6 +72,15 @@ pub fn accept_likely(edit verdicts: Verdicts, oversights: [Oversight]) {
   claim every fix, _ in verdicts {
     (old verdicts).has(fix) or any oversight in oversights {
       oversight.subject.suspicion.is_likely and oversight.fixes.has(fix)
+    }
+  }
+
+  // Each of those that was still open is accepted.
+  claim every oversight in oversights {
+    every fix in oversight.fixes {
+      if oversight.subject.suspicion.is_likely and not (old verdicts).has(fix) {
+        verdicts.get(fix) == some(:accepted)
+      }
     }
   }
 
