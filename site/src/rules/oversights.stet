@@ -27,12 +27,23 @@ spec fn is_in_doubt(pairs: Pairs, alphabet: Alphabet, plain: Pair) -> Bool {
   }
 }
 
+spec fn is_gentle(pairs: Pairs, alphabet: Alphabet, fix: Move) -> Bool {
+  fix.pair != plain_pair(alphabet, fix.pair) and pairs.get(fix.pair) != some(0) and fix.to != 0
+}
+
 pub fn find(pairs: Pairs, alphabet: Alphabet) -> List<Oversight> {
   // Where the plain pair may be the slip, no change to its family is offered as likely.
   claim every oversight in result {
     every fix in oversight.fixes {
       not (oversight.subject.suspicion.is_likely
         and is_in_doubt(pairs, alphabet, plain_pair(alphabet, fix.pair)))
+    }
+  }
+
+  // Nor is a change to a plain pair or to a zero that's written out, or one that unkerns a pair.
+  claim every oversight in result {
+    every fix in oversight.fixes {
+      if oversight.subject.suspicion.is_likely { is_gentle(pairs, alphabet, fix) }
     }
   }
 
@@ -44,6 +55,12 @@ pub fn find(pairs: Pairs, alphabet: Alphabet) -> List<Oversight> {
     invariant every subject, fixes in found {
       every fix in fixes {
         not (subject.suspicion.is_likely and survey.rivals.has(plain_pair(alphabet, fix.pair)))
+      }
+    }
+
+    invariant every subject, fixes in found {
+      every fix in fixes {
+        not subject.suspicion.is_likely or is_gentle(pairs, alphabet, fix)
       }
     }
 
@@ -153,6 +170,10 @@ fn Survey.examine(self, pair: Pair) -> (Subject, Move)? {
       and not (subject.suspicion.is_likely and @rivals.has(plain_pair(@alphabet, pair)))
   }
 
+  claim if result is some((subject, fix)) and subject.suspicion.is_likely {
+    is_gentle(@pairs, @alphabet, fix)
+  }
+
   plain = plain_pair(@alphabet, pair)
   usual = value_in(@pairs, plain)
   rival = @rivals.get(plain) else return @compare(pair, usual)
@@ -189,7 +210,16 @@ fn Survey.compare(self, pair: Pair, usual: Units) -> (Subject, Move)? {
     @suspect(pair, side, to)
   }
 
-  (Subject { letter: pair.on(side), side, suspicion }, Move { pair, from, to })
+  fix = Move { pair, from, to }
+  (Subject { letter: pair.on(side), side, suspicion: @with_caution(suspicion, fix) }, fix)
+}
+
+// Whatever its letter's habit, a zero that's written out is left to the designer, and so is a pair
+// that would lose its adjustment.
+fn Survey.with_caution(self, suspicion: Suspicion, fix: Move) -> Suspicion {
+  if not suspicion.is_likely { return suspicion }
+  if @pairs.get(fix.pair) == 0 { return :deliberate }
+  if fix.to == 0 { :stray } else { suspicion }
 }
 
 // A habit that looks deliberate comes first, so that accepting the likely fixes never undoes it.

@@ -174,3 +174,23 @@ test "a family follows its plain pair unless a rival outnumbers it, and a doubt 
     if pair.left == plain.left or pair.right == plain.right { expect after_all[pair] == wanted }
   }
 }
+
+test "a zero that's written out isn't likely, even where its letter lacks the plain pair" {
+  expect found(["T: a agrave -90", "Tcaron: agrave 0"]) == [
+    "gap, Tcaron on the left: Tcaron a 0 to -90",
+    "deliberate, Tcaron on the left: Tcaron agrave 0 to -90",
+  ]
+}
+
+test "a pair that only the accented letter has isn't likely, even if it's slightly loose" {
+  expect found(["Aacute: V 10", "V: A Aacute -70"])
+    == ["stray, Aacute on the left: Aacute V 10 to 0"]
+}
+
+test "nor is it likely where that letter's other pairs have drifted" {
+  expect found(["T: a -90", "Tcaron: a adieresis -70"]) == [
+    "drift, Tcaron on the left: Tcaron a -70 to -90",
+    "stray, Tcaron on the left: Tcaron adieresis -70 to 0",
+    "deliberate, adieresis on the right: T adieresis 0 to -90",
+  ]
+}

@@ -115,7 +115,7 @@ pub fn explanation(oversight: Oversight) -> Text {
     :gap => "{letter} is kerned on this side, but lacks {pairs} that {plain} has."
     :slip => "In {pairs}, {letter} matches {plain} except for a minus sign or a zero."
     :drift => "{letter} is spaced differently from {plain} in {pairs}."
-    :stray => "{letter} is tightened in {pairs} where {plain} isn't. The plain pair may be the one that's missing."
+    :stray => "{letter} is adjusted in {pairs} where {plain} isn't. The plain pair may be the one that's missing."
     :deliberate => "{letter} differs from {plain} in {pairs}, perhaps to leave room for its accent."
   }
 }
