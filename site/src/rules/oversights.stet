@@ -47,33 +47,48 @@ pub fn find(pairs: Pairs, alphabet: Alphabet) -> List<Oversight> {
     }
   }
 
+  // Each fix starts from its pair's value, and no pair has another. So `condense` applies every
+  // one that's accepted.
+  claim every oversight in result {
+    every fix in oversight.fixes { fix.from == value_in(pairs, fix.pair) and fix.to != fix.from }
+  }
+
+  claim every one in result {
+    every other in result {
+      every fix in one.fixes {
+        every second in other.fixes {
+          fix.pair != second.pair or (fix == second and one.subject == other.subject)
+        }
+      }
+    }
+  }
+
   kerned = Set.of(pairs.keys().flat_map(pair => Side.all.map(side => (side, Text(pair.on(side))))))
   listed = pairs.keys().group_by(pair => plain_pair(alphabet, pair))
   survey = Survey { pairs, alphabet, kerned, rivals: rivals_in(pairs, alphabet, listed) }
   var found = Map<Subject, List<Move>>()
   for pair in related_pairs(listed.keys(), alphabet) {
     invariant every subject, fixes in found {
-      every fix in fixes {
-        not (subject.suspicion.is_likely and survey.rivals.has(plain_pair(alphabet, fix.pair)))
-      }
-    }
-
-    invariant every subject, fixes in found {
-      every fix in fixes {
-        not subject.suspicion.is_likely or is_gentle(pairs, alphabet, fix)
-      }
+      every fix in fixes { survey.examine(fix.pair) == some((subject, fix)) }
     }
 
     (subject, fix) = survey.examine(pair) else continue
     found.get_or_insert(subject, []).push(fix)
   }
 
-  found
-    .map((subject, fixes) => Oversight {
-      subject,
-      fixes: fixes.sorted_by(fix => alphabet.rank_pair(fix.pair)),
-    })
-    .sorted_by(it => (Int(it.subject.suspicion), -it.fixes.size, alphabet.rank(it.subject.letter)))
+  oversights = found.map((subject, fixes) => Oversight {
+    subject,
+    fixes: fixes.sorted_by(fix => alphabet.rank_pair(fix.pair)),
+  })
+
+  sorted = oversights.sorted_by(
+    it => (Int(it.subject.suspicion), -it.fixes.size, alphabet.rank(it.subject.letter))
+  )
+  prove every oversight in sorted {
+    every fix in oversight.fixes { survey.examine(fix.pair) == some((oversight.subject, fix)) }
+  }
+
+  sorted
 }
 
 // A value that the plain pair's may be a slip for, and that has at least as many of a family's
@@ -170,6 +185,7 @@ fn Survey.examine(self, pair: Pair) -> (Subject, Move)? {
       and not (subject.suspicion.is_likely and @rivals.has(plain_pair(@alphabet, pair)))
   }
 
+  claim if result is some((_, fix)) { fix.from == value_in(@pairs, pair) and fix.to != fix.from }
   claim if result is some((subject, fix)) and subject.suspicion.is_likely {
     is_gentle(@pairs, @alphabet, fix)
   }
