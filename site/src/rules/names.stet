@@ -23,7 +23,13 @@ pub fn Variant.read_as(self) -> Str {
   if @is_apart and @own_name is some(name) { name } else { @name }
 }
 
-pub data Naming { entries: List<Entry>, names: List<Text>, variants: List<Variant> }
+// `name_of` has the name that each spelling ends up with.
+pub data Naming {
+  entries: List<Entry>,
+  name_of: Map<Text, Text>,
+  names: List<Text>,
+  variants: List<Variant>,
+}
 
 // `kept_apart` has the spellings that the designer says are glyphs of their own. Twins that are
 // both listed start apart, and `joined` has those that she says are one glyph.
@@ -34,35 +40,16 @@ pub fn unify(entries: [Entry], kept_apart: Set<Text>, joined: Set<Twins>) -> Nam
     uses.increment(entry.pair.right)
   }
 
+  namer = Namer { uses, kept_apart, joined }
   var name_of = Map<Text, Text>(), names = Set<Text>(), variants = List<Variant>()
-  for standard, spellings in uses.keys().group_by(it => spelling.standard_name(it) else it) {
-    twins = Twins.all.first_where(it => it.named == standard and are_both_in(it, spellings))
-    are_apart = twins is some(it) and not joined.has(it)
-
-    // A character's code is the same in every font, so Ț goes with the twin that's named by it.
-    name = if are_apart and twins is some(it) {
-      Text(it.coded)
-    } else {
-      favorite(spellings, uses) else standard
-    }
-
+  for standard, spellings in uses.keys().group_by(letter_of) {
+    name = namer.main_name(spellings) else standard
     names.add(name)
     for written in spellings {
-      glyph_name = spelling.as_glyph_name(written)
-      own_name = glyph_name else name
-      is_twin = twins is some(it) and (glyph_name == it.named or glyph_name == it.coded)
-      is_apart = if is_twin { are_apart } else { own_name != name and kept_apart.has(own_name) }
-      name_of[written] = if is_apart { own_name } else { name }
-      names.add(name_of[written])
-      if written == name and not is_twin { continue }
-      variants.push(Variant {
-        spelling: written,
-        name,
-        uses: uses[written],
-        own_name: if own_name == name and not is_twin { none } else { own_name },
-        is_apart,
-        twins: if is_twin { twins } else { none },
-      })
+      variant = namer.variant(written, name)
+      name_of[written] = variant.read_as()
+      names.add(variant.read_as())
+      if written != name or variant.twins is not none { variants.push(variant) }
     }
   }
 
@@ -71,11 +58,57 @@ pub fn unify(entries: [Entry], kept_apart: Set<Text>, joined: Set<Twins>) -> Nam
     pair: Pair { left: name_of[entry.pair.left], right: name_of[entry.pair.right] },
   })
 
-  Naming { entries: renamed, names: names.keys(), variants }
+  Naming { entries: renamed, name_of, names: names.keys(), variants }
 }
 
-fn are_both_in(twins: Twins, spellings: [Text]) -> Bool {
-  [twins.named, twins.coded].all(name => spellings.any(it => spelling.as_glyph_name(it) == name))
+// The letter that a spelling means, by its standard name.
+fn letter_of(written: Text) -> Text { spelling.standard_name(written) else written }
+
+// `uses` has how often the list has each spelling.
+data Namer { uses: Map<Text, Int>, kept_apart: read Set<Text>, joined: read Set<Twins> }
+
+// The twins that this glyph name is one of, if the list has them both.
+fn Namer.twins_of(self, glyph: Str) -> Twins? {
+  Twins.all.first_where(
+    it => (glyph == it.named or glyph == it.coded) and @lists(it.named) and @lists(it.coded)
+  )
+}
+
+fn Namer.lists(self, glyph: Str) -> Bool {
+  @uses.any((written, _) => spelling.as_glyph_name(written) == glyph)
+}
+
+fn Namer.is_apart(self, written: Str) -> Bool {
+  glyph = spelling.as_glyph_name(written) else return false
+  if @twins_of(glyph) is some(twins) { not @joined.has(twins) } else { @kept_apart.has(glyph) }
+}
+
+// The name that a letter's spellings take unless they're kept apart, if any is a glyph name.
+fn Namer.main_name(self, spellings: [Text]) -> Text? {
+  // A character's code is the same in every font, so Ț goes with the twin that's named by it.
+  for written in spellings {
+    glyph = spelling.as_glyph_name(written) else continue
+    if @twins_of(glyph)?.coded == glyph and @is_apart(written) { return glyph }
+  }
+
+  // A name that's kept apart mustn't take in the others, however often it's used.
+  favorite(spellings.filter(written => not @is_apart(written)), @uses)
+    else favorite(spellings, @uses)
+}
+
+// How a spelling is read, where `name` is its letter's main name.
+fn Namer.variant(self, written: Text, name: Text) -> Variant {
+  glyph = spelling.as_glyph_name(written)
+  twins = if glyph is some(it) { @twins_of(it) } else { none }
+  own_name: Text? = if glyph is some(it) and (it != name or twins is not none) { it } else { none }
+  Variant {
+    spelling: written,
+    name,
+    uses: @uses[written],
+    own_name,
+    is_apart: own_name is not none and @is_apart(written),
+    twins,
+  }
 }
 
 // The glyph name that's used most is likely the one in the font, which an export has to match.

@@ -27,6 +27,17 @@ test "a glyph name can be kept apart, and a character can't" {
   ]
 }
 
+test "a name that's kept apart stays apart once it's the one that's used most" {
+  list = "Scedilla V 1\nuni015E V 2\nuni015E W 2\nŞ Y 3"
+  expect lefts(list, apart: ["uni015E"]) == ["Scedilla", "uni015E", "uni015E", "Scedilla"]
+}
+
+test "if all of a letter's names are kept apart, it's typed as the one that's used most" {
+  expect lefts("uni015E V 2\nŞ Y 3", apart: ["uni015E"]) == ["uni015E", "uni015E"]
+  expect lefts("u015E V 1\nuni015E V 2\nuni015E W 2\nŞ Y 3", apart: ["u015E", "uni015E"])
+    == ["u015E", "uni015E", "uni015E", "uni015E"]
+}
+
 test "where both twins are listed, the letter's other spellings go with its code" {
   other = each("Ț", "T\u{326}", "U+021A", "u021A", "uni021a")
   expect lefts("/Tcommaaccent V 1\n/Tcommaaccent W 1\nuni021A V 2\n{other} Y 3")

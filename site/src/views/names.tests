@@ -1,5 +1,5 @@
 import test_tabs { css, open_blank_tab, role }
-import ../helpers { expect_exports, figures, go_to, open_with }
+import ../helpers { expect_exports, figures, go_to, open_with, paste_over }
 
 with test_tabs
 
@@ -17,6 +17,18 @@ test "spellings are unified, and a glyph name can be kept apart" {
   expect figures(tab)[1..3] == ["7 letters", "5 pairs"]
   tab.click("Keep uni015E apart")
   expect figures(tab)[1..3] == ["6 letters", "4 pairs"]
+}
+
+test "two names stay apart when an edit makes the rarer one the commoner" {
+  list = "Scedilla V -10\nScedilla W -10\nuni015E V -20"
+  tab = open_with(list)
+  go_to(tab, "Names")
+  tab.click("Keep uni015E apart")
+  longer = "{list}\nuni015E W -30\nuni015E Y -40"
+  paste_over(tab, longer)
+  expect_exports(tab, longer)
+  go_to(tab, "Names")
+  expect tab.is_checked("Keep uni015E apart")
 }
 
 const dejavu = "A T -159\nA Tcommaaccent -159\nA uni021A -159"
