@@ -120,6 +120,22 @@ pub fn unify(entries: [Entry], kept_apart: Set<Text>, joined: Set<Twins>) -> Nam
     is_a_name_for(letter_of(written), name, result.name_of)
   }
 
+  // A line never goes to another letter. That a standard name means its own letter is only tested.
+  claim every written, name in result.name_of {
+    name == letter_of(written) or if letter_of(name) returns meant { meant == letter_of(written) }
+  }
+
+  // Nothing is renamed unseen, and the Names stage shows the name that's really used.
+  claim every written, name in result.name_of {
+    name == written or any variant in result.variants { variant.spelling == written }
+  }
+
+  claim every variant in result.variants {
+    result.name_of.get(variant.spelling) == variant.read_as()
+  }
+
+  claim every _, name in result.name_of { result.names.has(name) }
+
   namer = Namer { uses: uses_in(entries), kept_apart, joined }
   proof namer_follows_the_list(namer, entries)
 
@@ -127,16 +143,19 @@ pub fn unify(entries: [Entry], kept_apart: Set<Text>, joined: Set<Twins>) -> Nam
   var name_of = Map<Text, Text>(), names = Set<Text>(), variants = List<Variant>()
   for _, letter in letters {
     invariant every written, name in name_of { is_named(namer, letters, written, name) }
+    invariant is_shown(name_of, names, variants)
 
     names.add(letter.name)
     for written in letter.spellings {
       invariant every done, given in name_of { is_named(namer, letters, done, given) }
+      invariant is_shown(name_of, names, variants)
 
       variant = namer.variant(written, letter.name)
       prove is_named(namer, letters, written, Text(variant.read_as()))
+      prove if name_of.get(written) is some(given) { given == variant.read_as() }
       name_of[written] = variant.read_as()
       names.add(variant.read_as())
-      if written != letter.name or variant.twins is not none { variants.push(variant) }
+      if written != letter.name or variant.own_name is not none { variants.push(variant) }
     }
   }
 
@@ -147,6 +166,9 @@ pub fn unify(entries: [Entry], kept_apart: Set<Text>, joined: Set<Twins>) -> Nam
 
   proof each_name_is_its_letters(namer, letters, name_of)
   proof nothing_joins_a_glyph_apart(namer, letters, name_of)
+  proof glyph_names_keep_their_letters(name_of)
+  prove every name: Text { names.keys().has(name) == names.has(name) }
+  prove every _, name in name_of { names.has(name) }
   Naming { entries: renamed, name_of, names: names.keys(), variants }
 }
 
@@ -262,6 +284,7 @@ fn Namer.main_name(self, spellings: [Text]) -> Text? {
 
 // How a spelling is read, where `name` is its letter's main name.
 fn Namer.variant(self, written: Text, name: Text) -> Variant {
+  claim result.spelling == written and (result.own_name is not none or result.read_as() == name)
   claim if @is_apart(written) {
     as_glyph_name(written) == result.read_as()
   } else {

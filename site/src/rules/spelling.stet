@@ -17,6 +17,16 @@ pub fn as_glyph_name(spelling: Str) -> Str? {
   if is_glyph_name(name) and name != "_" and name != "." { name } else { none }
 }
 
+// Taking off a spelling's slash leaves it the same letter.
+pub proof fn glyph_name_is_the_same_letter(spelling: Str, glyph: Str) {
+  require as_glyph_name(spelling) == glyph
+
+  claim standard_name(spelling) is not none and standard_name(glyph) == standard_name(spelling)
+
+  prove without_slash(glyph) == glyph
+  prove is_glyph_name(split_suffix(glyph).0)
+}
+
 // What to type to get a glyph, if that's known. An alternate such as a.sc gives its letter's text.
 pub fn text_of(name: Str) -> Text? { text_of_stem(split_suffix(name).0) }
 

@@ -50,3 +50,43 @@ test "so does every Latin letter" {
 test "a standard name is its own standard name" (spelling: Text) {
   if standard_name(spelling) is some(name) { expect standard_name(name) == name }
 }
+
+type Form = typed | coded | named
+
+data Built { base: Char, accents: List<Accent>, form: Form, is_alternate: Bool, has_slash: Bool }
+  where accents.size <= 2
+
+fn Built.text(self) -> Text {
+  chars = [@base] + @accents.map(accent => accent.mark)
+  stem = match @form {
+    :typed => chars.map(c => "{c}").join("")
+    :coded => "uni" + chars.map(c => Int(c).hex(4)).join("")
+    :named => "{@base}" + @accents.map(accent => Text(accent.name)).join("")
+  }
+
+  "{if @has_slash { "/" } else { "" }}{stem}{if @is_alternate { ".sc" } else { "" }}"
+}
+
+// The proof that `unify` never gives a line to another letter stops at this.
+fn expect_sound_name(spelling: Str) {
+  name = standard_name(spelling) else return
+  expect standard_name(name) == name and as_glyph_name(name) == name
+}
+
+test "so is that of a letter with any accents, however it's written" (built: Built) {
+  expect_sound_name(built.text())
+}
+
+test "so is that of each plain letter with each accent, and of each name in the glyph list" {
+  for base in "ABCDEFGHIJKLMNOPQRSTUVWXYZabcdefghijklmnopqrstuvwxyz".chars {
+    for accent in Accent.all {
+      (typed, named) = ("{base}{accent.mark}", "{base}{accent.name}")
+      for spelling in [typed, named] { expect_sound_name(spelling) }
+
+      // The glyph list has its own meaning for a few, such as Gcommaaccent, which is G's cedilla.
+      expect standard_name(named) == standard_name(typed) or text_by_name.has(named)
+    }
+  }
+
+  for name, _ in text_by_name { expect_sound_name(name) }
+}

@@ -38,6 +38,14 @@ spec fn is_named(namer: Namer, letters: Map<Text, Letter>, written: Text, name: 
     and if namer.is_apart(written) { as_glyph_name(written) == name } else { name == letter.name }
 }
 
+spec fn is_shown(name_of: Map<Text, Text>, names: Set<Text>, variants: [Variant]) -> Bool {
+  (every _, name in name_of { names.has(name) })
+    and (every variant in variants { name_of.get(variant.spelling) == variant.read_as() })
+    and every written, name in name_of {
+      name == written or any variant in variants { variant.spelling == written }
+    }
+}
+
 proof fn namer_follows_the_list(namer: Namer, entries: [Entry]) {
   require every written: Text { namer.uses.has(written) == is_listed(entries, written) }
 
@@ -125,5 +133,23 @@ proof fn nothing_joins_a_glyph_apart(
       or any source in letters[letter_of(written)].spellings {
         as_glyph_name(source) == name and not namer.is_apart(source)
       }
+  }
+}
+
+proof fn glyph_names_keep_their_letters(name_of: Map<Text, Text>) {
+  require every written, name in name_of { is_a_name_for(letter_of(written), name, name_of) }
+
+  claim every written, name in name_of {
+    name == letter_of(written) or if letter_of(name) returns meant { meant == letter_of(written) }
+  }
+
+  prove every written, _ in name_of {
+    if as_glyph_name(written) is some(glyph) and letter_of(glyph) returns meant {
+      meant == letter_of(written)
+    }
+  } by {
+    if as_glyph_name(written) is some(glyph) {
+      spelling.glyph_name_is_the_same_letter(written, glyph)
+    }
   }
 }
