@@ -68,7 +68,8 @@ fn read_line(text: Str, edit letters: Set<Text>) -> (Pair, Units) fails Fault {
   (left, right, number) = fields_of(text)
   for name in [left, right] {
     if letters.has(name) { continue }
-    if spelling.standard_name(name) is none { fail Fault.name }
+    standard = spelling.standard_name(name) else fail Fault.name
+    if is_class(standard) { fail Fault.class }
     letters.add(name)
   }
 

@@ -67,6 +67,13 @@ expect faults("A V -12.5") == [:fraction]
 expect faults("A V 32768\nA V -32768\nA V 99999999999999999999") == [:too_large, :too_large]
 expect faults("ÁV o 5") == [:name]
 expect faults("pos @L_A V -80;\npos [A B] V -80;\npublic.kern1.A V -80") == [:class, :class, :class]
+
+// Read as a glyph, it would take the place of a group in kerning.plist.
+test "a UFO's group is never taken for a glyph" {
+  line = each("public.kern1.A,V,-80", `"A";"public.kern2.V";"-80"`, "/public.kern1.A V -80")
+  expect read_pairs(line) == [] and faults(line) == [:class]
+}
+
 expect faults("# 4 -20") == [:number_sign]
 
 test "any two characters and any value read back" (left: Char, right: Char, value: Units) {
