@@ -9,12 +9,14 @@ pub fn compiled(features: Str) -> Pairs {
   for line in features.lines() {
     words = line.replace(";", "").replace("\\", "").words().list().map(word => Text(word))
     if words is [name, "=", ..] {
+      expect not classes.has(name)
       classes[name] = words[2..].map(word => unbracketed(word))
       continue
     }
 
     if words is not ["pos", ..] | ["enum", "pos", ..] { continue }
     [left, right, number] = words[words.size - 3..] else panic("a rule has three parts")
+    expect [left, right].all(operand => classes.has(operand) == operand.starts_with("@"))
     lefts = classes.get(left) else [unbracketed(left)]
     rights = classes.get(right) else [unbracketed(right)]
     if words[0] == "pos" and (left[0] is '@' | '[' or right[0] is '@' | '[') {
@@ -40,17 +42,35 @@ fn unbracketed(word: Str) -> Text { word.replace("[", "").replace("]", "") }
 // Reads a UFO's two files, in which a glyph's own rule beats its group's, and the left side's
 // comes first.
 pub fn compiled_ufo(groups: Str, kerning: Str) -> Pairs {
-  var members = Map<Text, List<Text>>(), group = ""
-  for line in groups.lines() {
-    if inside("key", line) is some(name) { group = name }
-    if inside("string", line) is some(glyph) { members.get_or_insert(group, []).push(glyph) }
+  var members = Map<Text, List<Text>>(), group = "", grouped = Set<(Text, Text)>()
+  for line in plist_lines(groups) {
+    if inside("key", line) is some(name) {
+      expect side_of(name) != "" and not members.has(name)
+      members[name] = []
+      group = name
+    }
+
+    if inside("string", line) is some(glyph) {
+      // A glyph is in at most one group on each side.
+      expect grouped.add((side_of(group), glyph))
+      members[group].push(glyph)
+    }
   }
 
   var rules = List<(Text, Text, Units)>(), first = "", latest = ""
-  for line in kerning.lines() {
+  var firsts = Set<Text>(), seconds = Set<Text>()
+  for line in plist_lines(kerning) {
     if inside("key", line) is some(name) { latest = name }
-    if line.trim() == "<dict>" { first = latest }
+
+    // A dictionary has each key once, and a group only counts on its own side.
+    if line.trim() == "<dict>" {
+      expect firsts.add(latest) and side_of(latest) == if members.has(latest) { "1" } else { "" }
+      first = latest
+      seconds.clear()
+    }
+
     if inside("integer", line) is some(number) {
+      expect seconds.add(latest) and side_of(latest) == if members.has(latest) { "2" } else { "" }
       rules.push((first, latest, number.to_int() else panic("that's no integer")))
     }
   }
@@ -67,6 +87,30 @@ pub fn compiled_ufo(groups: Str, kerning: Str) -> Pairs {
   pairs
 }
 
+// It's "1" for a group on the left, "2" for one on the right, and empty for a glyph.
+fn side_of(name: Str) -> Text { (name.strip_prefix("public.kern") else "").cut('.').0 }
+
+// The lines inside a plist's outer dictionary, whose tags have to be closed in order.
+fn plist_lines(plist: Str) -> List<Text> {
+  lines = plist.lines().map(line => Text(line.trim()))
+  expect lines[2..4] == [`<plist version="1.0">`, "<dict>"]
+  expect lines[lines.size - 2..] == ["</dict>", "</plist>"]
+
+  body = lines[4..lines.size - 2]
+  var open: Text? = none
+  for line in body {
+    if line is "<dict>" | "<array>" {
+      expect open is none
+      open = line
+    } else if line.starts_with("</") {
+      expect open.take() == line.replace("/", "")
+    }
+  }
+
+  expect open is none
+  body
+}
+
 fn inside(tag: Str, line: Str) -> Text? {
   try (try line.trim().strip_prefix("<{tag}>")).strip_suffix("</{tag}>")
 }
@@ -75,6 +119,7 @@ pub fn compiled_flat(list: Str) -> Pairs {
   var pairs = Pairs()
   for line in list.lines() {
     [left, right, number] = line.words().list() else panic("a line has three parts")
+    expect not pairs.has(Pair { left, right })
     pairs[Pair { left, right }] = number.to_int() else panic("a line ends in a number")
   }
 

@@ -1,15 +1,14 @@
 import ./alphabet { Alphabet }
-import ./approval { Verdicts, condense }
-import ./compiler { compiled }
+import ./approval { Verdict, Verdicts, condense }
 import ./duplicates { settle }
 import ./grid { Grid }
+import ./helpers { exported }
 import ./ladder { climb }
 import ./names { unify }
 import ./oversights
 import ./pairs { Pairs }
 import ./reading { read_list }
 import ./tolerance { moves }
-import ./writing { write }
 
 fn example() -> (Pairs, Alphabet) {
   naming = unify(read_list(list).entries, Set(), Set())
@@ -36,7 +35,8 @@ test "every mistake that was planted in the example is found, and nothing else" 
     ]
 }
 
-test "the example's feature file keeps every pair within the tolerance" {
+test "each of the example's exports keeps every pair within the tolerance" {
+  set_time_limit(2m)
   (pairs, alphabet) = example()
   grid = Grid(pairs, alphabet)
   steps = climb(grid)
@@ -44,6 +44,25 @@ test "the example's feature file keeps every pair within the tolerance" {
   for tolerance in [0, 1, 5, 15, 40] {
     condensed = condense(pairs, [], Verdicts(), steps[tolerance].draft(grid), tolerance)
     expect condensed.kerning.rules.size == steps[tolerance].rule_count
-    expect moves(pairs, compiled(write(:features, condensed, alphabet)), beyond: tolerance) == []
+    for rebuilt in exported(condensed, alphabet) {
+      expect moves(pairs, rebuilt, beyond: tolerance) == []
+    }
+  }
+}
+
+test "so does each once every oversight in it is accepted" {
+  set_time_limit(2m)
+  (pairs, alphabet) = example()
+  fixes = oversights.find(pairs, alphabet).flat_map(it => it.fixes)
+  var wanted = copy pairs
+  for fix in fixes { wanted[fix.pair] = fix.to }
+
+  (grid, verdicts) = (Grid(wanted, alphabet), Map.of(fixes, fix => (fix, Verdict.accepted)))
+  steps = climb(grid)
+  for tolerance in [0, 5, 40] {
+    condensed = condense(pairs, fixes, verdicts, steps[tolerance].draft(grid), tolerance)
+    for rebuilt in exported(condensed, alphabet) {
+      expect moves(wanted, rebuilt, beyond: tolerance) == []
+    }
   }
 }

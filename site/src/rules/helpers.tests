@@ -1,8 +1,11 @@
 // What the tests of several stages share.
 import ./alphabet { Alphabet }
+import ./approval { Condensed }
 import ./classes { Classes, Party }
+import ./compiler { compiled, compiled_flat, compiled_ufo }
 import ./kerning { Kerning }
 import ./pairs { Pair, Pairs, Units }
+import ./writing { write }
 
 // Reads rows such as "A Aacute: V W -80", which kerns each of the first letters with each of the
 // others.
@@ -45,9 +48,18 @@ fn written(party: Party) -> Text {
   if party is :class(name) { "@{name}" } else { party.name() }
 }
 
+// The pairs that a font would get from each export.
+pub fn exported(condensed: Condensed, alphabet: Alphabet) -> List<Pairs> {
+  [
+    compiled(write(:features, condensed, alphabet)),
+    compiled_ufo(write(:groups, condensed, alphabet), write(:kerning, condensed, alphabet)),
+    compiled_flat(write(:pairs, condensed, alphabet)),
+  ]
+}
+
 // With so few letters and values, a generated list has many letters that are nearly alike.
 pub type Name = Int where 0 <= it < 9
-const names: List<Text> = ["A", "Aacute", "Agrave", "V", "W", "Y", "Yacute", "o", "oacute"]
+pub const names: List<Text> = ["A", "Aacute", "Agrave", "V", "W", "Y", "Yacute", "o", "oacute"]
 pub type Names = List<Name> where it.size <= 4
 pub type Nudge = Int where -6 <= it <= 6
 pub data Stroke { lefts: Names, rights: Names, tens: Nudge, ones: Nudge }

@@ -2,15 +2,14 @@
 // unified.
 import ./alphabet { Alphabet }
 import ./approval { Verdicts, condense }
-import ./compiler { compiled, compiled_flat, compiled_ufo }
 import ./duplicates { settle }
 import ./grid { Grid }
+import ./helpers { exported }
 import ./ladder { climb }
 import ./names { unify }
 import ./pairs { Pair, Pairs }
 import ./reading { read_list }
 import ./tolerance { moves }
-import ./writing { write }
 
 // The pairs that a font would get from each export, at zero tolerance.
 fn rebuilt(list: Str) -> List<Pairs> {
@@ -18,11 +17,7 @@ fn rebuilt(list: Str) -> List<Pairs> {
   (pairs, alphabet) = (settle(naming.entries, :latest, Pairs()), Alphabet.of(naming.names))
   grid = Grid(pairs, alphabet)
   condensed = condense(pairs, [], Verdicts(), climb(grid)[0].draft(grid), 0)
-  [
-    compiled(write(:features, condensed, alphabet)),
-    compiled_ufo(write(:groups, condensed, alphabet), write(:kerning, condensed, alphabet)),
-    compiled_flat(write(:pairs, condensed, alphabet)),
-  ]
+  exported(condensed, alphabet)
 }
 
 // A font's glyphs, many of which look alike.

@@ -2,7 +2,9 @@ import ./approval { Verdicts, condense }
 import ./compiler { compiled }
 import ./drafting { draft }
 import ./grid { Grid }
-import ./helpers { Stroke, alphabet_of, classes_of, painted, pairs_of }
+import ./helpers {
+  Name, Nudge, Stroke, alphabet_of, classes_of, exported, names, painted, pairs_of,
+}
 import ./tolerance { moves }
 
 fn written(format: Format, pairs: Pairs) -> Text {
@@ -64,4 +66,34 @@ test "a row's exception beats a column's in the feature file too" {
   text = written(:features, pairs)
   expect text.contains("enum pos Agrave @R_V -20;") and text.contains("enum pos @L_A W -70;")
   expect moves(pairs, compiled(text)) == []
+}
+
+data Rule {
+  left: Name,
+  right: Name,
+  is_for_left_class: Bool,
+  is_for_right_class: Bool,
+  tens: Nudge,
+}
+
+test "every export says just what the rules do, however they overlap" (rules: List<Rule>) {
+  var kerning = Kerning {
+    left: classes_of(["A Aacute Agrave", "V W Y"]),
+    right: classes_of(["V Y Yacute", "o oacute A"]),
+  }
+
+  for rule in rules {
+    (left, right) = (names[rule.left], names[rule.right])
+    scope = Scope {
+      left: if rule.is_for_left_class { kerning.left.party_of(left) } else { :letter(left) },
+      right: if rule.is_for_right_class { kerning.right.party_of(right) } else { :letter(right) },
+    }
+
+    kerning.rules[scope] = 10 * rule.tens
+  }
+
+  expanded = kerning.expand()
+  for pairs in exported(Condensed { kerning, expanded }, Alphabet.of(names)) {
+    expect moves(expanded, pairs) == []
+  }
 }
