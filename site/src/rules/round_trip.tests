@@ -1,23 +1,37 @@
-// Follows a list from its text to each export. What's proved only starts once the names are
-// unified.
+// Follows a list from its text to each export, through the stages that no proof joins up.
 import ./alphabet { Alphabet }
-import ./approval { Verdicts, condense }
-import ./duplicates { settle }
+import ./approval { Verdict, Verdicts, amend, condense }
+import ./coverage { Coverage }
+import ./duplicates { Policy, settle }
+import ./glyph_list { Twins }
 import ./grid { Grid }
-import ./helpers { exported }
+import ./helpers { Nudge, exported }
 import ./ladder { climb }
+import ./model { Spelled }
 import ./names { unify }
-import ./pairs { Pair, Pairs }
+import ./oversights { Oversight, find }
+import ./pairs { Pair, Pairs, Units }
+import ./project { Project }
 import ./reading { read_list }
-import ./tolerance { moves }
+import ./review
+import ./tolerance { Tolerance, moves }
 
-// The pairs that a font would get from each export, at zero tolerance.
-fn rebuilt(list: Str) -> List<Pairs> {
-  naming = unify(read_list(list).entries, Set(), Set())
-  (pairs, alphabet) = (settle(naming.entries, :latest, Pairs()), Alphabet.of(naming.names))
-  grid = Grid(pairs, alphabet)
-  condensed = condense(pairs, [], Verdicts(), climb(grid)[0].draft(grid), 0)
-  exported(condensed, alphabet)
+// What the first three stages make of a project, chained as in pipeline.stet.
+fn settled(project: Project) -> (Pairs, Alphabet) {
+  naming = unify(read_list(project.list).entries, project.kept_apart, project.joined)
+  (
+    settle(naming.entries, project.policy, project.choices),
+    Alphabet.of(naming.names + project.coverage.unlisted(naming.names)),
+  )
+}
+
+// The pairs that a font would get from each export, chained as in outcome.stet.
+fn rebuilt(project: Project) -> List<Pairs> {
+  (pairs, alphabet) = settled(project)
+  fixes = find(pairs, alphabet).flat_map(it => it.fixes)
+  grid = Grid(amend(pairs, fixes, project.verdicts), alphabet)
+  draft = climb(grid)[project.tolerance].draft(grid)
+  exported(condense(pairs, fixes, project.verdicts, draft, project.tolerance), alphabet)
 }
 
 // A font's glyphs, many of which look alike.
@@ -51,5 +65,118 @@ test "a list in a font's own glyph names comes back whole in every export" (line
     listed[Pair { left, right }] = 10 * line.tens
   }
 
-  for pairs in rebuilt(list) { expect moves(listed, pairs) == [] }
+  for pairs in rebuilt(Project { list }) { expect moves(listed, pairs) == [] }
+}
+
+// Kerns a few spellings with a few others, so that a list has classes and duplicates.
+type Few = List<Spelled> where 1 <= it.size <= 4
+data Patch { lefts: Few, rights: Few, tens: Nudge, ones: Nudge }
+type Patches = List<Patch> where 1 <= it.size <= 12
+
+// A list, and what's decided about its names and duplicates. A click is on some line's value.
+data Drawn {
+  patches: Patches,
+  kept_apart: List<Spelled>,
+  joined: List<Twins>,
+  policy: Policy,
+  clicks: List<u8>,
+}
+
+// The project, and each of its lines as the model names it.
+fn Drawn.project(self) -> (Project, List<(Pair, Units)>) {
+  var lines = List<model.Line>()
+  for patch in @patches {
+    for left in patch.lefts {
+      for right in patch.rights {
+        lines.push(model.Line { left, right, value: 10 * patch.tens + patch.ones })
+      }
+    }
+  }
+
+  var project = Project {
+    list: lines.map(line => "{line.left.written} {line.right.written} {line.value}").join("\n"),
+    kept_apart: Set.of(@kept_apart.filter(it => it.glyph != "").map(it => Text(it.glyph))),
+    joined: Set.of(@joined),
+    policy: @policy,
+  }
+
+  name_of =
+    Map.of(Spelled.all, it => (it, model.name_for(it, lines, project.kept_apart, project.joined)))
+  listed =
+    lines.map(line => (Pair { left: name_of[line.left], right: name_of[line.right] }, line.value))
+  for click in @clicks {
+    (pair, value) = listed[click % listed.size]
+    project.choices[pair] = value
+  }
+
+  (project, listed)
+}
+
+test "at zero tolerance every export has the model's pairs, however they're spelled and settled" (
+  drawn: Drawn,
+) {
+  (project, listed) = drawn.project()
+  wanted = model.values_for(listed, project.policy, project.choices)
+  expect settled(project).0 == wanted
+  for pairs in rebuilt(project) { expect moves(wanted, pairs) == [] }
+}
+
+// A press is on some card, and some fix of it.
+type Press = accept_likely | decide(card: u8, verdict: Verdict?) | toggle(card: u8, fix: u8)
+
+// Makes a press on the project, and notes in `accepted` what it should do to each pair.
+fn make(press: Press, cards: [Oversight], edit verdicts: Verdicts, edit accepted: Map<Pair, Bool>) {
+  match press {
+    :accept_likely => {
+      review.accept_likely(edit verdicts, cards)
+      for card in cards.filter(it => it.subject.suspicion.is_likely) {
+        for fix in card.fixes { _ = accepted.get_or_insert(fix.pair, true) }
+      }
+    }
+    :decide(at, verdict) => {
+      card = cards[at % cards.size]
+      review.decide(edit verdicts, card, verdict)
+      for fix in card.fixes {
+        if verdict is none {
+          accepted.swap_remove(fix.pair)
+        } else {
+          accepted[fix.pair] = verdict == some(:accepted)
+        }
+      }
+    }
+    :toggle(at, within) => {
+      card = cards[at % cards.size]
+      clicked = card.fixes[within % card.fixes.size]
+      review.toggle(edit verdicts, card, clicked)
+      for fix in card.fixes {
+        accepted[fix.pair] = (accepted.get(fix.pair) else false) != (fix == clicked)
+      }
+    }
+  }
+}
+
+test "every export stays within the tolerance of the list and its accepted fixes, and they all agree" (
+  drawn: Drawn,
+  coverage: Coverage,
+  presses: List<Press>,
+  tolerance: Tolerance,
+) {
+  set_time_limit(2m)
+  (started, listed) = drawn.project()
+  var project = Project { ..started, coverage, tolerance }, accepted = Map<Pair, Bool>()
+  (pairs, alphabet) = settled(project)
+  cards = find(pairs, alphabet)
+  if not cards.is_empty() {
+    for press in presses { make(press, cards, edit project.verdicts, edit accepted) }
+  }
+
+  var wanted = model.values_for(listed, project.policy, project.choices)
+  for fix in cards.flat_map(it => it.fixes) {
+    if accepted.get(fix.pair) == true { wanted[fix.pair] = fix.to }
+  }
+
+  exports = rebuilt(project)
+  for export in exports {
+    expect moves(wanted, export, beyond: tolerance) == [] and moves(exports[0], export) == []
+  }
 }
