@@ -1,5 +1,5 @@
 import test_tabs { css, role }
-import ../helpers { download, go_to, open_classes, open_with, small_font }
+import ../helpers { download, expect_exports, go_to, open_classes, open_with, small_font }
 
 with test_tabs
 
@@ -34,6 +34,34 @@ test "the feature file follows the tolerance and the verdicts" {
   tab.click(role(:button, "Undo"))
   go_to(tab, "Export")
   expect download(tab, "pairs.txt").contains("Aacute W -74\nAacute Y -120\n")
+}
+
+test "every export has the names, the clicked value, the accepted fix and the tolerance" {
+  set_time_limit(2m)
+  tab = open_with("{small_font}\nT o -70\nTo -90\nScedilla o -45\nuni015E o -20")
+  go_to(tab, "Names")
+  tab.click("Keep uni015E apart")
+  go_to(tab, "Duplicates")
+  tab.click("Keep −70 for T o")
+  go_to(tab, "Oversights")
+  tab.click("Change Á Y from −120 to −100")
+  go_to(tab, "Export")
+  tab.type("Tolerance", "3")
+  expect_exports(tab, """
+    A T -60
+    A V -77
+    A W -77
+    A Y -100
+    Aacute T -60
+    Aacute V -77
+    Aacute W -77
+    Aacute Y -100
+    L V -50
+    L W -50
+    T o -70
+    Scedilla o -45
+    uni015E o -20
+    """)
 }
 
 test "the export says when it leaves out lines that couldn't be read" {
