@@ -20,7 +20,8 @@ pub live reading = read_list(@list)
 pub live naming = unify(@reading.entries, @kept_apart, @joined)
 pub live alphabet = Alphabet.of(@naming.names + @coverage.unlisted(@naming.names))
 pub live conflicts = duplicates.conflicts(@naming.entries)
-pub live settled = duplicates.settle(@naming.entries, @policy, @choices)
+live clicked = duplicates.carried_over(@choices, @alphabet)
+pub live settled = duplicates.settle(@naming.entries, @policy, @clicked)
 
 pub live oversights = find(@settled, @alphabet)
 pub live open_oversights = @oversights.filter(it => review.standing(it, @verdicts) == :open)

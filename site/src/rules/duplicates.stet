@@ -1,5 +1,6 @@
 // Stage 3 settles each pair that's listed more than once.
 import json { Json }
+import ./alphabet { Alphabet }
 import ./pairs { Pair, Pairs, Units }
 import ./reading { Entry }
 
@@ -108,6 +109,28 @@ fn commonest(listings: [Entry]) -> Entry {
   }
 
   best
+}
+
+// The clicks under the names that the list now gives their letters, since an edit can change which
+// name is used most.
+pub fn carried_over(choices: Pairs, alphabet: Alphabet) -> Pairs {
+  claim every pair, value in choices { result.get(pair) == value }
+
+  var carried = choices
+  for pair, value in choices { _ = carried.get_or_insert(renamed(pair, alphabet), value) }
+  carried
+}
+
+// A click replaces any that was made on this pair under another name.
+pub fn choose(edit choices: Pairs, pair: Pair, value: Units, alphabet: Alphabet) {
+  claim choices.get(pair) == value
+
+  choices.retain((other, _) => renamed(other, alphabet) != pair)
+  choices[pair] = value
+}
+
+fn renamed(pair: Pair, alphabet: Alphabet) -> Pair {
+  Pair { left: alphabet.name_of(pair.left), right: alphabet.name_of(pair.right) }
 }
 
 pub fn conflicts(entries: [Entry]) -> List<Conflict> {

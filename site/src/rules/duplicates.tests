@@ -23,3 +23,18 @@ test "a pair that's repeated with the same value isn't a conflict" {
   expect found.map(conflict => conflict.pair) == [av]
   expect found[0].entries.map(entry => entry.line) == [1, 2, 4, 5]
 }
+
+test "a click follows its letter to a new name, but not to a glyph that's kept apart" {
+  (named, coded) = (Pair { left: "Aacute", right: "V" }, Pair { left: "uni00C1", right: "V" })
+  (together, apart) = (Alphabet.of(["uni00C1", "V"]), Alphabet.of(["uni00C1", "Aacute", "V"]))
+  var choices = Pairs()
+  choose(edit choices, av, -10, apart)
+  choose(edit choices, named, -60, apart)
+  expect carried_over(choices, together).get(coded) == -60
+  expect carried_over(choices, apart) == choices
+
+  choose(edit choices, coded, -70, apart)
+  expect choices.values() == [-10, -60, -70]
+  choose(edit choices, coded, -80, together)
+  expect choices.values() == [-10, -80]
+}

@@ -2,7 +2,7 @@
 import ./alphabet { Alphabet }
 import ./approval { Verdict, Verdicts, amend, condense }
 import ./coverage { Coverage }
-import ./duplicates { Policy, settle }
+import ./duplicates { Policy, carried_over, settle }
 import ./glyph_list { Twins }
 import ./grid { Grid }
 import ./helpers { Nudge, exported }
@@ -19,10 +19,8 @@ import ./tolerance { Tolerance, moves }
 // What the first three stages make of a project, chained as in pipeline.stet.
 fn settled(project: Project) -> (Pairs, Alphabet) {
   naming = unify(read_list(project.list).entries, project.kept_apart, project.joined)
-  (
-    settle(naming.entries, project.policy, project.choices),
-    Alphabet.of(naming.names + project.coverage.unlisted(naming.names)),
-  )
+  alphabet = Alphabet.of(naming.names + project.coverage.unlisted(naming.names))
+  (settle(naming.entries, project.policy, carried_over(project.choices, alphabet)), alphabet)
 }
 
 // The pairs that a font would get from each export, chained as in outcome.stet.

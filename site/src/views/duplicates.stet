@@ -76,7 +76,9 @@ view Choices(conflict: Conflict) {
   </div>
 }
 
-fn choose(pair: Pair, value: Units) { session.change((edit it) => it.choices[pair] = value) }
+fn choose(pair: Pair, value: Units) {
+  session.change((edit it) => duplicates.choose(edit it.choices, pair, value, pipeline.alphabet))
+}
 
 view PolicyCard() {
   extra_lines = pipeline.naming.entries.size - pipeline.settled.size

@@ -1,5 +1,5 @@
 import test_tabs { css }
-import ../helpers { go_to, open_with }
+import ../helpers { go_to, open_with, paste_over }
 
 with test_tabs
 
@@ -18,4 +18,20 @@ test "the policy settles each conflict that hasn't been settled by hand" {
   expect tab.texts(kept) == ["−60", "−75"]
   tab.click("Forget my choices")
   expect tab.texts(kept) == ["−60", "−70"]
+}
+
+test "a click outlasts an edit that gives its letter another name, and the latest click wins" {
+  list = "Aacute V -60\nAacute V -70\nAacute V -80"
+  longer = "{list}\nuni00C1 T -1\nuni00C1 W -2\nuni00C1 Y -3\nuni00C1 o -4"
+  tab = open_with(list)
+  go_to(tab, "Duplicates")
+  tab.click("Keep −60 for Á V")
+  paste_over(tab, longer)
+  go_to(tab, "Duplicates")
+  expect tab.texts(kept) == ["−60"]
+
+  tab.click("Keep −70 for Á V")
+  paste_over(tab, "{longer}\nAacute a -5\nAacute e -6")
+  go_to(tab, "Duplicates")
+  expect tab.texts(kept) == ["−70"]
 }
