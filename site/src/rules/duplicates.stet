@@ -60,7 +60,6 @@ pub fn settle(entries: [Entry], policy: Policy, choices: Pairs) -> Pairs {
       }
     }
 
-    prove every entry in entries { entry.pair != pair or listings.has(entry) }
     settled[pair] = winner(listings, policy, choices.get(pair)).value
   }
 

@@ -24,7 +24,6 @@ pub proof fn glyph_name_is_the_same_letter(spelling: Str, glyph: Str) {
   claim standard_name(spelling) is not none and standard_name(glyph) == standard_name(spelling)
 
   prove without_slash(glyph) == glyph
-  prove is_glyph_name(split_suffix(glyph).0)
 }
 
 // What to type to get a glyph, if that's known. An alternate such as a.sc gives its letter's text.

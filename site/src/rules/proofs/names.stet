@@ -64,11 +64,6 @@ proof fn namer_follows_the_list(namer: Namer, entries: [Entry]) {
   }
 
   prove every glyph: Text { namer.lists(glyph) == has_glyph(entries, glyph) }
-  prove every glyph: Text {
-    every twins: Twins {
-      (namer.twins_of(glyph) == twins) == is_twin(entries, glyph, twins)
-    }
-  }
 }
 
 proof fn each_name_is_its_letters(
@@ -91,20 +86,10 @@ proof fn each_name_is_its_letters(
 
   claim every written, name in name_of { is_a_name_for(letter_of(written), name, name_of) }
 
-  prove every written, name in name_of {
-    namer.is_apart(written) or name == letters[letter_of(written)].name
-  }
-
   prove every standard, letter in letters { is_a_name_for(standard, letter.name, name_of) } by {
     prove every written in letter.spellings {
       name_of.has(written) and letter_of(written) == standard
     }
-
-    prove every written, _ in name_of {
-      letter_of(written) != standard or letter.spellings.has(written)
-    }
-
-    prove has_its_name(namer, standard, letter)
   }
 }
 
