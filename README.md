@@ -22,35 +22,62 @@ It opens on a made-up example. Press **Paste your own list**, and go through the
 
 The search for classes only proposes. A small proved step then expands the proposal, and adds an exception for any pair that would move too far. In these rules, "the pairs" are those left once the names are unified and the duplicates settled.
 
-These are proved, for every input on which the code returns:
+These are proved, for every input on which the code returns. Each is about one stage, given what the one before it hands over.
 
-- **At zero tolerance, with no fix accepted, expanding the result gives every pair exactly.** That includes the pairs with no adjustment, listed or not. (`condense`, in approval.stet)
-- **At any tolerance, each pair ends within it** of its own value, or of a value that was accepted for that very pair. (`condense`)
+**The result** (`condense`, in approval.stet)
+
+- **At zero tolerance, with no fix accepted, expanding the result gives every pair exactly.** That includes the pairs with no adjustment, listed or not.
+- **At any tolerance, each pair ends within it** of its own value, unless a fix for that very pair is both suggested and accepted.
+- **An accepted fix that's still suggested is applied:** its pair ends within the tolerance of the new value. (With `find`, which never gives a pair two fixes.)
 - **A letter is in at most one class on each side.** (`Classes.list`)
-- Settling duplicates loses no pair, and gives each a value that it was listed with. (`settle`)
 - The list of moved pairs has every pair that moved, with its right values, and no other. (`moves`)
 - The count of rules over the slider never rises with the tolerance. (`climb`) That it equals the number of rules in the result is only tested.
-- Accepting all the likely oversights changes no verdict that was already given. (`accept_likely`)
-- **Accepting the likely oversights approves no change in a family whose plain value is matched or outnumbered by a rival.** (`find` and `accept_likely`) Families and rivals are defined below. Telling which family a pair is in, and which value to suggest, are only tested.
+- The proofs stop at the rules and their expansion, as `Kerning.value` defines it. That an exported file means the same is only tested.
 
-These are only tested:
+**Names** (`unify`)
 
-- Reading the list, unifying names, which duplicate wins, and finding oversights.
-- That a list with both `Tcommaaccent` and `uni021A` gets each one's pairs back in every export, at zero tolerance with no fix accepted and nothing joined.
-- That an accepted fix is applied, and that the buttons record the verdicts that they say.
+- Every line is kept, in its place and with its value, and a spelling gets the same name on every line.
+- **A glyph name that's kept apart keeps its name, and no other glyph name is merged into it.** The same goes for `Tcommaaccent` and `uni021A`, or the lowercase two, where both are listed and aren't joined, except that the coded one may take in the letter's other names.
+- All the other spellings of a letter share one name. It's a glyph name that the list has for that letter, or the standard name if the list has none.
+- **No line goes to another letter:** its new name means the same letter as its spelling did, or is that letter's standard name.
+- Each spelling that's renamed is among those handed to the Names stage, with the name that's really used.
+- The proofs take spelling.stet's word for which letter a spelling means, and for what's a glyph name. That's only tested, and so is that a standard name means its own letter. So is which of a letter's names it takes.
+
+**Duplicates** (`settle` and `conflicts`)
+
+- No pair is lost, and each gets a value that it was listed with.
+- **A value that you clicked wins,** for as long as the pair is listed with it. Otherwise it's the last, the first or a most common one, as you chose.
+- Every pair whose lines disagree is reported as a conflict, with all of those lines.
+- Which of two equally common values wins is only tested, and so is that a click follows its letter to a new name.
+
+**Oversights** (`find`, and review.stet)
+
+- Accepting, rejecting or reopening an oversight does that to each of its fixes, and to no other. Clicking one fix changes whether that one is accepted, and no other. (`decide` and `toggle`)
+- "Accept the likely ones" accepts every open fix of a likely oversight, decides nothing else, and changes no verdict that was already given. (`accept_likely`)
+- **It approves no change in a family whose plain value is matched or outnumbered by a rival.** Families and rivals are defined below.
+- It approves no change to a plain pair or to a zero that's written out, and none that would leave a pair with no adjustment.
+- The last two would hold if nothing were ever suggested. Finding oversights, which ones are likely, which value to suggest and which family a pair is in are only tested.
+
+These are only tested too:
+
+- Reading the list.
+- The stages together. Drawn lists, with typed letters and several names for one, go from their text to every export with names kept apart or joined, clicked duplicates, verdicts and a tolerance. They're compared with a plain model of the names and duplicates (round_trip.tests). That the page chains the stages in the same way is tested on examples.
+- The exported text. The tests read each format back with a small reader of their own, which for a UFO also refuses a glyph in two groups on one side. No real font compiler has been run on any.
 - That the classes are sensible and the rules few. They aren't always the fewest possible.
-- The exported text. The tests read each format back with a small reader of their own. No real font compiler has been run on any.
-- All that the page shows, saves and undoes. Loading a real font for the previews was only tried by hand.
+- All that the page shows, saves and undoes, and that each button calls the rule that it should. Loading a real font for the previews was only tried by hand.
+
+It isn't proved that the code never panics. Indexes, and ranges such as the tolerance's 0 to 40, are checked at run time wherever the compiler can't prove them.
 
 ## What was decided, where the brief is silent
 
-- A line that can't be read is listed and left out, and never guessed at. That includes fractions and class rules. A `#` starts a comment.
-- A letter takes the glyph name that the list uses most, since that's likely the font's. One that's only ever typed gets its usual name, or `uniXXXX`.
+- A line that can't be read is listed and left out, and never guessed at. That includes fractions, class rules and any name that starts with `public.kern`. A `#` starts a comment.
+- A letter takes the glyph name that the list uses most, since that's likely the font's, and on a tie the one that comes first. Names that are kept apart don't count, unless it has no other. One that's only ever typed gets its usual name, or `uniXXXX`.
 - Fonts disagree about what `Tcommaaccent` means, so this rule is a guess. In a list that has both it and `uni021A`, they start as two letters, each exported under its own name and compared with T. `Ț`, `U+021A` and the letter's other spellings then go with `uni021A`, and the page calls the other by its name. Joined, they take the name that's used most. The same goes, separately, for `tcommaaccent` and `uni021B`. A list with only one of the two is unified as usual, and so are alternates such as `uni021A.sc`.
+- Of duplicates that are equally common, the last wins. If an edit gives a letter another name, a click on its duplicates follows it.
 - The most specific rule wins, as in a UFO. An exception can be for one pair, or for one letter against a class. A letter that's like no other has no class.
 - The tolerance runs from 0 to 40 units. It may give a small adjustment to a pair that had none, and the page says how many. It also applies to accepted values.
-- A verdict is on an exact change, and lapses if either value changes. A list that keeps under half of the old lines counts as another font's, and starts with no verdicts.
-- "Accept the likely ones" leaves out room that seems to have been left for an accent, a zero that's written out, a pair that only the accented letter has, and an unkerned letter such as Ľ whose mark sticks out. Those are judged by short lists of letters in suspicion.stet, and not from outlines.
+- A verdict is on an exact change, and lapses if either value changes, or either letter's name. A list that keeps under half of the old lines counts as another font's, and starts with no verdicts.
+- "Accept the likely ones" leaves out room that seems to have been left for an accent, a zero that's written out, a pair that only the accented letter has (any that it would set to zero), and an unkerned letter such as Ľ whose mark sticks out. Room and marks are judged by short lists of letters in suspicion.stet, and not from outlines.
 - Which pair has a typing slip is a guess, made by counting. A *family* is a plain pair and the pairs that differ from it only by accents. A *rival* is another value that matches the plain pair's except for a minus sign or a zero. The family's listed pairs are counted once duplicates are settled, the plain pair among them.
   - If a rival has more pairs than the plain value, the family is compared with the rival, so the plain pair gets a suggestion too. Of several rivals, the one with most pairs is taken, and then the one nearest zero.
   - If it has just as many, the family is still compared with the plain pair.
@@ -62,7 +89,7 @@ A list of 2,700 pairs is condensed in about a tenth of a second. With 48,000, an
 
 ## The code
 
-- site/src/rules has the rules, with no state or views. In the order that a list goes through them, the main ones are reading, names, duplicates, oversights, ladder (with grouping and drafting), approval (with tolerance and kerning) and writing.
+- site/src/rules has the rules, with no state or views. In the order that a list goes through them, the main ones are reading, names, duplicates, oversights, ladder (with grouping and drafting), approval (with tolerance and kerning) and writing. The lemmas for names are in its proofs/.
 - session.stet keeps the project, pipeline.stet and outcome.stet chain the stages, and views/ draws them.
 
 It uses Stet's look, data_table, code_view, zoomable, undo, uploads, icons, tabs, toasts, tooltips, combobox and shortcuts. It leaves out dialog, since Undo takes the place of asking; menus, since the few choices fit in plain fields; panes, since the page scrolls as one sheet; and diff_view, since moved pairs are better sorted by how far they moved than shown as changed lines. The map is drawn by hand, as there's no part for charts.

@@ -185,6 +185,8 @@ fn uses_in(entries: [Entry]) -> Map<Text, Int> {
   uses
 }
 
+// This is `group_by(letter_of)`, written out so that a proof knows that each of those calls
+// returns.
 fn by_letter(uses: Map<Text, Int>) -> Map<Text, List<Text>> {
   claim every written, _ in uses {
     result.get(letter_of(written)) is some(spellings) and spellings.has(written)
