@@ -74,6 +74,11 @@ test "a UFO's group is never taken for a glyph" {
   expect read_pairs(line) == [] and faults(line) == [:class]
 }
 
+test "a rule for one glyph, or for numbered glyphs, isn't taken for a pair" {
+  list = "pos A 10;\nKPX A -80\npos \\1 \\2 -80;"
+  expect read_pairs(list) == [] and faults(list) == [:shape, :shape, :name]
+}
+
 expect faults("# 4 -20") == [:number_sign]
 
 test "any two characters and any value read back" (left: Char, right: Char, value: Units) {
