@@ -79,6 +79,33 @@ test "a rule for one glyph, or for numbered glyphs, isn't taken for a pair" {
   expect read_pairs(list) == [] and faults(list) == [:shape, :shape, :name]
 }
 
+// What a rule in a feature file or an AFM file may have between its keyword and its number.
+table Operand | written: Str  | is_glyph: Bool {
+  letter      | "A"           | true
+  alternate   | "a.sc"        | true
+  escaped     | "\\mark"      | true
+  numbered    | "\\7"         | false
+  class       | "@L_A"        | false
+  in_context  | "V'"          | false
+  record      | "<0 0 -20 0>" | false
+}
+
+type Operands = List<Operand> where it.size <= 3
+
+test "a rule is read if it's for two named glyphs, and is listed otherwise" (
+  operands: Operands,
+  value: Units,
+) {
+  (keyword, ending) = each(("KPX", ""), ("pos", ";"), ("pos", " ;"), ("position", ";"))
+  rule = operands.map(it => "{it.written} ").join("") + "{value}"
+  line = "{keyword} {rule}{ending}"
+  if operands.size == 2 and operands.all(it => it.is_glyph) {
+    expect read_pairs(line) == [rule]
+  } else {
+    expect read_pairs(line) == [] and faults(line).size == 1
+  }
+}
+
 expect faults("# 4 -20") == [:number_sign]
 
 test "any two characters and any value read back" (left: Char, right: Char, value: Units) {
