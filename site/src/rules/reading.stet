@@ -68,6 +68,7 @@ fn read_line(text: Str, edit letters: Set<Text>) -> (Pair, Units) fails Fault {
   (left, right, number) = fields_of(text)
   for name in [left, right] {
     if letters.has(name) { continue }
+    if is_numbered(name) { fail Fault.name }
     standard = spelling.standard_name(name) else fail Fault.name
     if is_class(standard) { fail Fault.class }
     letters.add(name)
@@ -83,6 +84,7 @@ fn fields_of(text: Str) -> (Str, Str, Str) fails Fault {
   match words {
     ["KPX" | "pos" | "position", left, right, number] | ["pos", left, right, number, ";"] =>
       (left, right, number)
+    ["KPX" | "pos" | "position", _, _] => fail Fault.shape
     [left, right, number] => (bare(left), bare(right), number)
     [both, number] if unicode.grapheme_count(both) == 2 => {
       left = unicode.first_graphemes(both, 1)
@@ -116,6 +118,9 @@ fn without_comment(take words: List<Str>) -> List<Str> {
 fn is_class(word: Str) -> Bool {
   word.size > 1 and word[0] is '@' | '[' or word.starts_with("public.kern")
 }
+
+// In a feature file, \7 is the font's glyph number 7, and not the figure.
+fn is_numbered(word: Str) -> Bool { word.size > 1 and word[0] == '\\' and word[1].is_digit() }
 
 // Takes off a spreadsheet's comma and quotes, but leaves a field that is one.
 fn bare(field: Str) -> Str {
