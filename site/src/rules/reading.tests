@@ -106,6 +106,11 @@ test "a rule is read if it's for two named glyphs, and is listed otherwise" (
   }
 }
 
+test "a pair that starts like a comment or an AFM file's heading is listed" {
+  line = each("# 4 -20", "#4 -20", "#,4,-20", "# four -20", "# 4 −20 # new", "Weight A -20")
+  expect read_pairs(line) == [] and faults(line).size == 1
+}
+
 expect faults("# 4 -20") == [:number_sign]
 
 test "any two characters and any value read back" (left: Char, right: Char, value: Units) {
