@@ -121,4 +121,32 @@ test "any two characters and any value read back" (left: Char, right: Char, valu
   expect read_pairs("{left} {right} {value}") == ["{left} {right} {value}"]
 }
 
+test "in every layout, a pair is either read as it was written or listed" {
+  layout = each(
+    "@1 @2 -20",
+    "@1\t@2\t−20 # new",
+    "@1@2 -20",
+    "@1,@2,-20",
+    "@1;@2;-20",
+    "@1, @2, -20",
+    "KPX @1 @2 -20",
+    "pos @1 @2 -20;",
+  )
+  (opening, some(rest)) = layout.cut_text("@1") else panic("it has a left letter")
+  (between, some(ending)) = rest.cut_text("@2") else panic("it has a right letter")
+  typed = List.filled_by(94, at => "{Char(u8('!' + at))}") + ["Á"]
+  named = if between.is_empty() { [] } else { afm_keys.keys() + ["CC", "CH", "pos", "feature"] }
+  var lost = List<Text>()
+  for left in typed + named {
+    for right in if between.is_empty() { typed } else { typed + ["four", "uni0416"] } {
+      // A row can't have its own divider as a cell, and the # of a comment isn't a letter.
+      if right is "," | ";" | "#" and (between == right or ending.contains(right)) { continue }
+      line = "{opening}{left}{between}{right}{ending}"
+      if read_pairs(line) != ["{left} {right} -20"] and faults(line).is_empty() { lost.push(line) }
+    }
+  }
+
+  expect lost == []
+}
+
 test "no text makes the reader panic" (list: Text) { _ = read_list(list) }
