@@ -14,6 +14,7 @@ pub table Fault | advice: Str {
   name          | "That isn't one letter or a glyph name."
   class         | "Classes aren't read. Paste their pairs one by one."
   number_sign   | "# starts a comment. For the glyph, write numbersign."
+  heading       | "That word starts an AFM file's heading. For the glyph, put / before it."
 }
 
 pub data Skipped { line: Int, text: Text, fault: Fault }
@@ -52,13 +53,22 @@ const afm_keys = Set.of(
 fn is_filler(text: Str) -> Bool {
   match text.words().list() {
     [] => true
-    ["#", other, number] if unicode.grapheme_count(other) == 1 and number.to_int() is not none =>
-      false
     ["C" | "CH", _, ";", _, ..] | ["CC", _, _, ";", ..] => true
-    [first, ..] if afm_keys.has(first) => true
+    [first, ..] if afm_keys.has(first) => not could_end_pair(text[first.size..])
     ["feature", "kern", "\{"] | ["}", "kern;"] => true
-    else => text.starts_with("#")
+    else => text.starts_with("#") and not could_end_pair(text[1..])
   }
+}
+
+// Whether this is a known letter and a number, so that what comes before it may be a glyph.
+fn could_end_pair(rest: Str) -> Bool {
+  line = "A{rest}"
+  (left, right, number) = fields_of(line) catch _ { return false }
+  _ = read_units(number) catch fault {
+    if fault == :number { return false }
+  }
+
+  left == "A" and spelling.text_of(spelling.standard_name(right) else "") is not none
 }
 
 // `letters` has the spellings that are known to be good, since a list repeats each one often.
@@ -85,6 +95,7 @@ fn fields_of(text: Str) -> (Str, Str, Str) fails Fault {
     ["KPX" | "pos" | "position", left, right, number] | ["pos", left, right, number, ";"] =>
       (left, right, number)
     ["KPX" | "pos" | "position", _, _] => fail Fault.shape
+    [first, ..] if afm_keys.has(first) => fail Fault.heading
     [left, right, number] => (bare(left), bare(right), number)
     [both, number] if unicode.grapheme_count(both) == 2 => {
       left = unicode.first_graphemes(both, 1)
@@ -105,7 +116,8 @@ fn cells_of(row: Str) -> List<Str> {
 // A # that comes straight after the first letter is a glyph.
 fn without_comment(take words: List<Str>) -> List<Str> {
   for at, word in copy words {
-    is_glyph = at == 1 and word == "#" and words.size == 3 and words[0].char_count() == 1
+    is_glyph =
+      at == 1 and bare(word) == "#" and words.size == 3 and bare(words[0]).char_count() == 1
     if word.starts_with("#") and not is_glyph {
       words.truncate(at)
       break

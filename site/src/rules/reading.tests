@@ -111,7 +111,9 @@ test "a pair that starts like a comment or an AFM file's heading is listed" {
   expect read_pairs(line) == [] and faults(line).size == 1
 }
 
-expect faults("# 4 -20") == [:number_sign]
+expect faults("# 4 -20\nWeight\tA\t-20") == [:number_sign, :heading]
+expect read_pairs("/Weight A -20") == ["/Weight A -20"]
+expect read_list("#\n#A V -80\n# A V -80\n#AV -80\n# draft 2\nFamilyName Univers 55") == Reading {}
 
 test "any two characters and any value read back" (left: Char, right: Char, value: Units) {
   if [left, right].any(c => c.is_space() or c is '\u{a0}' | '\u{feff}' | '\u{b}') or left == '#' {
