@@ -1,5 +1,5 @@
 import test_tabs { BrowserTab, css }
-import ../helpers { go_to, open_classes, open_with }
+import ../helpers { expect_exports, go_to, open_classes, open_with, paste_over }
 
 with test_tabs
 
@@ -66,6 +66,31 @@ test "an oversight that's left as it is stays an exception" {
   expect facts(tab) == "In your list | −120 | Result | −120 | Exception | Aacute Y | @L_A | A Á"
   expect tab.attribute(css(".oversight-marks"), "d") == ""
   expect tab.attribute(css(".exception-marks"), "d") == "M70 12h0"
+}
+
+// Á's two pairs get a verdict, and then the list gains a third that Á lacks.
+fn reopened(verdict: Str) -> BrowserTab {
+  list = "A T -60\nA V -80\nV A -70\nV Á -70"
+  tab = open_with(list)
+  go_to(tab, "Oversights")
+  tab.click("{verdict} Á on the left: Forgotten")
+  paste_over(tab, "{list}\nA W -50")
+  go_to(tab, "Classes")
+  tab
+}
+
+const with_third = "A T -60\nA V -80\nA W -50\nV A -70\nV Aacute -70"
+
+test "leaving an oversight as it is keeps the fixes that were already accepted" {
+  tab = reopened("Accept")
+  tab.click("Leave as is")
+  expect_exports(tab, "{with_third}\nAacute T -60\nAacute V -80")
+}
+
+test "fixing an oversight from the map leaves out the fixes that were rejected" {
+  tab = reopened("Reject")
+  tab.click(css(".suggestion button:first-child"))
+  expect_exports(tab, "{with_third}\nAacute W -50")
 }
 
 test "a forgotten letter is marked on its own side, and a loosened pair has its own color" {
