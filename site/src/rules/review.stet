@@ -43,6 +43,18 @@ pub fn decide(edit verdicts: Verdicts, oversight: Oversight, verdict: Verdict?) 
   }
 }
 
+// This is for a button that doesn't show which of the fixes have been decided.
+pub fn decide_rest(edit verdicts: Verdicts, oversight: Oversight, verdict: Verdict) {
+  claim every fix, given in old verdicts { verdicts.get(fix) == given }
+  claim every fix: Move {
+    if not (old verdicts).has(fix) {
+      verdicts.get(fix) == if oversight.fixes.has(fix) { some(verdict) } else { none }
+    }
+  }
+
+  decide(edit verdicts, oversight, verdict)
+}
+
 // Picking one fix by hand passes over the others that haven't been picked.
 pub fn toggle(edit verdicts: Verdicts, oversight: Oversight, fix: Move) {
   // The click changes whether this fix is accepted, and no other.

@@ -42,7 +42,7 @@ pub view Inspector(pair: Pair, lefts: [Text], rights: [Text], on.choose: Pair) {
 view Suggestion(oversight: Oversight, on.decide) {
   fn decide(verdict: Verdict) {
     on.decide()
-    session.change((edit it) => review.decide(edit it.verdicts, oversight, verdict))
+    session.change((edit it) => review.decide_rest(edit it.verdicts, oversight, verdict))
   }
 
   <div class="stack suggestion">
