@@ -53,6 +53,7 @@ These are proved, for every input on which the code returns. Each is about one s
 **Oversights** (`find`, and review.stet)
 
 - Accepting, rejecting or reopening an oversight does that to each of its fixes, and to no other. Clicking one fix changes whether that one is accepted, and no other. (`decide` and `toggle`)
+- The two buttons beside the map decide an oversight's open fixes, and change no verdict that was already given. (`decide_rest`)
 - "Accept the likely ones" accepts every open fix of a likely oversight, decides nothing else, and changes no verdict that was already given. (`accept_likely`)
 - **It approves no change in a family whose plain value is matched or outnumbered by a rival.** Families and rivals are defined below.
 - It approves no change to a plain pair or to a zero that's written out, and none that would leave a pair with no adjustment.

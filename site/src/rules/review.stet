@@ -52,7 +52,9 @@ pub fn decide_rest(edit verdicts: Verdicts, oversight: Oversight, verdict: Verdi
     }
   }
 
-  decide(edit verdicts, oversight, verdict)
+  for fix in oversight.fixes {
+    if not verdicts.has(fix) { verdicts[fix] = verdict }
+  }
 }
 
 // Picking one fix by hand passes over the others that haven't been picked.

@@ -45,19 +45,22 @@ view Suggestion(oversight: Oversight, on.decide) {
     session.change((edit it) => review.decide_rest(edit it.verdicts, oversight, verdict))
   }
 
+  open = oversight.fixes.count(fix => not pipeline.verdicts.has(fix))
+
   <div class="stack suggestion">
     <p><b>"{oversight.subject.suspicion.label}. "</b>{explanation(oversight)}</p>
     <div class="row">
       <button class="small" on.click={decide(:accepted)}>
-        "Fix {oversight.fixes.size.with_noun("pair", "pairs")}"
+        "Fix {open.with_noun("pair", "pairs")}"
       </button>
       <button class="small ghost" on.click={decide(:rejected)}>"Leave as is"</button>
     </div>
   </div>
 }
 
+// The oversight that has a fix for this pair, if that fix has no verdict yet.
 fn open_oversight(pair: Pair) -> Oversight? {
-  pipeline.open_oversights.first_where(it => it.fixes.any(fix => fix.pair == pair))
+  pipeline.open_oversights.first_where(it => it.fixes.any(fix => fix.pair == pair and not pipeline.verdicts.has(fix)))
 }
 
 view LetterChoice(title: Str, name: Text, names: [Text], on.choose: Text) {

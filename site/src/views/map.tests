@@ -89,8 +89,16 @@ test "leaving an oversight as it is keeps the fixes that were already accepted" 
 
 test "fixing an oversight from the map leaves out the fixes that were rejected" {
   tab = reopened("Reject")
-  tab.click(css(".suggestion button:first-child"))
+  tab.click("Fix 1 pair")
   expect_exports(tab, "{with_third}\nAacute W -50")
+}
+
+test "a fix that was rejected isn't suggested again when its oversight reopens" {
+  tab = reopened("Reject")
+  expect facts(tab) == "In your list | not there | Suggested | −50 | Result | 0"
+  tab.type("Right letter", "T")
+  tab.press("enter")
+  expect facts(tab) == "In your list | not there | Result | 0" and not tab.is_visible("Fix 1 pair")
 }
 
 test "a forgotten letter is marked on its own side, and a loosened pair has its own color" {
