@@ -1,4 +1,4 @@
-import test_tabs { BrowserTab, css }
+import test_tabs { BrowserTab, css, role, wait }
 import ../helpers { expect_exports, figures, go_to, open_with, paste_over }
 
 with test_tabs
@@ -103,6 +103,26 @@ test "each twin is compared with T, on a card that says which it is" {
   expect tab.texts(css(".oversight h3")) == ["Tcommaaccent on the right", "Ț on the right"]
   tab.click("Change A Ț from −150 to −159")
   expect_exports(tab, "A T -159\nA Tcommaaccent -100\nA uni021A -159")
+}
+
+test "two glyphs that are kept apart have cards that say which is which" {
+  tab = open_with("S V -10\nScedilla V -20\nScedilla W 0\nuni015E V -20")
+  go_to(tab, "Names")
+  tab.click("Keep uni015E apart")
+  go_to(tab, "Oversights")
+  expect tab.texts(css(".oversight h3")) == ["Ş on the left", "uni015E on the left"]
+  tab.click("Change uni015E V from −20 to −10")
+  expect_exports(tab, "S V -10\nScedilla V -20\nuni015E V -10")
+}
+
+// The Cyrillic Ё and the Latin Ë look just the same.
+test "the keyboard can bring up the glyph names of a fix" {
+  tab = open_with("Е V -10\nЁ V -20")
+  go_to(tab, "Oversights")
+  tab.focus("Reject Ё on the left: Inconsistent")
+  tab.press("tab")
+  wait(1s)
+  expect tab.texts(role(:tooltip)) == ["uni0401 V"]
 }
 
 test "a slip in the plain pair is suggested there, and isn't spread to the good pairs" {
