@@ -57,6 +57,9 @@ pub fn Alphabet.is_accented(self, name: Str) -> Bool { @plain(name) != name }
 
 // The shortest way to show a letter: Á for Aacute, á.sc for aacute.sc, and f_i for f_i.
 pub fn Alphabet.label(self, name: Str) -> Text {
+  // Typing a label finds its glyph, so no two glyphs have the same one.
+  claim if @letters.has(name) { @name_of(result) == name }
+
   // Beside its twin, which is shown as Ț, Tcommaaccent is told apart by its name.
   if Twins.all.any(it => it.named == name and @letters.has(it.coded)) { return name }
 
