@@ -40,6 +40,7 @@ These are proved, for every input on which the code returns. Each is about one s
 - **A glyph name that's kept apart keeps its name, and no other glyph name is merged into it.** The same goes for `Tcommaaccent` and `uni021A`, or the lowercase two, where both are listed and aren't joined, except that the coded one may take in the letter's other names.
 - All the other spellings of a letter share one name. It's a glyph name that the list has for that letter, or the standard name if the list has none.
 - **No line goes to another letter:** its new name means the same letter as its spelling did, or is that letter's standard name.
+- No two glyphs get the same label on the page: where a letter could mean another glyph, the name is shown. (`Alphabet.label`) Letters that only look alike, such as Latin and Cyrillic ones, differ in their tooltips.
 - Each spelling that's renamed is among those handed to the Names stage, with the name that's really used.
 - The proofs take spelling.stet's word for which letter a spelling means, and for what's a glyph name. That's only tested, and so is that a standard name means its own letter. So is which of a letter's names it takes.
 

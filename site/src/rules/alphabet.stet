@@ -1,6 +1,5 @@
 // What's known of each letter in the list, under the name that it ended up with.
 import unicode
-import ./glyph_list { Twins }
 import ./pairs { Pair }
 import ./spelling
 
@@ -60,11 +59,9 @@ pub fn Alphabet.label(self, name: Str) -> Text {
   // Typing a label finds its glyph, so no two glyphs have the same one.
   claim if @letters.has(name) { @name_of(result) == name }
 
-  // Beside its twin, which is shown as Ț, Tcommaaccent is told apart by its name.
-  if Twins.all.any(it => it.named == name and @letters.has(it.coded)) { return name }
-
   text = @letters.get(name)?.text else return name
-  if text.chars.list().all(is_visible) { text + spelling.split_suffix(name).1 } else { name }
+  typed = text + spelling.split_suffix(name).1
+  if text.chars.list().all(is_visible) and @name_of(typed) == name { typed } else { name }
 }
 
 fn is_visible(c: Char) -> Bool {

@@ -82,6 +82,7 @@ view Fix(fix: Move, on.toggle) {
   <button
     class="plain tile fix"
     aria-label="Change {pair_label(fix.pair)} from {signed(fix.from)} to {signed(fix.to)}"
+    data-tip="{fix.pair.left} {fix.pair.right}"
     aria-pressed={pipeline.verdicts.get(fix) == some(:accepted)}
     on.click={on.toggle()}
   >
