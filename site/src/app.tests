@@ -61,6 +61,16 @@ test "opening a newer copy of the list keeps the em and the verdicts" {
   expect tab.value("Units per em") == "2048"
 }
 
+test "a key that replaces the whole list loses no verdict once the list is back" {
+  list = "A V -80\nÁ V -60"
+  tab = open_with(list)
+  go_to(tab, "Oversights")
+  tab.click("Accept 1 likely oversight")
+  go_to(tab, "List")
+  for text in ["x", list] { tab.type("Kerning pairs", text) }
+  expect figures(tab)[0] == "2 lines read" and figures(tab)[3] == "none to review"
+}
+
 test "the page opens on the example, and every stage fits a phone" {
   set_time_limit(5m)
   tab = open_tab("/")

@@ -22,6 +22,19 @@ test "decisions outlast cutting the whole list and pasting it back" {
   expect project == decided()
 }
 
+test "decisions outlast a stray key, cutting most of the list, or a change of layout" {
+  var project = decided()
+  project.set_list(each("x", "T o -70", "A,V,-80\nAacute,W,-60\nA,W,-60\nT,o,-70"))
+  project.set_list(decided().list)
+  expect project == decided()
+}
+
+test "blank lines and comments don't make two fonts' lists the same" {
+  var project = Project { ..decided(), list: "# Capitals\n\nA V -80\n\nA W -60\n\n" }
+  project.set_list("# Capitals\n\nA V -90\n\nA W -50\n\n")
+  expect project.verdicts.is_empty()
+}
+
 test "decisions don't carry over to another list" (is_emptied_first: Bool) {
   var project = decided()
   if is_emptied_first { project.set_list("") }
