@@ -42,4 +42,66 @@ test "decisions don't carry over to another list" (is_emptied_first: Bool) {
   expect project == Project { list: "A V -80\nAacute Y -50", tolerance: 5 }
 }
 
+table Layout | opening: Str | divider: Str | ending: Str {
+  spaces     | ""           | " "          | ""
+  tabs       | ""           | "\t"         | " # checked"
+  commas     | ""           | ","          | ""
+  feature    | "pos "       | " "          | ";"
+}
+
+table Padding | line: Str {
+  blank       | ""
+  comment     | "# Capitals"
+  heading     | "StartKernData"
+  stray_key   | "x"
+}
+
+// How a list is written down, which says nothing about whose it is.
+data Style { layout: Layout, padding: List<Padding> }
+
+fn Style.write(self, lefts: Str, value: Int) -> Text {
+  divider = @layout.divider
+  pairs = lefts.chars.list()
+    .map(left => "{@layout.opening}{left}{divider}V{divider}{value}{@layout.ending}")
+  (@padding.map(it => Text(it.line)) + pairs).join("\n")
+}
+
+const font_letters = "AFLPRTaeor"
+
+// Each cut leaves some of what the one before it left.
+data Cut { left: u8, style: Style }
+
+fn after_cuts(style: Style, cuts: [Cut]) -> Project {
+  var project = Project { ..decided(), list: style.write(font_letters, -80) }
+  var size = font_letters.size
+  for cut in cuts {
+    size = cut.left % (size + 1)
+    project.set_list(cut.style.write(font_letters[..size], -80))
+  }
+
+  project
+}
+
+test "however a list is cut down and written out again, it keeps its decisions" (
+  first: Style,
+  cuts: List<Cut>,
+  last: Style,
+) {
+  var project = after_cuts(first, cuts)
+  list = last.write(font_letters, -80)
+  project.set_list(list)
+  expect project == Project { ..decided(), list }
+}
+
+test "however it's written, a list with other values has none of them" (
+  first: Style,
+  cuts: List<Cut>,
+  last: Style,
+) {
+  var project = after_cuts(first, cuts)
+  list = last.write(font_letters, -90)
+  project.set_list(list)
+  expect project == Project { list, tolerance: 5 }
+}
+
 expect json.try_decode<Project>(json.encode(decided())) == decided()
