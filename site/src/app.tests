@@ -67,8 +67,9 @@ test "a key that replaces the whole list loses no verdict once the list is back"
   go_to(tab, "Oversights")
   tab.click("Accept 1 likely oversight")
   go_to(tab, "List")
-  for text in ["x", list] { tab.type("Kerning pairs", text) }
-  expect figures(tab)[0] == "2 lines read" and figures(tab)[3] == "none to review"
+  tab.focus("Kerning pairs")
+  for key in ["ctrl+a", "x", "ctrl+z"] { tab.press(key) }
+  expect tab.value("Kerning pairs") == list and figures(tab)[3] == "none to review"
 }
 
 test "the page opens on the example, and every stage fits a phone" {

@@ -4,7 +4,8 @@ import ./approval { Verdicts }
 import ./coverage { Coverage }
 import ./duplicates { Policy }
 import ./glyph_list { Twins }
-import ./pairs { Pairs }
+import ./pairs { Pair, Pairs, Units }
+import ./reading { read_list }
 import ./tolerance { Tolerance }
 
 // These are OpenType's limits.
@@ -12,7 +13,7 @@ pub type Em = Int where 16 <= it <= 16_384, "An em has from 16 to 16,384 units."
 
 pub data Project {
   list: Text = "",
-  // While the list is empty, this is what it had, so that cutting it and pasting it loses nothing.
+  // While most of the list is cut away, this is what it had, so that pasting it back loses nothing.
   emptied_list: Text = "",
   kept_apart: Set<Text> = Set(),
   joined: Set<Twins> = Set(),
@@ -26,16 +27,23 @@ pub data Project {
 
 pub Project is Json
 
-// A list that keeps under half of the old lines is taken to be another font's. What was decided
-// for the old one mustn't count as approval for that.
+// A list that has under half of the old pairs, and is at least half new, is taken to be another
+// font's. What was decided for the old one mustn't count as approval for that.
 pub fn Project.set_list(edit self, list: Str) {
-  earlier = if @list.is_blank() { replace(edit @emptied_list, "") } else { copy @list }
-  (before, after) = (earlier.lines(), Set.of(list.lines()))
-  if list.is_blank() {
-    @emptied_list = earlier
-  } else if 2 * before.count(line => after.has(line)) < before.size {
-    self = Project { policy: @policy, tolerance: @tolerance, units_per_em: @units_per_em }
+  earlier = if @emptied_list.is_empty() { copy @list } else { replace(edit @emptied_list, "") }
+  (before, after) = (listed_in(earlier), listed_in(list))
+  shared = after.count(it => before.has(it))
+  if 2 * shared < before.size {
+    if shared == after.size {
+      @emptied_list = earlier
+    } else if 2 * shared <= after.size {
+      self = Project { policy: @policy, tolerance: @tolerance, units_per_em: @units_per_em }
+    }
   }
 
   @list = list
+}
+
+fn listed_in(list: Str) -> Set<(Pair, Units)> {
+  Set.of(read_list(list).entries.map(entry => (entry.pair, entry.value)))
 }

@@ -29,6 +29,13 @@ test "decisions outlast a stray key, cutting most of the list, or a change of la
   expect project == decided()
 }
 
+test "a line that was left behind doesn't make another font's list the same" {
+  var project = decided()
+  list = "T o -70\nA V -90\nA W -50"
+  for text in ["T o -70", list] { project.set_list(text) }
+  expect project == Project { list, tolerance: 5 }
+}
+
 test "blank lines and comments don't make two fonts' lists the same" {
   var project = Project { ..decided(), list: "# Capitals\n\nA V -80\n\nA W -60\n\n" }
   project.set_list("# Capitals\n\nA V -90\n\nA W -50\n\n")
