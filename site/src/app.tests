@@ -72,6 +72,19 @@ test "a key that replaces the whole list loses no verdict once the list is back"
   expect tab.value("Kerning pairs") == list and figures(tab)[3] == "none to review"
 }
 
+test "the page says when another font's list drops the decisions, and Undo brings them back" {
+  notice = "This looks like another font's list"
+  tab = open_with("A V -80\nÁ V -60")
+  paste_over(tab, "A V -90\nÁ V -70")
+  go_to(tab, "Oversights")
+  tab.click("Accept 1 likely oversight")
+  expect not tab.screen().contains(notice)
+  paste_over(tab, "A V -80\nÁ V -60")
+  expect tab.screen().contains(notice) and figures(tab)[3] == "1 to review"
+  tab.click(role(:button, "Undo"))
+  expect figures(tab)[0] == "2 lines read" and figures(tab)[3] == "none to review"
+}
+
 test "the page opens on the example, and every stage fits a phone" {
   set_time_limit(5m)
   tab = open_tab("/")

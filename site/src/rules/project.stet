@@ -27,6 +27,11 @@ pub data Project {
 
 pub Project is Json
 
+// Whether there's anything that another font's list would start without.
+pub fn Project.has_decisions(self) -> Bool {
+  @kept_apart.size + @joined.size + @choices.size + @verdicts.size > 0 or @coverage != :listed
+}
+
 // A list that has under half of the old pairs, and is at least half new, is taken to be another
 // font's. What was decided for the old one mustn't count as approval for that.
 pub fn Project.set_list(edit self, list: Str) {

@@ -19,13 +19,25 @@ pub fn start_blank() {
   Window.focus("list")
 }
 
+fn set_list(list: Str, gesture: session.Gesture? = none) {
+  had_decisions = session.project.has_decisions()
+  session.change((edit it) => it.set_list(list), gesture: gesture)
+  if had_decisions and not session.project.has_decisions() {
+    toasts.show(
+      "This looks like another font's list, so it starts without your decisions. The Undo button brings them back, with the old list.",
+      kind: :warning,
+      duration: 15s,
+    )
+  }
+}
+
 action open_file(file: File) {
   restart if running
 
   text = if Files.size(file) > max_file_size { none } else { await Files.read_text(file) }
   if text is some(list) {
     // Old Mac files end their lines in a carriage return alone.
-    session.change((edit it) => it.set_list(list.replace("\r\n", "\n").replace("\r", "\n")))
+    set_list(list.replace("\r\n", "\n").replace("\r", "\n"))
   } else {
     toasts.show("{Files.name(file)} isn't a list of pairs in UTF-8 text.", kind: :error)
   }
@@ -82,7 +94,7 @@ view ListField() {
     placeholder="A V -80"
     value={edit @typed}
     marks={@marks}
-    on.input={session.change((edit it) => it.set_list(value), gesture: :typing)}
+    on.input={set_list(value, gesture: :typing)}
     on.blur={session.end_gesture()}
   />
 }
