@@ -72,6 +72,16 @@ test "an approval lapses when the plain pair is edited" {
   expect progress(tab) == ["0 of 3 reviewed", "You've approved changes to 1 pair."]
 }
 
+test "a zero that's written after a missing pair was accepted isn't overwritten" {
+  pairs = "A T -60\nA V -80\nV A -70\nV Aacute -70"
+  tab = open_with(pairs)
+  go_to(tab, "Oversights")
+  tab.click("Accept 1 likely oversight")
+  paste_over(tab, "{pairs}\nAacute V 0")
+  expect_exports(tab, "{pairs}\nAacute T -60")
+  expect figures(tab)[3] == "1 to review"
+}
+
 test "a character set brings in letters that the list never mentions" {
   tab = open_with("F c -20")
   go_to(tab, "Oversights")
