@@ -10,7 +10,7 @@ import ./ladder { climb }
 import ./model { Spelled }
 import ./names { unify }
 import ./oversights { Oversight, find }
-import ./pairs { Pair, Pairs, Units }
+import ./pairs { Pair, Pairs, Units, value_in }
 import ./project { Project }
 import ./reading { read_list }
 import ./review
@@ -176,5 +176,26 @@ test "every export stays within the tolerance of the list and its accepted fixes
   exports = rebuilt(project)
   for export in exports {
     expect moves(wanted, export, beyond: tolerance) == [] and moves(exports[0], export) == []
+  }
+}
+
+test "a pair that's written in after the review is exported as it's written" (
+  drawn: Drawn,
+  coverage: Coverage,
+  written: List<Tens>,
+) {
+  set_time_limit(2m)
+  var project = Project { ..drawn.project().0, coverage, policy: :latest, choices: Map() }
+  (pairs, alphabet) = settled(project)
+  cards = find(pairs, alphabet)
+  for card in cards { review.decide(edit project.verdicts, card, :accepted) }
+
+  missing = cards.flat_map(it => it.fixes).filter(fix => not pairs.has(fix.pair))
+  var added = Pairs()
+  for at in 0..min(missing.size, written.size) { added[missing[at].pair] = 10 * written[at] }
+  for pair, value in added { project.list.add("\n{pair.left} {pair.right} {value}") }
+
+  for export in rebuilt(project) {
+    for pair, value in added { expect value_in(export, pair) == value }
   }
 }
