@@ -28,6 +28,7 @@ These are proved, for every input on which the code returns. Each is about one s
 
 - **At zero tolerance, with no fix accepted, expanding the result gives every pair exactly.** That includes the pairs with no adjustment, listed or not.
 - **At any tolerance, each pair ends within it** of its own value, unless a fix for that very pair is both suggested and accepted.
+- **A zero that's written out only changes by a fix that was accepted for a written zero,** apart from the tolerance. Accepting that pair while it was missing doesn't count.
 - **An accepted fix that's still suggested is applied:** its pair ends within the tolerance of the new value. (With `find`, which never gives a pair two fixes.)
 - **A letter is in at most one class on each side.** (`Classes.list`)
 - The list of moved pairs has every pair that moved, with its right values, and no other. (`moves`)
@@ -78,7 +79,7 @@ It isn't proved that the code never panics. Indexes, and ranges such as the tole
 - Of duplicates that are equally common, the last wins. If an edit gives a letter another name, a click on its duplicates follows it.
 - The most specific rule wins, as in a UFO. An exception can be for one pair, or for one letter against a class. A letter that's like no other has no class.
 - The tolerance runs from 0 to 40 units. It may give a small adjustment to a pair that had none, and the page says how many. It also applies to accepted values.
-- A verdict is on an exact change, and lapses if either value changes, or either letter's name.
+- A verdict is on an exact change, and lapses if either value changes, or either letter's name, or a pair that was missing is written out as zero.
 - A list that keeps under half of the old pairs with their values, and is at least half new, counts as another font's. It starts with no verdicts, clicks, names kept apart or joined, or character set, and the page says so. Layout, comments and unread lines don't count. Cutting pairs away loses nothing, and if most were cut, the next edit is compared with the list as it was before.
 - "Accept the likely ones" leaves out room that seems to have been left for an accent, a zero that's written out, a pair that only the accented letter has (any that it would set to zero), and an unkerned letter such as Ľ whose mark sticks out. Room and marks are judged by short lists of letters in suspicion.stet, and not from outlines.
 - Which pair has a typing slip is a guess, made by counting. A *family* is a plain pair and the pairs that differ from it only by accents. A *rival* is another value that matches the plain pair's except for a minus sign or a zero. The family's listed pairs are counted once duplicates are settled, the plain pair among them.

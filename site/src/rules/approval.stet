@@ -2,17 +2,24 @@
 import json { Json }
 import ./kerning { Kerning }
 import ./pairs { Pair, Pairs, Units, distance, value_in }
-import ./tolerance { Move, Tolerance, fit }
+import ./tolerance { Tolerance, fit }
+
+// A suggested change. A zero that's written out is told from a pair that's missing, since approving
+// the one says nothing about the other.
+pub data Fix { pair: Pair, from: Units, to: Units, is_written_zero: Bool = false }
+pub Fix is Json
 
 pub type Verdict = accepted | rejected
 pub Verdict is Json
 
-// A verdict is on an exact change, so it lapses if either of its values is no longer the same.
-pub type Verdicts = Map<Move, Verdict>
+// A verdict is on an exact change, so it lapses if any part of that is no longer the same.
+pub type Verdicts = Map<Fix, Verdict>
 
-// The fix was accepted, and its pair still has the value that it was accepted for.
-spec fn is_approved(fix: Move, settled: Pairs, verdicts: Verdicts) -> Bool {
-  verdicts.get(fix) == some(:accepted) and fix.from == value_in(settled, fix.pair)
+// The fix was accepted, and its pair is still as it was then.
+spec fn is_approved(fix: Fix, settled: Pairs, verdicts: Verdicts) -> Bool {
+  verdicts.get(fix) == some(:accepted)
+    and fix.from == value_in(settled, fix.pair)
+    and fix.is_written_zero == (settled.get(fix.pair) == some(0))
 }
 
 // A pair should have the value of a fix that's suggested and approved for it. Only a pair with no
@@ -21,7 +28,7 @@ spec fn is_wanted(
   pair: Pair,
   value: Units,
   settled: Pairs,
-  fixes: [Move],
+  fixes: [Fix],
   verdicts: Verdicts,
 ) -> Bool {
   if any fix in fixes { fix.pair == pair and is_approved(fix, settled, verdicts) } {
@@ -33,16 +40,16 @@ spec fn is_wanted(
   }
 }
 
-pub fn amend(settled: Pairs, fixes: [Move], verdicts: Verdicts) -> Pairs {
+pub fn amend(settled: Pairs, fixes: [Fix], verdicts: Verdicts) -> Pairs {
   claim every pair: Pair {
     is_wanted(pair, value_in(result, pair), settled, fixes, verdicts)
   }
 
   var amended = settled
   for fix in fixes {
-    if verdicts.get(fix) == some(:accepted) and fix.from == value_in(settled, fix.pair) {
-      amended[fix.pair] = fix.to
-    }
+    is_current = fix.from == value_in(settled, fix.pair)
+      and fix.is_written_zero == (settled.get(fix.pair) == some(0))
+    if is_current and verdicts.get(fix) == some(:accepted) { amended[fix.pair] = fix.to }
   }
 
   amended
@@ -54,7 +61,7 @@ pub data Condensed { kerning: Kerning, expanded: Pairs }
 // The draft can be anything at all, even one that was made for an earlier list.
 pub fn condense(
   settled: Pairs,
-  fixes: [Move],
+  fixes: [Fix],
   verdicts: Verdicts,
   draft: Kerning,
   tolerance: Tolerance,

@@ -1,8 +1,8 @@
 import ./helpers { pairs_of, rules_of }
 
-const fix = Move { pair: Pair { left: "Aacute", right: "V" }, from: -60, to: -80 }
+const fix = Fix { pair: Pair { left: "Aacute", right: "V" }, from: -60, to: -80 }
 
-fn outcome(listed: Units, fixes: [Move], verdict: Verdict?) -> List<Text> {
+fn outcome(listed: Units, fixes: [Fix], verdict: Verdict?) -> List<Text> {
   var verdicts = Verdicts()
   if verdict is some(given) { verdicts[fix] = given }
   rules_of(condense(pairs_of(["Aacute: V {listed}"]), fixes, verdicts, Kerning {}, 0).kerning)
@@ -17,5 +17,5 @@ test "only an accepted fix is applied" {
 test "an approval lapses when the pair has changed, or the fix is no longer suggested" {
   expect outcome(-50, [fix], :accepted) == ["Aacute V -50"]
   expect outcome(-60, [], :accepted) == ["Aacute V -60"]
-  expect outcome(-60, [Move { ..fix, to: -90 }], :accepted) == ["Aacute V -60"]
+  expect outcome(-60, [Fix { ..fix, to: -90 }], :accepted) == ["Aacute V -60"]
 }

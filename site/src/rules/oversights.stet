@@ -1,15 +1,15 @@
 // Stage 4 compares each accented letter with its plain one, and suggests what may be oversights.
 // It looks at the pairs and not at the classes, so the slider doesn't change what it finds.
 import ./alphabet { Alphabet }
+import ./approval { Fix }
 import ./pairs { Pair, Pairs, Side, Units, value_in }
 import ./suspicion { Suspicion, is_slip, judge, judge_unkerned }
-import ./tolerance { Move }
 
 // What seems to be wrong with one side of one letter.
 pub data Subject { letter: Text, side: Side, suspicion: Suspicion }
 
 // No pair is in two oversights, so each can be decided by itself.
-pub data Oversight { key subject: Subject, fixes: List<Move> }
+pub data Oversight { key subject: Subject, fixes: List<Fix> }
 
 // How many of a family's listed pairs have this value. A family is a plain pair, and those that
 // differ from it only by accents.
@@ -27,7 +27,7 @@ spec fn is_in_doubt(pairs: Pairs, alphabet: Alphabet, plain: Pair) -> Bool {
   }
 }
 
-spec fn is_gentle(pairs: Pairs, alphabet: Alphabet, fix: Move) -> Bool {
+spec fn is_gentle(pairs: Pairs, alphabet: Alphabet, fix: Fix) -> Bool {
   fix.pair != plain_pair(alphabet, fix.pair) and pairs.get(fix.pair) != some(0) and fix.to != 0
 }
 
@@ -50,7 +50,11 @@ pub fn find(pairs: Pairs, alphabet: Alphabet) -> List<Oversight> {
   // Each fix starts from its pair's value, and no pair has another. So `condense` applies every
   // one that's accepted.
   claim every oversight in result {
-    every fix in oversight.fixes { fix.from == value_in(pairs, fix.pair) and fix.to != fix.from }
+    every fix in oversight.fixes {
+      fix.from == value_in(pairs, fix.pair)
+        and fix.to != fix.from
+        and fix.is_written_zero == (pairs.get(fix.pair) == some(0))
+    }
   }
 
   claim every one in result {
@@ -66,7 +70,7 @@ pub fn find(pairs: Pairs, alphabet: Alphabet) -> List<Oversight> {
   kerned = Set.of(pairs.keys().flat_map(pair => Side.all.map(side => (side, Text(pair.on(side))))))
   listed = pairs.keys().group_by(pair => plain_pair(alphabet, pair))
   survey = Survey { pairs, alphabet, kerned, rivals: rivals_in(pairs, alphabet, listed) }
-  var found = Map<Subject, List<Move>>()
+  var found = Map<Subject, List<Fix>>()
   for pair in related_pairs(listed.keys(), alphabet) {
     invariant every subject, fixes in found {
       every fix in fixes { survey.examine(fix.pair) == some((subject, fix)) }
@@ -179,13 +183,18 @@ fn Survey.suspect(self, pair: Pair, side: Side, usual: Units) -> Suspicion {
 }
 
 // A family that has a rival is left to the designer, even where a pair is simply missing.
-fn Survey.examine(self, pair: Pair) -> (Subject, Move)? {
+fn Survey.examine(self, pair: Pair) -> (Subject, Fix)? {
   claim if result is some((subject, fix)) {
     fix.pair == pair
       and not (subject.suspicion.is_likely and @rivals.has(plain_pair(@alphabet, pair)))
   }
 
-  claim if result is some((_, fix)) { fix.from == value_in(@pairs, pair) and fix.to != fix.from }
+  claim if result is some((_, fix)) {
+    fix.from == value_in(@pairs, pair)
+      and fix.to != fix.from
+      and fix.is_written_zero == (@pairs.get(pair) == some(0))
+  }
+
   claim if result is some((subject, fix)) and subject.suspicion.is_likely {
     is_gentle(@pairs, @alphabet, fix)
   }
@@ -207,7 +216,7 @@ fn Survey.examine(self, pair: Pair) -> (Subject, Move)? {
 
 // Where both letters are accented, the pair goes with the one whose habit it follows. The other's
 // habit is kept if it looks deliberate, so Ťä gets the room that Tä was given.
-fn Survey.compare(self, pair: Pair, usual: Units) -> (Subject, Move)? {
+fn Survey.compare(self, pair: Pair, usual: Units) -> (Subject, Fix)? {
   from = value_in(@pairs, pair)
   if from == usual { return none }
 
@@ -226,15 +235,15 @@ fn Survey.compare(self, pair: Pair, usual: Units) -> (Subject, Move)? {
     @suspect(pair, side, to)
   }
 
-  fix = Move { pair, from, to }
+  fix = Fix { pair, from, to, is_written_zero: @pairs.get(pair) == some(0) }
   (Subject { letter: pair.on(side), side, suspicion: @with_caution(suspicion, fix) }, fix)
 }
 
 // Whatever its letter's habit, a zero that's written out is left to the designer, and so is a pair
 // that would lose its adjustment.
-fn Survey.with_caution(self, suspicion: Suspicion, fix: Move) -> Suspicion {
+fn Survey.with_caution(self, suspicion: Suspicion, fix: Fix) -> Suspicion {
   if not suspicion.is_likely { return suspicion }
-  if @pairs.get(fix.pair) == 0 { return :deliberate }
+  if fix.is_written_zero { return :deliberate }
   if fix.to == 0 { :stray } else { suspicion }
 }
 

@@ -1,9 +1,8 @@
-import ./pairs { Pair }
-import ./tolerance { Move }
+import ./approval { Fix }
 
 fn decided() -> Project {
   var project = Project { list: "A V -80\nAacute W -60\nA W -60\nT o -70", tolerance: 5 }
-  project.verdicts[Move { pair: Pair { left: "Aacute", right: "V" }, from: 0, to: -80 }] = :accepted
+  project.verdicts[Fix { pair: Pair { left: "Aacute", right: "V" }, from: 0, to: -80 }] = :accepted
   project.choices[Pair { left: "T", right: "o" }] = -70
   project.kept_apart.add("uni00C1")
   project.joined.add(:capital)

@@ -1,14 +1,13 @@
 // The designer's progress through the oversights.
 import ./alphabet { Alphabet }
-import ./approval { Verdict, Verdicts }
+import ./approval { Fix, Verdict, Verdicts }
 import ./oversights { Oversight }
 import ./pairs { distance }
-import ./tolerance { Move }
 
 // An oversight is open for as long as any of its fixes has no verdict.
 pub type Standing = open | accepted | rejected | mixed
 
-spec fn is_accepted(verdicts: Verdicts, fix: Move) -> Bool { verdicts.get(fix) == some(:accepted) }
+spec fn is_accepted(verdicts: Verdicts, fix: Fix) -> Bool { verdicts.get(fix) == some(:accepted) }
 
 pub fn standing(oversight: Oversight, verdicts: Verdicts) -> Standing {
   claim (result == :open) == any fix in oversight.fixes { not verdicts.has(fix) }
@@ -28,13 +27,13 @@ pub fn standing(oversight: Oversight, verdicts: Verdicts) -> Standing {
   }
 }
 
-pub fn count_accepted(fixes: [Move], verdicts: Verdicts) -> Int {
+pub fn count_accepted(fixes: [Fix], verdicts: Verdicts) -> Int {
   fixes.count(fix => verdicts.get(fix) == some(:accepted))
 }
 
 // With no verdict, the oversight is open again.
 pub fn decide(edit verdicts: Verdicts, oversight: Oversight, verdict: Verdict?) {
-  claim every fix: Move {
+  claim every fix: Fix {
     verdicts.get(fix) == if oversight.fixes.has(fix) { verdict } else { (old verdicts).get(fix) }
   }
 
@@ -46,7 +45,7 @@ pub fn decide(edit verdicts: Verdicts, oversight: Oversight, verdict: Verdict?) 
 // This is for a button that doesn't show which of the fixes have been decided.
 pub fn decide_rest(edit verdicts: Verdicts, oversight: Oversight, verdict: Verdict) {
   claim every fix, given in old verdicts { verdicts.get(fix) == given }
-  claim every fix: Move {
+  claim every fix: Fix {
     if not (old verdicts).has(fix) {
       verdicts.get(fix) == if oversight.fixes.has(fix) { some(verdict) } else { none }
     }
@@ -58,19 +57,19 @@ pub fn decide_rest(edit verdicts: Verdicts, oversight: Oversight, verdict: Verdi
 }
 
 // Picking one fix by hand passes over the others that haven't been picked.
-pub fn toggle(edit verdicts: Verdicts, oversight: Oversight, fix: Move) {
+pub fn toggle(edit verdicts: Verdicts, oversight: Oversight, fix: Fix) {
   // The click changes whether this fix is accepted, and no other.
-  claim every other: Move {
+  claim every other: Fix {
     (is_accepted(verdicts, other) != is_accepted(old verdicts, other)) == (other == fix)
   }
 
   // It leaves the whole oversight decided, and decides nothing outside it.
-  claim every other: Move {
+  claim every other: Fix {
     verdicts.has(other) == ((old verdicts).has(other) or oversight.fixes.has(other) or other == fix)
   }
 
   for other in oversight.fixes {
-    invariant every it: Move { is_accepted(verdicts, it) == is_accepted(old verdicts, it) }
+    invariant every it: Fix { is_accepted(verdicts, it) == is_accepted(old verdicts, it) }
 
     _ = verdicts.get_or_insert(other, :rejected)
   }
@@ -106,7 +105,7 @@ pub fn accept_likely(edit verdicts: Verdicts, oversights: [Oversight]) {
 
 // The few fixes that show an oversight best: the largest, and only one with each family of
 // partners.
-pub fn highlights(oversight: Oversight, alphabet: Alphabet, most: Size) -> List<Move> {
+pub fn highlights(oversight: Oversight, alphabet: Alphabet, most: Size) -> List<Fix> {
   if oversight.fixes.size <= most { return oversight.fixes }
 
   side = oversight.subject.side.other()

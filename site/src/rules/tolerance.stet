@@ -1,6 +1,5 @@
 // Holds a proposed set of classes and rules to the tolerance. The grouping is free to guess, since
 // whatever it gets wrong is put right here by an exception.
-import json { Json }
 import ./kerning { Kerning }
 import ./pairs { Pair, Pairs, Units, distance, value_in }
 
@@ -9,7 +8,6 @@ pub const max_tolerance = 40
 pub type Tolerance = Int where 0 <= it <= max_tolerance
 
 pub data Move { pair: Pair, from: Units, to: Units }
-pub Move is Json
 
 // The pairs that differ by more than the tolerance, including those that only one side lists.
 pub fn moves(before: Pairs, after: Pairs, beyond: Tolerance = 0) -> List<Move> {

@@ -60,7 +60,9 @@ view Suggestion(oversight: Oversight, on.decide) {
 
 // The oversight that has a fix for this pair, if that fix has no verdict yet.
 fn open_oversight(pair: Pair) -> Oversight? {
-  pipeline.open_oversights.first_where(it => it.fixes.any(fix => fix.pair == pair and not pipeline.verdicts.has(fix)))
+  pipeline.open_oversights.first_where(
+    it => it.fixes.any(fix => fix.pair == pair and not pipeline.verdicts.has(fix))
+  )
 }
 
 view LetterChoice(title: Str, name: Text, names: [Text], on.choose: Text) {

@@ -1,10 +1,9 @@
 // One oversight: what seems wrong, how its pairs would change, and the buttons to decide it.
 import icons { Icon }
 import ../pipeline
-import ../rules/approval { Verdict }
+import ../rules/approval { Fix, Verdict }
 import ../rules/oversights { Oversight }
 import ../rules/review { Standing }
-import ../rules/tolerance { Move }
 import ../session
 import ./specimen { Glyph, Specimen, label, pair_label, signed }
 
@@ -59,7 +58,7 @@ pub view OversightCard(oversight: Oversight) {
     </div>
     <div class="tiles">
       for fix in @fixes key fix.pair {
-        <Fix
+        <FixTile
           fix={fix}
           on.toggle={session.change((edit it) => review.toggle(edit it.verdicts, oversight, fix))}
         />
@@ -78,7 +77,7 @@ pub view OversightCard(oversight: Oversight) {
   </article>
 }
 
-view Fix(fix: Move, on.toggle) {
+view FixTile(fix: Fix, on.toggle) {
   <button
     class="plain tile fix"
     aria-label="Change {pair_label(fix.pair)} from {signed(fix.from)} to {signed(fix.to)}"

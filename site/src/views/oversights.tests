@@ -82,6 +82,14 @@ test "a zero that's written after a missing pair was accepted isn't overwritten"
   expect figures(tab)[3] == "1 to review"
 }
 
+test "a written zero is changed once that's accepted, and stays so after a reload" {
+  tab = open_with("A V -80\nÁ V 0")
+  go_to(tab, "Oversights")
+  tab.click("Change Á V from 0 to −80")
+  tab.reload()
+  expect_exports(tab, "A V -80\nAacute V -80")
+}
+
 test "a character set brings in letters that the list never mentions" {
   tab = open_with("F c -20")
   go_to(tab, "Oversights")
