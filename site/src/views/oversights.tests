@@ -90,6 +90,21 @@ test "a written zero is changed once that's accepted, and stays so after a reloa
   expect_exports(tab, "A V -80\nAacute V -80")
 }
 
+test "verdicts outlast an edit that gives their letter another name, and can still be taken back" {
+  pairs = "A V -80\nÁ V -60\nV A -70\nV Á -50"
+  tab = open_with(pairs)
+  go_to(tab, "Oversights")
+  tab.click("Accept Á on the left: Inconsistent")
+  tab.click("Reject Á on the right: Inconsistent")
+  paste_over(tab, pairs.replace("V Á", "V uni00C1"))
+  expect_exports(tab, "A V -80\nuni00C1 V -80\nV A -70\nV uni00C1 -50")
+
+  go_to(tab, "Oversights")
+  expect tab.is_disabled("No likely ones are left")
+  tab.click("Accept Á on the left: Inconsistent")
+  expect progress(tab) == ["1 of 2 reviewed", "You've approved changes to 0 pairs."]
+}
+
 test "a character set brings in letters that the list never mentions" {
   tab = open_with("F c -20")
   go_to(tab, "Oversights")
