@@ -5,7 +5,7 @@ import ./coverage { Coverage }
 import ./duplicates { Policy, carried_over, settle }
 import ./glyph_list { Twins }
 import ./grid { Grid }
-import ./helpers { Nudge, exported }
+import ./helpers { Nudge, Stroke, exported, painted }
 import ./ladder { climb }
 import ./model { Spelled }
 import ./names { unify }
@@ -14,6 +14,7 @@ import ./pairs { Pair, Pairs, Units, value_in }
 import ./project { Project }
 import ./reading { read_list }
 import ./review
+import ./spelling { standard_name, text_of }
 import ./tolerance { Tolerance, moves }
 
 // What the first three stages make of a project, chained as in pipeline.stet.
@@ -198,4 +199,45 @@ test "a pair that's written in after the review is exported as it's written" (
   for export in rebuilt(project) {
     for pair, value in added { expect value_in(export, pair) == value }
   }
+}
+
+// Writes each letter by its name, by its code or as it's typed, as its place in `forms` says.
+fn respelled(pairs: Pairs, forms: [u8]) -> Text {
+  spelled = Map.of(helpers.names, name => {
+    text = text_of(name) else panic("these names are known")
+    ways: List<Text> = [name, "uni{Int(text.chars.list()[0]).hex(4).upper_ascii()}", text]
+    (name, ways[(forms.get(helpers.names.find(name) else 0) else 0) % ways.size])
+  })
+
+  pairs.map((pair, value) => "{spelled[pair.left]} {spelled[pair.right]} {value}").join("\n")
+}
+
+fn by_letter(pairs: Pairs) -> Pairs {
+  Map.of_pairs(
+    pairs.map(
+      (pair, value) => (
+        Pair { left: standard_name(pair.left) else "", right: standard_name(pair.right) else "" },
+        value,
+      )
+    )
+  )
+}
+
+test "spelling a reviewed list's letters another way changes no pair in an export" (
+  strokes: List<Stroke>,
+  presses: List<Press>,
+  before: List<u8>,
+  after: List<u8>,
+) {
+  set_time_limit(2m)
+  listed = painted(strokes)
+  var project = Project { list: respelled(listed, before) }, accepted = Map<Pair, Bool>()
+  (pairs, alphabet) = settled(project)
+  cards = find(pairs, alphabet)
+  if cards.is_empty() { return }
+  for press in presses { make(press, cards, edit project.verdicts, edit accepted) }
+
+  wanted = by_letter(rebuilt(project)[0])
+  project.list = respelled(listed, after)
+  for export in rebuilt(project) { expect moves(wanted, by_letter(export)) == [] }
 }
