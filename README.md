@@ -52,10 +52,11 @@ These are proved, for every input on which the code returns. Each is about one s
 - Every pair whose lines disagree is reported as a conflict, with all of those lines.
 - Which of two equally common values wins is only tested, and so is that a click follows its letter to a new name.
 
-**Oversights** (`find`, and review.stet)
+**Oversights** (`find`, review.stet and renaming.stet)
 
 - Accepting, rejecting or reopening an oversight does that to each of its fixes, and to no other. Clicking one fix changes whether that one is accepted, and no other. (`decide` and `toggle`)
 - The two buttons beside the map decide an oversight's open fixes, and change no verdict that was already given. (`decide_rest`)
+- Every verdict that counts was given for that very change, under those names or others that mean the same letters and aren't apart. (`carry_over`) That a verdict does follow its letter, and can then be changed, is only tested.
 - "Accept the likely ones" accepts every open fix of a likely oversight, decides nothing else, and changes no verdict that was already given. (`accept_likely`)
 - **It approves no change in a family whose plain value is matched or outnumbered by a rival.** Families and rivals are defined below.
 - It approves no change to a plain pair or to a zero that's written out, and none that would leave a pair with no adjustment.
@@ -79,7 +80,7 @@ It isn't proved that the code never panics. Indexes, and ranges such as the tole
 - Of duplicates that are equally common, the last wins. If an edit gives a letter another name, a click on its duplicates follows it.
 - The most specific rule wins, as in a UFO. An exception can be for one pair, or for one letter against a class. A letter that's like no other has no class.
 - The tolerance runs from 0 to 40 units. It may give a small adjustment to a pair that had none, and the page says how many. It also applies to accepted values.
-- A verdict is on an exact change, and lapses if either value changes, or either letter's name, or a pair that was missing is written out as zero.
+- A verdict is on an exact change, and lapses if either value changes, or a pair that was missing is written out as zero. If an edit gives a letter another name, its verdicts follow it, unless either name is kept apart, or is one of the `Tcommaaccent` twins and they aren't joined.
 - A list that keeps under half of the old pairs with their values, and is at least half new, counts as another font's. It starts with no verdicts, clicks, names kept apart or joined, or character set, and the page says so. Layout, comments and unread lines don't count. Cutting pairs away loses nothing, and if most were cut, the next edit is compared with the list as it was before.
 - "Accept the likely ones" leaves out room that seems to have been left for an accent, a zero that's written out, a pair that only the accented letter has (any that it would set to zero), and an unkerned letter such as Ľ whose mark sticks out. Room and marks are judged by short lists of letters in suspicion.stet, and not from outlines.
 - Which pair has a typing slip is a guess, made by counting. A *family* is a plain pair and the pairs that differ from it only by accents. A *rival* is another value that matches the plain pair's except for a minus sign or a zero. The family's listed pairs are counted once duplicates are settled, the plain pair among them.

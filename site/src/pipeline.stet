@@ -1,9 +1,11 @@
 // The stages, each of which is worked out from the one before it.
 import ./rules/alphabet { Alphabet }
+import ./rules/approval { Verdicts }
 import ./rules/duplicates
 import ./rules/names { unify }
 import ./rules/oversights { find }
 import ./rules/reading { read_list }
+import ./rules/renaming { Renaming }
 import ./rules/review
 import ./session
 
@@ -14,7 +16,7 @@ live joined = session.project.joined
 live policy = session.project.policy
 live choices = session.project.choices
 live coverage = session.project.coverage
-pub live verdicts = session.project.verdicts
+live saved_verdicts = session.project.verdicts
 
 pub live reading = read_list(@list)
 pub live naming = unify(@reading.entries, @kept_apart, @joined)
@@ -24,5 +26,21 @@ live clicked = duplicates.carried_over(@choices, @alphabet)
 pub live settled = duplicates.settle(@naming.entries, @policy, @clicked)
 
 pub live oversights = find(@settled, @alphabet)
+
+pub live verdicts = Renaming {
+  alphabet: @alphabet,
+  kept_apart: @kept_apart,
+  joined: @joined,
+}.carry_over(@saved_verdicts)
+
 pub live open_oversights = @oversights.filter(it => review.standing(it, @verdicts) == :open)
 pub live fixes = @oversights.flat_map(it => it.fixes)
+
+pub fn change_verdicts(make_change: fn(edit Verdicts)) {
+  var changed = copy @saved_verdicts
+  Renaming { alphabet: @alphabet, kept_apart: @kept_apart, joined: @joined }.change(
+    edit changed,
+    make_change,
+  )
+  session.change((edit it) => it.verdicts = changed)
+}

@@ -13,6 +13,7 @@ import ./oversights { Oversight, find }
 import ./pairs { Pair, Pairs, Units, value_in }
 import ./project { Project }
 import ./reading { read_list }
+import ./renaming { Renaming }
 import ./review
 import ./spelling { standard_name, text_of }
 import ./tolerance { Tolerance, moves }
@@ -28,9 +29,11 @@ fn settled(project: Project) -> (Pairs, Alphabet) {
 fn rebuilt(project: Project) -> List<Pairs> {
   (pairs, alphabet) = settled(project)
   fixes = find(pairs, alphabet).flat_map(it => it.fixes)
-  grid = Grid(amend(pairs, fixes, project.verdicts), alphabet)
+  renaming = Renaming { alphabet, kept_apart: project.kept_apart, joined: project.joined }
+  verdicts = renaming.carry_over(project.verdicts)
+  grid = Grid(amend(pairs, fixes, verdicts), alphabet)
   draft = climb(grid)[project.tolerance].draft(grid)
-  exported(condense(pairs, fixes, project.verdicts, draft, project.tolerance), alphabet)
+  exported(condense(pairs, fixes, verdicts, draft, project.tolerance), alphabet)
 }
 
 // A font's glyphs, many of which look alike.

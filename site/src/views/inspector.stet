@@ -8,7 +8,6 @@ import ../rules/oversights { Oversight }
 import ../rules/pairs { Pair, Side, value_in }
 import ../rules/review
 import ../rules/writing { party_name }
-import ../session
 import ./oversight_card { explanation }
 import ./specimen { Specimen, label, signed }
 
@@ -42,7 +41,7 @@ pub view Inspector(pair: Pair, lefts: [Text], rights: [Text], on.choose: Pair) {
 view Suggestion(oversight: Oversight, on.decide) {
   fn decide(verdict: Verdict) {
     on.decide()
-    session.change((edit it) => review.decide_rest(edit it.verdicts, oversight, verdict))
+    pipeline.change_verdicts((edit it) => review.decide_rest(edit it, oversight, verdict))
   }
 
   open = oversight.fixes.count(fix => not pipeline.verdicts.has(fix))

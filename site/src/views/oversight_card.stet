@@ -4,7 +4,6 @@ import ../pipeline
 import ../rules/approval { Fix, Verdict }
 import ../rules/oversights { Oversight }
 import ../rules/review { Standing }
-import ../session
 import ./specimen { Glyph, Specimen, label, pair_label, signed }
 
 const highlights_shown = 4
@@ -20,8 +19,8 @@ pub view OversightCard(oversight: Oversight) {
 
   // Pressing a verdict again takes it back.
   fn decide(verdict: Verdict, is_given: Bool) {
-    session.change(
-      (edit it) => review.decide(edit it.verdicts, oversight, if is_given { none } else { verdict })
+    pipeline.change_verdicts(
+      (edit it) => review.decide(edit it, oversight, if is_given { none } else { verdict })
     )
   }
 
@@ -60,7 +59,7 @@ pub view OversightCard(oversight: Oversight) {
       for fix in @fixes key fix.pair {
         <FixTile
           fix={fix}
-          on.toggle={session.change((edit it) => review.toggle(edit it.verdicts, oversight, fix))}
+          on.toggle={pipeline.change_verdicts((edit it) => review.toggle(edit it, oversight, fix))}
         />
       }
       if oversight.fixes.size > highlights_shown {

@@ -50,8 +50,8 @@ view Progress() {
     <button
       class="primary"
       disabled={likely == 0}
-      on.click={session.change(
-        (edit it) => review.accept_likely(edit it.verdicts, pipeline.oversights)
+      on.click={pipeline.change_verdicts(
+        (edit it) => review.accept_likely(edit it, pipeline.oversights)
       )}
     >
       if likely == 0 {
