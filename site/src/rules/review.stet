@@ -97,9 +97,8 @@ pub fn accept_likely(edit verdicts: Verdicts, oversights: [Oversight]) {
     }
   }
 
-  likely = oversights.filter(it => it.subject.suspicion.is_likely).flat_map(it => it.fixes)
-  for fix in likely {
-    if not verdicts.has(fix) { verdicts[fix] = :accepted }
+  for oversight in oversights {
+    if oversight.subject.suspicion.is_likely { decide_rest(edit verdicts, oversight, :accepted) }
   }
 }
 
