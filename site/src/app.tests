@@ -1,5 +1,6 @@
 import test_tabs { css, open_tab, role }
 import ./helpers { figures, go_to, open_classes, open_with, paste_over }
+import ./rules/reading { Fault }
 
 with test_tabs
 
@@ -10,6 +11,15 @@ test "a pasted list is read, and its bad lines are named" {
     "Line 3. Write two letters and then a number.",
     "Line 4. The adjustment isn't a whole number.",
   ]
+}
+
+test "each kind of advice for a line that can't be read shows in full" {
+  tab = open_with("A V\nA V x\nA V 1.5\nA V 99999\nÁV o 5\n@L_A V 5\n#4 -20\nWeight A -20")
+  tab.resize(each(390, 1280), 800)
+  for at, fault in Fault.all {
+    advice = css(".skipped small", text: "Line {at + 1}. {fault.advice}")
+    expect not tab.overflows_horizontally(advice)
+  }
 }
 
 test "the list is still there after a reload" {
