@@ -119,6 +119,7 @@ h3 { font-size: 1.1rem }
 .skipped { border-color: var(--flag) }
 .skipped h3 { color: var(--flag) }
 .skipped ul { max-height: 18rem; overflow: auto; overflow-wrap: anywhere }
+.skipped small { white-space: normal }
 
 /* Letters */
 
