@@ -7,6 +7,17 @@ A web page for type designers. It condenses thousands of kerning pairs into clas
     stet prove
     stet release        # writes the site to site/dist
 
+## Open questions for the owner
+
+The brief doesn't settle these. Each says what the page does today, and then the alternative.
+
+1. **Should "Accept the likely ones" kern a forgotten accent into a tight spot?** If `ä` has no pairs at all on the right, it gets `T ä` at the full value of `T a`, where its accent may collide. If it has any, that pair is left to the designer. It could be left to her in both cases.
+2. **Should an old approval that removes a pair be asked for again?** An earlier "Accept the likely ones" could approve removing a pair that only the accented letter has. A saved verdict doesn't say how it was given, so it still counts. Reopening them would also reopen those that she gave by hand.
+3. **Should the Export stage warn that glyph names were merged?** If a font has both `Lcedilla` and `Lcommaaccent`, only one is exported until she keeps them apart, and only the Names stage shows that. The export could mention it, or all such names could start apart.
+4. **Should Greek and `afii` glyph names be known?** `Alphatonos`, `afii10023` and `AEacute` are grouped and exported, but aren't checked for oversights, as the Names stage says. Their `uniXXXX` names are. Knowing them takes the rest of the Adobe Glyph List.
+5. **Should pairs.txt have the zeros that were written out?** It leaves them out, which gives the same spacing. But if it's pasted back, they count as missing pairs, which may be likely oversights.
+6. **Should a replaced list outlast a reload?** Clear, "Load the example" and opening a file replace the list without asking, and Undo ends with the page. The last list and its decisions could be kept as well, in up to twice the storage.
+
 ## Using it
 
 It opens on a made-up example. Press **Paste your own list**, and go through the stages. Undo takes back the last hundred changes, until the page is reloaded.
@@ -41,7 +52,7 @@ These are proved, for every input on which the code returns. Each is about one s
 - **A glyph name that's kept apart keeps its name, and no other glyph name is merged into it.** The same goes for `Tcommaaccent` and `uni021A`, or the lowercase two, where both are listed and aren't joined, except that the coded one may take in the letter's other names.
 - All the other spellings of a letter share one name. It's a glyph name that the list has for that letter, or the standard name if the list has none.
 - **No line goes to another letter:** its new name means the same letter as its spelling did, or is that letter's standard name.
-- No two glyphs get the same label on the page: where a letter could mean another glyph, the name is shown. (`Alphabet.label`) Letters that only look alike, such as Latin and Cyrillic ones, differ in their tooltips.
+- No two glyphs get the same label: where a letter would mean another glyph, the name is used. (`Alphabet.label`) Labels can still look alike, as Latin and Cyrillic ones do, and the map cuts long ones short.
 - Each spelling that's renamed is among those handed to the Names stage, with the name that's really used.
 - The proofs take spelling.stet's word for which letter a spelling means, and for what's a glyph name. That's only tested, and so is that a standard name means its own letter. So is which of a letter's names it takes.
 
@@ -56,7 +67,7 @@ These are proved, for every input on which the code returns. Each is about one s
 
 - Accepting, rejecting or reopening an oversight does that to each of its fixes, and to no other. Clicking one fix changes whether that one is accepted, and no other. (`decide` and `toggle`)
 - The two buttons beside the map decide an oversight's open fixes, and change no verdict that was already given. (`decide_rest`)
-- Every verdict that counts was given for that very change, under those names or others that mean the same letters and aren't apart. (`carry_over`) That a verdict does follow its letter, and can then be changed, is only tested.
+- Every verdict that counts was given for that very change, under those names or others that mean the same letters and aren't apart. (`carry_over`) Which names mean the same letter and which are apart is only tested, and so is that a verdict does follow its letter, and can then be changed.
 - "Accept the likely ones" accepts every open fix of a likely oversight, decides nothing else, and changes no verdict that was already given. (`accept_likely`)
 - **It approves no change in a family whose plain value is matched or outnumbered by a rival.** Families and rivals are defined below.
 - It approves no change to a plain pair or to a zero that's written out, and none that would leave a pair with no adjustment.
@@ -64,7 +75,7 @@ These are proved, for every input on which the code returns. Each is about one s
 
 These are only tested too:
 
-- Reading the list.
+- Reading the list, and telling one font's list from another's.
 - The stages together. Drawn lists, with typed letters and several names for one, go from their text to every export with names kept apart or joined, clicked duplicates, verdicts and a tolerance. They're compared with a plain model of the names and duplicates (round_trip.tests). That the page chains the stages in the same way is tested on examples.
 - The exported text. The tests read each format back with a small reader of their own, which for a UFO also refuses a glyph in two groups on one side. No real font compiler has been run on any.
 - That the classes are sensible and the rules few. They aren't always the fewest possible.
@@ -94,7 +105,7 @@ A list of 2,700 pairs is condensed in about a tenth of a second. With 48,000, an
 
 ## The code
 
-- site/src/rules has the rules, with no state or views. In the order that a list goes through them, the main ones are reading, names, duplicates, oversights, ladder (with grouping and drafting), approval (with tolerance and kerning) and writing. The lemmas for names are in its proofs/.
+- site/src/rules has the rules, with no state or views. In the order that a list goes through them, the main ones are reading, names, duplicates, oversights (with review and renaming), ladder (with grouping and drafting), approval (with tolerance and kerning) and writing. The lemmas for names are in its proofs/.
 - session.stet keeps the project, pipeline.stet and outcome.stet chain the stages, and views/ draws them.
 
 It uses Stet's look, data_table, code_view, zoomable, undo, uploads, icons, tabs, toasts, tooltips, combobox and shortcuts. It leaves out dialog, since Undo takes the place of asking; menus, since the few choices fit in plain fields; panes, since the page scrolls as one sheet; and diff_view, since moved pairs are better sorted by how far they moved than shown as changed lines. The map is drawn by hand, as there's no part for charts.

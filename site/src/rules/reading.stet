@@ -62,7 +62,7 @@ fn is_filler(text: Str) -> Bool {
 
 // Whether this is a known letter and a number, so that what comes before it may be a glyph.
 fn could_end_pair(rest: Str) -> Bool {
-  line = "A{rest}"
+  line = "A{rest}"  // The A stands in for that glyph, in whichever layout the line has.
   (left, right, number) = fields_of(line) catch _ { return false }
   _ = read_units(number) catch fault {
     if fault == :number { return false }
