@@ -209,3 +209,27 @@ test "a card says so if its pairs may be deliberate and their plain one may be t
   expect tab.texts(css(".oversight .badge")) == ["Plain value in doubt", "In doubt, or deliberate"]
   expect tab.texts(css(".oversight p")).all(it => it.contains("The plain pair may be the slip"))
 }
+
+test "an accent with no pairs on one side isn't tucked under the T until that card is accepted" {
+  pairs = "T a -80\nTcaron a -80\nk a -20\na v -10\nadieresis v -10"
+  tab = open_with(pairs)
+  go_to(tab, "Oversights")
+  expect tab.texts(css(".oversight h3")) == ["ä on the right", "ä on the right"]
+  expect tab.texts(css(".oversight .badge")) == ["Forgotten", "Perhaps deliberate"]
+  expect tab.texts(css(".fix b")) == ["→ −20", "→ −80", "→ −80"]
+  tab.click("Accept 1 likely oversight")
+  expect_exports(tab, "{pairs}\nk adieresis -20")
+
+  go_to(tab, "Oversights")
+  tab.click("Accept ä on the right: Perhaps deliberate")
+  expect_exports(tab, "{pairs}\nk adieresis -20\nT adieresis -80\nTcaron adieresis -80")
+}
+
+test "nor are a character set's accents, though its capitals and its loosened pairs are likely" {
+  tab = open_with("T a -80\nT A -60\nf a 10")
+  go_to(tab, "Oversights")
+  tab.type("Accented letters in my font", "western")
+  tab.click("Accept 12 likely oversights")
+  accents = ["", "grave", "acute", "circumflex", "tilde", "dieresis", "ring"]
+  expect_exports(tab, "T a -80" + accents.map(it => "\nT A{it} -60\nf a{it} 10").join(""))
+}
