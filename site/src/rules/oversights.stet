@@ -3,7 +3,7 @@
 import ./alphabet { Alphabet }
 import ./approval { Fix }
 import ./pairs { Pair, Pairs, Side, Units, value_in }
-import ./suspicion { Suspicion, is_slip, judge, judge_unkerned }
+import ./suspicion { Suspicion, is_slip, judge, judge_unkerned, needs_room }
 
 // What seems to be wrong with one side of one letter.
 pub data Subject { letter: Text, side: Side, suspicion: Suspicion }
@@ -31,6 +31,17 @@ spec fn is_gentle(pairs: Pairs, alphabet: Alphabet, fix: Fix) -> Bool {
   fix.pair != plain_pair(alphabet, fix.pair) and pairs.get(fix.pair) != some(0) and fix.to != 0
 }
 
+// The plain pair is tightened, the accent on this side needs room there, and the list has this
+// letter with neither the partner nor its plain form.
+spec fn is_left_open(pairs: Pairs, alphabet: Alphabet, pair: Pair, side: Side) -> Bool {
+  sample = pair.with_letter(side.other(), alphabet.plain(pair.on(side.other())))
+  value_in(pairs, plain_pair(alphabet, pair)) < 0
+    and alphabet.is_accented(pair.on(side))
+    and needs_room(alphabet, sample, side)
+    and not pairs.has(pair)
+    and not pairs.has(sample)
+}
+
 pub fn find(pairs: Pairs, alphabet: Alphabet) -> List<Oversight> {
   // Where the plain pair may be the slip, no change to its family is offered as likely.
   claim every oversight in result {
@@ -44,6 +55,16 @@ pub fn find(pairs: Pairs, alphabet: Alphabet) -> List<Oversight> {
   claim every oversight in result {
     every fix in oversight.fixes {
       if oversight.subject.suspicion.is_likely { is_gentle(pairs, alphabet, fix) }
+    }
+  }
+
+  // Nor is one that closes up the room for an accent, whatever other pairs its letter has.
+  claim every oversight in result {
+    every fix in oversight.fixes {
+      every side: Side {
+        not (oversight.subject.suspicion.is_likely
+          and is_left_open(pairs, alphabet, fix.pair, side))
+      }
     }
   }
 
@@ -197,6 +218,10 @@ fn Survey.examine(self, pair: Pair) -> (Subject, Fix)? {
 
   claim if result is some((subject, fix)) and subject.suspicion.is_likely {
     is_gentle(@pairs, @alphabet, fix)
+  }
+
+  claim if result is some((subject, _)) and subject.suspicion.is_likely {
+    every side: Side { not is_left_open(@pairs, @alphabet, pair, side) }
   }
 
   plain = plain_pair(@alphabet, pair)

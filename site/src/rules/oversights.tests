@@ -194,3 +194,42 @@ test "nor is it likely where that letter's other pairs have drifted" {
     "deliberate, adieresis on the right: T adieresis 0 to -90",
   ]
 }
+
+// Tight spots come up on both sides, from a partner that overhangs or a mark that sticks out.
+const tight_letters: List<Text> = [
+  "T", "Tcaron", "a", "adieresis", "aogonek", "k", "L", "Lcaron", "Lslash", "quoteright",
+]
+
+fn suspicions(pairs: Pairs, alphabet: Alphabet) -> Map<Fix, Suspicion> {
+  Map.of_pairs(
+    find(pairs, alphabet).flat_map(it => it.fixes.map(fix => (fix, it.subject.suspicion)))
+  )
+}
+
+test "a letter with no pairs on a side gets the same fixes as one with some, and no bolder" (
+  cells: List<Cell>,
+) {
+  var pairs = Pairs()
+  for cell in cells {
+    left = tight_letters[cell.left % tight_letters.size]
+    right = tight_letters[cell.right % tight_letters.size]
+    pairs[Pair { left, right }] = values[cell.value % values.size]
+  }
+
+  // A zero beside a glyph that's used nowhere else makes a letter kerned, and calls for no fix.
+  var kerned = copy pairs
+  for letter in tight_letters {
+    kerned[Pair { left: letter, right: "space" }] = 0
+    kerned[Pair { left: "space", right: letter }] = 0
+  }
+
+  alphabet = alphabet_of(kerned)
+  (wholly, partly) = (suspicions(pairs, alphabet), suspicions(kerned, alphabet))
+  expect Set.of(wholly.keys()) == Set.of(partly.keys())
+  for fix, suspicion in wholly {
+    expect partly[fix].is_likely or not suspicion.is_likely
+    if suspicion != :reshaped { expect suspicion.is_likely == partly[fix].is_likely }
+
+    if partly[fix] == :deliberate { expect suspicion is :deliberate | :reshaped }
+  }
+}

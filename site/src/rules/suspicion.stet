@@ -63,7 +63,7 @@ fn protrudes(alphabet: Alphabet, name: Str, side: Side) -> Bool {
   protruding.contains(letter)
 }
 
-fn needs_room(alphabet: Alphabet, pair: Pair, side: Side) -> Bool {
+pub fn needs_room(alphabet: Alphabet, pair: Pair, side: Side) -> Bool {
   if protrudes(alphabet, pair.on(side), side) { return true }
 
   letter = alphabet.letters.get(pair.on(side))?.text else return false
