@@ -11,7 +11,6 @@ A web page for type designers. It condenses thousands of kerning pairs into clas
 
 The brief doesn't settle these. Each says what the page does today, and then the alternative.
 
-1. **Should "Accept the likely ones" kern a forgotten accent into a tight spot?** If `ä` has no pairs at all on the right, it gets `T ä` at the full value of `T a`, where its accent may collide. If it has any, that pair is left to the designer. It could be left to her in both cases.
 2. **Should an old approval that removes a pair be asked for again?** An earlier "Accept the likely ones" could approve removing a pair that only the accented letter has. A saved verdict doesn't say how it was given, so it still counts. Reopening them would also reopen those that she gave by hand.
 3. **Should the Export stage warn that glyph names were merged?** If a font has both `Lcedilla` and `Lcommaaccent`, only one is exported until she keeps them apart, and only the Names stage shows that. The export could mention it, or all such names could start apart.
 4. **Should Greek and `afii` glyph names be known?** `Alphatonos`, `afii10023` and `AEacute` are grouped and exported, but aren't checked for oversights, as the Names stage says. Their `uniXXXX` names are. Knowing them takes the rest of the Adobe Glyph List.
@@ -71,7 +70,8 @@ These are proved, for every input on which the code returns. Each is about one s
 - "Accept the likely ones" accepts every open fix of a likely oversight, decides nothing else, and changes no verdict that was already given. (`accept_likely`)
 - **It approves no change in a family whose plain value is matched or outnumbered by a rival.** Families and rivals are defined below.
 - It approves no change to a plain pair or to a zero that's written out, and none that would leave a pair with no adjustment.
-- The last two would hold if nothing were ever suggested. Finding oversights, which ones are likely, which value to suggest and which family a pair is in are only tested.
+- **It adds no pair that would close up the room for an accent,** whether or not the letter has other pairs on that side. That's a missing pair in a tight spot whose plain pair is negative, unless you've listed that letter with the partner's plain form.
+- The last three would hold if nothing were ever suggested. Finding oversights, which ones are likely, which value to suggest, which spots are tight and which family a pair is in are only tested. So is that a wholly unkerned letter gets the same suggestions as a partly kerned one, and none bolder.
 
 These are only tested too:
 
@@ -93,7 +93,7 @@ It isn't proved that the code never panics. Indexes, and ranges such as the tole
 - The tolerance runs from 0 to 40 units. It may give a small adjustment to a pair that had none, and the page says how many. It also applies to accepted values.
 - A verdict is on an exact change, and lapses if either value changes, or a pair that was missing is written out as zero. If an edit gives a letter another name, its verdicts follow it, unless either name is kept apart, or is one of the `Tcommaaccent` twins and they aren't joined.
 - A list that keeps under half of the old pairs with their values, and is at least half new, counts as another font's. It starts with no verdicts, clicks, names kept apart or joined, or character set, and the page says so. Layout, comments and unread lines don't count. Cutting pairs away loses nothing, and if most were cut, the next edit is compared with the list as it was before.
-- "Accept the likely ones" leaves out room that seems to have been left for an accent, a zero that's written out, a pair that only the accented letter has (any that it would set to zero), and an unkerned letter such as Ľ whose mark sticks out. Room and marks are judged by short lists of letters in suspicion.stet, and not from outlines.
+- "Accept the likely ones" leaves out room that seems to have been left for an accent, a zero that's written out, a pair that only the accented letter has (any that it would set to zero), and an unkerned letter such as Ľ whose mark sticks out. Room and marks are judged by short lists of letters in suspicion.stet, and not from outlines. A missing pair such as `T ä` is "Perhaps deliberate" even if ä has no pairs at all on that side, and the letter's remaining pairs are then "Forgotten".
 - Which pair has a typing slip is a guess, made by counting. A *family* is a plain pair and the pairs that differ from it only by accents. A *rival* is another value that matches the plain pair's except for a minus sign or a zero. The family's listed pairs are counted once duplicates are settled, the plain pair among them.
   - If a rival has more pairs than the plain value, the family is compared with the rival, so the plain pair gets a suggestion too. Of several rivals, the one with most pairs is taken, and then the one nearest zero.
   - If it has just as many, the family is still compared with the plain pair.

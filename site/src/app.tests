@@ -104,7 +104,7 @@ test "the page opens on the example, and every stage fits a phone" {
     expect not tab.overflows_horizontally(css("html"))
   }
 
-  expect figures(tab)[..4] == ["2,294 lines read", "127 letters", "2,285 pairs", "19 to review"]
+  expect figures(tab)[..4] == ["2,294 lines read", "127 letters", "2,285 pairs", "20 to review"]
 }
 
 test "the page goes on working when the browser can't save" {

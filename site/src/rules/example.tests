@@ -28,10 +28,10 @@ test "every mistake that was planted in the example is found, and nothing else" 
   )
     == [
       "slip: Á ó",
-      "forgotten: Ť Ă ř ő Ÿ",
+      "forgotten: Ť Ă ř Ÿ ő",
       "gap: Ø Å ą",
       "drift: ý Â",
-      "deliberate: Ľ ä ã ö õ ï ì",
+      "deliberate: ő Ľ ä ã ö õ ï ì",
     ]
 }
 

@@ -197,7 +197,7 @@ fn Survey.habit(self, pair: Pair, side: Side, usual: Units) -> Habit? {
 
 fn Survey.suspect(self, pair: Pair, side: Side, usual: Units) -> Suspicion {
   if not @kerned.has((side, Text(pair.on(side)))) {
-    return judge_unkerned(@alphabet, pair.on(side), side)
+    return judge_unkerned(@alphabet, pair, side, usual)
   }
 
   judge(@alphabet, pair, side, @pairs.get(pair), usual)

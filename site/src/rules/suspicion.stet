@@ -52,9 +52,13 @@ pub fn is_slip(value: Units, usual: Units) -> Bool {
   value != usual and (value == -usual or value == 10 * usual or 10 * value == usual)
 }
 
-// For a letter that has no pairs at all on one side. Ľ would collide if it were kerned as L is.
-pub fn judge_unkerned(alphabet: Alphabet, name: Str, side: Side) -> Suspicion {
-  if protrudes(alphabet, name, side) { :reshaped } else { :forgotten }
+// For a letter that has no pairs at all on one side. Ľ would collide if it were kerned as L is. Any
+// other's pair is judged like any missing one, and what would be a gap was forgotten.
+pub fn judge_unkerned(alphabet: Alphabet, pair: Pair, side: Side, usual: Units) -> Suspicion {
+  if protrudes(alphabet, pair.on(side), side) { return :reshaped }
+
+  suspicion = judge(alphabet, pair, side, none, usual)
+  if suspicion == :gap { :forgotten } else { suspicion }
 }
 
 fn protrudes(alphabet: Alphabet, name: Str, side: Side) -> Bool {
