@@ -1,5 +1,5 @@
 import test_tabs { css, open_tab, role }
-import ./helpers { figures, go_to, open_classes, open_with, paste_over }
+import ./helpers { edit_to, expect_exports, figures, go_to, open_classes, open_with, paste_over }
 import ./rules/reading { Fault }
 
 with test_tabs
@@ -82,8 +82,9 @@ test "a key that replaces the whole list loses no verdict once the list is back"
   expect tab.value("Kerning pairs") == list and figures(tab)[3] == "none to review"
 }
 
+const notice = "This looks like another font's list"
+
 test "the page says when another font's list drops the decisions, and Undo brings them back" {
-  notice = "This looks like another font's list"
   tab = open_with("A V -80\nÁ V -60")
   paste_over(tab, "A V -90\nÁ V -70")
   go_to(tab, "Oversights")
@@ -93,6 +94,30 @@ test "the page says when another font's list drops the decisions, and Undo bring
   expect tab.screen().contains(notice) and figures(tab)[3] == "1 to review"
   tab.click(role(:button, "Undo"))
   expect figures(tab)[0] == "2 lines read" and figures(tab)[3] == "none to review"
+}
+
+const mine = "A V -80\nAacute W -60\nA W -60\nL T -60\nP A -40\nT o -70\nF A -30"
+const approved = "Aacute V -80\nF Aacute -30\nP Aacute -40"
+const theirs = "A V -80\nAacute Y -50\nA Y -50"
+
+test "approvals don't reach a font that's pasted below mine, once mine is deleted" {
+  set_time_limit(2m)
+  tab = open_with(mine)
+  go_to(tab, "Oversights")
+  tab.click("Accept 2 likely oversights")
+  edit_to(tab, "{mine}\n{theirs}")
+  both = "{mine}\nAacute Y -50\nA Y -50\n{approved}"
+  expect_exports(tab, both)
+
+  tab.reload()
+  edit_to(tab, theirs)
+  expect tab.screen().contains(notice)
+  expect_exports(tab, theirs)
+
+  tab.click(role(:button, "Undo"))
+  expect_exports(tab, both)
+  go_to(tab, "List")
+  expect tab.value("Kerning pairs") == "{mine}\n{theirs}"
 }
 
 test "the page opens on the example, and every stage fits a phone" {

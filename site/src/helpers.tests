@@ -18,6 +18,14 @@ pub fn paste_over(tab: BrowserTab, list: Str) {
   tab.paste("Kerning pairs", list)
 }
 
+// Turns the list into another in one edit, so that it's never empty.
+pub fn edit_to(tab: BrowserTab, list: Str) {
+  go_to(tab, "List")
+  tab.press_in("Kerning pairs", "ctrl+a")
+  tab.paste("Kerning pairs", list)
+  expect tab.value("Kerning pairs") == list
+}
+
 // Goes to a stage, and lets the grouping finish.
 pub fn go_to(tab: BrowserTab, stage: Str) {
   tab.click(css(".stage-title", text: stage))
