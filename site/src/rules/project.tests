@@ -110,4 +110,44 @@ test "however it's written, a list with other values has none of them" (
   expect project == Project { list, tolerance: 5 }
 }
 
+// Here a list is a set of numbered lines, and an edit adds or deletes a run of them.
+type Number = Int where 0 <= it < 12
+type Step = add(from: Number, to: Number) | delete(from: Number, to: Number) | paste_back
+
+fn text_of(lines: Set<Int>) -> Text { lines.keys().map(line => "A V {line}").join("\n") }
+
+fn has_strayed(lines: Set<Int>, from: Set<Int>) -> Bool {
+  (kept, lost, added) = (
+    from.count(it => lines.has(it)),
+    from.count(it => not lines.has(it)),
+    lines.count(it => not from.has(it)),
+  )
+  kept < lost and added >= max(1, kept)
+}
+
+test "decisions last until a list is another font's, however many edits it takes" (
+  size: Number,
+  steps: List<Step>,
+) {
+  var lines = Set.of(List.filled_by(size, line => line))
+  var project = Project { ..decided(), list: text_of(lines) }
+  var at_decision = copy lines, uncut = copy lines
+  for step in steps {
+    match step {
+      :add(from, to) => for line in from..=to { lines.add(line) }
+      :delete(from, to) => for line in from..=to { lines.swap_remove(line) }
+      :paste_back => lines = at_decision
+    }
+
+    project.set_list(text_of(lines))
+    if has_strayed(lines, at_decision) or has_strayed(lines, uncut) {
+      expect project == Project { list: text_of(lines), tolerance: 5 }
+      return
+    }
+
+    expect project.verdicts == decided().verdicts
+    if 2 * lines.size >= uncut.size or lines.any(it => not uncut.has(it)) { uncut = lines }
+  }
+}
+
 expect json.try_decode<Project>(json.encode(decided())) == decided()
