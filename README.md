@@ -73,9 +73,15 @@ These are proved, for every input on which the code returns. Each is about one s
 - **It adds no pair that would close up the room for an accent,** whether or not the letter has other pairs on that side. That's a missing pair in a tight spot whose plain pair is negative, unless you've listed that letter with the partner's plain form.
 - The last three would hold if nothing were ever suggested. Finding oversights, which ones are likely, which value to suggest, which spots are tight and which family a pair is in are only tested. So is that a wholly unkerned letter gets the same suggestions as a partly kerned one, and none bolder.
 
+**Editing the list** (`Project.set_list`)
+
+- **No decision outlasts an edit that makes the list another font's than the one at the latest decision,** and no edit changes which list that is.
+- An edit loses nothing unless the list is another font's than that one, or than the list before it.
+- Telling one font's list from another's is only tested, and so is that each decision notes its list.
+
 These are only tested too:
 
-- Reading the list, and telling one font's list from another's.
+- Reading the list.
 - The stages together. Drawn lists, with typed letters and several names for one, go from their text to every export with names kept apart or joined, clicked duplicates, verdicts and a tolerance. They're compared with a plain model of the names and duplicates (round_trip.tests). That the page chains the stages in the same way is tested on examples.
 - The exported text. The tests read each format back with a small reader of their own, which for a UFO also refuses a glyph in two groups on one side. No real font compiler has been run on any.
 - That the classes are sensible and the rules few. They aren't always the fewest possible.
@@ -92,7 +98,11 @@ It isn't proved that the code never panics. Indexes, and ranges such as the tole
 - The most specific rule wins, as in a UFO. An exception can be for one pair, or for one letter against a class. A letter that's like no other has no class.
 - The tolerance runs from 0 to 40 units. It may give a small adjustment to a pair that had none, and the page says how many. It also applies to accepted values.
 - A verdict is on an exact change, and lapses if either value changes, or a pair that was missing is written out as zero. If an edit gives a letter another name, its verdicts follow it, unless either name is kept apart, or is one of the `Tcommaaccent` twins and they aren't joined.
-- A list that keeps under half of the old pairs with their values, and is at least half new, counts as another font's. It starts with no verdicts, clicks, names kept apart or joined, or character set, and the page says so. Layout, comments and unread lines don't count. Cutting pairs away loses nothing, and if most were cut, the next edit is compared with the list as it was before.
+- A list that keeps under half of the old pairs with their values, and is at least half new, counts as another font's. It starts with no verdicts, clicks, names kept apart or joined, or character set, and the page says so. Layout, comments and unread lines don't count. Each edit is compared with two lists, and either can show that it's another font's:
+  - The list before the edit. If most of that had been cut away, it's taken as it was before the cut.
+  - The list at your latest decision, however many edits or reloads ago. A decision is a verdict, a click, a name kept apart or joined, or a character set. Taking one back isn't one. A list that had no pairs then is taken as it was before it was emptied, and a project that an earlier version saved goes by its saved list.
+  - So emptying the list, or cutting down the one that you decided on, and pasting it back loses nothing.
+  - **This is a guess, and has a limit.** If you decide anything while two fonts' pairs are both in the list, deleting one font's is only a cut, and every decision stays. They also stay for a font that has half of your pairs with the same values, or that has nothing but such pairs. Press **Clear** to be sure of a fresh start. The other way round, your own list counts as another font's once you've changed or respelled over half of its pairs with no decision between, or cut it down to lines that are mostly newer than your latest decision. Undo then brings the decisions back.
 - "Accept the likely ones" leaves out room that seems to have been left for an accent, a zero that's written out, a pair that only the accented letter has (any that it would set to zero), and an unkerned letter such as Ľ whose mark sticks out. Room and marks are judged by short lists of letters in suspicion.stet, and not from outlines. A missing pair such as `T ä` is "Perhaps deliberate" even if ä has no pairs at all on that side, and the letter's remaining pairs are then "Forgotten".
 - Which pair has a typing slip is a guess, made by counting. A *family* is a plain pair and the pairs that differ from it only by accents. A *rival* is another value that matches the plain pair's except for a minus sign or a zero. The family's listed pairs are counted once duplicates are settled, the plain pair among them.
   - If a rival has more pairs than the plain value, the family is compared with the rival, so the plain pair gets a suggestion too. Of several rivals, the one with most pairs is taken, and then the one nearest zero.

@@ -1,4 +1,5 @@
-import test_tabs { css, open_tab, role }
+import json
+import test_tabs { css, open_blank_tab, open_tab, role }
 import ./helpers { edit_to, expect_exports, figures, go_to, open_classes, open_with, paste_over }
 import ./rules/reading { Fault }
 
@@ -118,6 +119,49 @@ test "approvals don't reach a font that's pasted below mine, once mine is delete
   expect_exports(tab, both)
   go_to(tab, "List")
   expect tab.value("Kerning pairs") == "{mine}\n{theirs}"
+}
+
+test "a list that was edited since the review can still be cut and pasted back" {
+  tab = open_with(mine)
+  go_to(tab, "Oversights")
+  tab.click("Accept 2 likely oversights")
+  longer = "{mine}\nL Y -70"
+  for list in [longer[..], each("", "T o -70"), longer] { edit_to(tab, list) }
+  expect not tab.screen().contains(notice) and figures(tab)[3] == "none to review"
+}
+
+test "a list is compared with the one at the latest decision, and not at the first" {
+  tab = open_with(mine)
+  go_to(tab, "Oversights")
+  tab.click("Accept Á on the right: Forgotten")
+  edit_to(tab, "{mine}\n{theirs}")
+  go_to(tab, "Oversights")
+  tab.click("Accept 1 likely oversight")
+  edit_to(tab, theirs)
+  expect not tab.screen().contains(notice)
+  expect_exports(tab, "{theirs}\nAacute V -80")
+}
+
+test "a project that was saved without the list at its latest decision goes by its saved list" {
+  (list, emptied) = each((mine, ""), ("", mine), ("A V -80", mine))
+  tab = open_blank_tab()
+  tab.store(
+    :local,
+    "kerning",
+    `{"list":`
+      + json.encode(list)
+      + `,"emptied_list":`
+      + json.encode(emptied)
+      + `,"kept_apart":[],"joined":[],"policy":"latest","choices":[],"coverage":"listed",`
+      + `"verdicts":[[{"pair":{"left":"Aacute","right":"V"},"from":0,"to":-80,`
+      + `"is_written_zero":false},"accepted"]],"tolerance":0,"units_per_em":1000}`,
+  )
+  tab.visit("/")
+  edit_to(tab, "{mine}\n{theirs}")
+  go_to(tab, "Oversights")
+  expect tab.is_visible("You've approved changes to 1 pair.")
+  edit_to(tab, theirs)
+  expect tab.screen().contains(notice) and figures(tab)[3] == "1 to review"
 }
 
 test "the page opens on the example, and every stage fits a phone" {

@@ -22,7 +22,7 @@ pub fn paste_over(tab: BrowserTab, list: Str) {
 pub fn edit_to(tab: BrowserTab, list: Str) {
   go_to(tab, "List")
   tab.press_in("Kerning pairs", "ctrl+a")
-  tab.paste("Kerning pairs", list)
+  if list.is_empty() { tab.press("backspace") } else { tab.paste("Kerning pairs", list) }
   expect tab.value("Kerning pairs") == list
 }
 

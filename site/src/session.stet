@@ -22,6 +22,7 @@ pub fn change(make_change: fn(edit Project), gesture: Gesture? = none) {
   var changed = copy @project
   make_change(edit changed)
   if changed == @project { return }
+  changed.note_decisions(@project)
   if gesture is none or gesture != @last_gesture { @history.record(@project) }
   @last_gesture = gesture
   @store.set(changed)

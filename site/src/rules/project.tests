@@ -12,7 +12,8 @@ fn decided() -> Project {
 test "decisions outlast an edit" {
   var project = decided()
   project.set_list("A V -80\nAacute W -60\nP A -40")
-  expect project == Project { ..decided(), list: "A V -80\nAacute W -60\nP A -40" }
+  expect project
+    == Project { ..decided(), list: "A V -80\nAacute W -60\nP A -40", decided_list: decided().list }
 }
 
 test "decisions outlast cutting the whole list and pasting it back" {
@@ -96,7 +97,8 @@ test "however a list is cut down and written out again, it keeps its decisions" 
   var project = after_cuts(first, cuts)
   list = last.write(font_letters, -80)
   project.set_list(list)
-  expect project == Project { ..decided(), list }
+  expect project.list_at_decision() == first.write(font_letters, -80)
+  expect project == Project { ..decided(), list, decided_list: project.decided_list }
 }
 
 test "however it's written, a list with other values has none of them" (
@@ -112,7 +114,7 @@ test "however it's written, a list with other values has none of them" (
 
 // Here a list is a set of numbered lines, and an edit adds or deletes a run of them.
 type Number = Int where 0 <= it < 12
-type Step = add(from: Number, to: Number) | delete(from: Number, to: Number) | paste_back
+type Step = add(from: Number, to: Number) | delete(from: Number, to: Number) | paste_back | decide
 
 fn text_of(lines: Set<Int>) -> Text { lines.keys().map(line => "A V {line}").join("\n") }
 
@@ -132,11 +134,17 @@ test "decisions last until a list is another font's, however many edits it takes
   var lines = Set.of(List.filled_by(size, line => line))
   var project = Project { ..decided(), list: text_of(lines) }
   var at_decision = copy lines, uncut = copy lines
-  for step in steps {
+  for at, step in steps {
     match step {
       :add(from, to) => for line in from..=to { lines.add(line) }
       :delete(from, to) => for line in from..=to { lines.swap_remove(line) }
       :paste_back => lines = at_decision
+      :decide => {
+        earlier = copy project
+        project.kept_apart.add("glyph{at}")
+        project.note_decisions(earlier)
+        at_decision = if lines.is_empty() { uncut } else { lines }
+      }
     }
 
     project.set_list(text_of(lines))
@@ -148,6 +156,36 @@ test "decisions last until a list is another font's, however many edits it takes
     expect project.verdicts == decided().verdicts
     if 2 * lines.size >= uncut.size or lines.any(it => not uncut.has(it)) { uncut = lines }
   }
+}
+
+// Makes a change once a second font is below the first, and then deletes the first.
+fn outlasts_the_first_font(make_change: fn(edit Project)) -> Bool {
+  second = "P A -40\nL T -60"
+  var project = Project { ..decided(), coverage: :western }
+  project.set_list("{project.list}\n{second}")
+  earlier = copy project
+  make_change(edit project)
+  project.note_decisions(earlier)
+  project.set_list(second)
+  project.has_decisions()
+}
+
+test "each kind of decision ties them all to the list as it is then" {
+  (pair, fix) = (decided().choices.keys()[0], decided().verdicts.keys()[0])
+  expect outlasts_the_first_font((edit it) => it.kept_apart.add("uni015E"))
+  expect outlasts_the_first_font((edit it) => it.joined.add(:lowercase))
+  expect outlasts_the_first_font((edit it) => it.choices[pair] = -60)
+  expect outlasts_the_first_font((edit it) => it.verdicts[fix] = :rejected)
+  expect outlasts_the_first_font((edit it) => it.verdicts[Fix { ..fix, to: -70 }] = :accepted)
+  expect outlasts_the_first_font((edit it) => it.coverage = :central)
+}
+
+test "a setting that outlasts a font is no decision, and nor is taking one back" {
+  expect not outlasts_the_first_font((edit it) => it.tolerance = 9)
+  expect not outlasts_the_first_font((edit it) => it.policy = :earliest)
+  expect not outlasts_the_first_font((edit it) => it.units_per_em = 2048)
+  expect not outlasts_the_first_font((edit it) => it.verdicts.clear())
+  expect not outlasts_the_first_font((edit it) => it.coverage = :listed)
 }
 
 expect json.try_decode<Project>(json.encode(decided())) == decided()
