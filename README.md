@@ -7,16 +7,6 @@ A web page for type designers. It condenses thousands of kerning pairs into clas
     stet prove
     stet release        # writes the site to site/dist
 
-## Open questions for the owner
-
-The brief doesn't settle these. Each says what the page does today, and then the alternative.
-
-2. **Should an old approval that removes a pair be asked for again?** An earlier "Accept the likely ones" could approve removing a pair that only the accented letter has. A saved verdict doesn't say how it was given, so it still counts. Reopening them would also reopen those that she gave by hand.
-3. **Should the Export stage warn that glyph names were merged?** If a font has both `Lcedilla` and `Lcommaaccent`, only one is exported until she keeps them apart, and only the Names stage shows that. The export could mention it, or all such names could start apart.
-4. **Should Greek and `afii` glyph names be known?** `Alphatonos`, `afii10023` and `AEacute` are grouped and exported, but aren't checked for oversights, as the Names stage says. Their `uniXXXX` names are. Knowing them takes the rest of the Adobe Glyph List.
-5. **Should pairs.txt have the zeros that were written out?** It leaves them out, which gives the same spacing. But if it's pasted back, they count as missing pairs, which may be likely oversights.
-6. **Should a replaced list outlast a reload?** Clear, "Load the example" and opening a file replace the list without asking, and Undo ends with the page. The last list and its decisions could be kept as well, in up to twice the storage.
-
 ## Using it
 
 It opens on a made-up example. Press **Paste your own list**, and go through the stages. Undo takes back the last hundred changes, until the page is reloaded.
@@ -24,9 +14,9 @@ It opens on a made-up example. Press **Paste your own list**, and go through the
 1. **List.** Paste or open pairs such as `A V -80`, `ÁV -80`, `Aacute,V,-80`, `KPX A V -80` or `pos A V -80;`. You can also set the units per em, and choose a font file to see the pairs in.
 2. **Names.** `Á`, `Aacute` and `uni00C1` become one letter, unless you keep two glyph names apart. `Tcommaaccent` and `uni021A` start apart, unless you join them.
 3. **Duplicates.** The last, the first or the most common value wins, or the one that you click.
-4. **Oversights.** Each accented letter is compared with its plain one, unless the plain pair looks like the slip. Accept or reject a suggestion whole, or pair by pair.
+4. **Oversights.** Each accented letter is compared with its plain one, unless the plain pair looks like the slip. Accept or reject a suggestion whole, or pair by pair. The stage says how many names weren't checked.
 5. **Classes.** Slide the tolerance, and see the result on a map, in a line of proof text and in tables.
-6. **Export.** Take an OpenType feature file, a UFO's `groups.plist` and `kerning.plist`, or the flat pairs.
+6. **Export.** Take an OpenType feature file, a UFO's `groups.plist` and `kerning.plist`, or the flat pairs. The stage warns of glyph names that were merged, since such a glyph gets no kerning in your font.
 
 ## The rules that it keeps
 
@@ -93,7 +83,10 @@ It isn't proved that the code never panics. Indexes, and ranges such as the tole
 
 - A line that can't be read is listed and left out, and never guessed at. That includes fractions, class rules, rules for a single glyph, numbered glyphs such as `\7` and any name that starts with `public.kern`. A `#` starts a comment. A comment or an AFM heading that could also be a pair with a known letter, such as `#4 -20`, is listed too.
 - A letter takes the glyph name that the list uses most, since that's likely the font's, and on a tie the one that comes first. Names that are kept apart don't count, unless it has no other. One that's only ever typed gets its usual name, or `uniXXXX`.
-- Fonts disagree about what `Tcommaaccent` means, so this rule is a guess. In a list that has both it and `uni021A`, they start as two letters, each exported under its own name and compared with T. `Ț`, `U+021A` and the letter's other spellings then go with `uni021A`, and the page calls the other by its name. Joined, they take the name that's used most. The same goes, separately, for `tcommaaccent` and `uni021B`. A list with only one of the two is unified as usual, and so are alternates such as `uni021A.sc`.
+- Fonts disagree about what `Tcommaaccent` means, so this rule is a guess. In a list that has both it and `uni021A`, they start as two letters, each exported under its own name and compared with T. `Ț`, `U+021A` and the letter's other spellings then go with `uni021A`, and the page calls the other by its name. Joined, they take the name that's used most. The same goes, separately, for `tcommaaccent` and `uni021B`. A list with only one of the two is unified as usual.
+- Alternates such as `uni021A.sc` are unified as usual.
+- The Export stage counts the glyph names that are exported under another, joined twins among them, and names the first five in the list's order. A name counts once, with or without its slash. Typed letters and `U+` codes don't count.
+- Greek and `afii` names, such as `Alphatonos` and `afii10023`, aren't known, and nor is `AEacute`. They're grouped and exported, but aren't checked for oversights. Their `uniXXXX` names are.
 - Of duplicates that are equally common, the last wins. If an edit gives a letter another name, a click on its duplicates follows it.
 - The most specific rule wins, as in a UFO. An exception can be for one pair, or for one letter against a class. A letter that's like no other has no class.
 - The tolerance runs from 0 to 40 units. It may give a small adjustment to a pair that had none, and the page says how many. It also applies to accepted values.
@@ -107,8 +100,11 @@ It isn't proved that the code never panics. Indexes, and ranges such as the tole
 - Which pair has a typing slip is a guess, made by counting. A *family* is a plain pair and the pairs that differ from it only by accents. A *rival* is another value that matches the plain pair's except for a minus sign or a zero. The family's listed pairs are counted once duplicates are settled, the plain pair among them.
   - If a rival has more pairs than the plain value, the family is compared with the rival, so the plain pair gets a suggestion too. Of several rivals, the one with most pairs is taken, and then the one nearest zero.
   - If it has just as many, the family is still compared with the plain pair.
-  - In both cases, each of the family's cards says that the plain pair may be the slip, and "Accept the likely ones" leaves them all to you, even a missing pair. A change that you had already accepted stays accepted for as long as it's suggested.
+  - In both cases, each of the family's cards says that the plain pair may be the slip, and "Accept the likely ones" leaves them all to you, even a missing pair.
+- An accepted change stays accepted for as long as it's suggested, even once it's no longer among the likely ones. Old approvals aren't reopened, including those that an earlier "Accept the likely ones" gave and today's wouldn't.
 - A letter that the list never mentions is only suggested if you choose a character set.
+- pairs.txt has a line for a pair that's settled as a written zero and ends at zero, so that pasting it back doesn't make that a missing pair. Any other pair that ends at zero is left out.
+- Clear, "Load the example" and opening a file replace the list without asking. Undo brings it back, but a replaced list doesn't outlast a reload.
 - Pairs are drawn from left to right.
 
 A list of 2,700 pairs is condensed in about a tenth of a second. With 48,000, an edit takes about a second. The browser keeps about 5 MB, and the page says so if it can't save.
