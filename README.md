@@ -43,6 +43,7 @@ These are proved, for every input on which the code returns. Each is about one s
 - **No line goes to another letter:** its new name means the same letter as its spelling did, or is that letter's standard name.
 - No two glyphs get the same label: where a letter would mean another glyph, the name is used. (`Alphabet.label`) Labels can still look alike, as Latin and Cyrillic ones do, and the map cuts long ones short.
 - Each spelling that's renamed is among those handed to the Names stage, with the name that's really used.
+- The Export stage is handed every glyph name that's exported under another, with that name, and no other. (`merged_names`) Their order is only tested.
 - The proofs take spelling.stet's word for which letter a spelling means, and for what's a glyph name. That's only tested, and so is that a standard name means its own letter. So is which of a letter's names it takes.
 
 **Duplicates** (`settle` and `conflicts`)

@@ -374,3 +374,4 @@ h3 { font-size: 1.1rem }
 .export { --code-max-height: 62vh }
 .export-formats label { display: flex; gap: .6rem; align-items: start }
 .export-formats small { display: block; color: var(--muted-foreground) }
+.loose-ends .merged { overflow-wrap: anywhere }

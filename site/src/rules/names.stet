@@ -172,6 +172,36 @@ pub fn unify(entries: [Entry], kept_apart: Set<Text>, joined: Set<Twins>) -> Nam
   Naming { entries: renamed, name_of, names: names.keys(), variants }
 }
 
+// Each of the list's glyph names that's exported under another, with that one, in the list's order.
+pub fn merged_names(entries: [Entry], name_of: Map<Text, Text>) -> Map<Text, Text> {
+  claim every glyph, name in result {
+    glyph != name and any written, given in name_of {
+      as_glyph_name(written) == glyph and given == name
+    }
+  }
+
+  claim every written, name in name_of {
+    if is_listed(entries, written) and as_glyph_name(written) is some(glyph) and glyph != name {
+      result.has(glyph)
+    }
+  }
+
+  uses = uses_in(entries)
+  var merged = Map<Text, Text>()
+  for written, _ in uses {
+    invariant every done, _ in uses {
+      if not _rest.has(done) and as_glyph_name(done) is some(it) {
+        name_of.get(done) == it or merged.has(it)
+      }
+    }
+
+    glyph = as_glyph_name(written) else continue
+    if glyph != name_of[written] { merged[glyph] = name_of[written] }
+  }
+
+  merged
+}
+
 // How often the list has each spelling.
 fn uses_in(entries: [Entry]) -> Map<Text, Int> {
   claim every written: Text { result.has(written) == is_listed(entries, written) }

@@ -4,10 +4,13 @@ import icons { Icon }
 import extra/code_view
 import ../outcome
 import ../pipeline
+import ../rules/names { merged_names }
 import ../rules/writing { Format, write }
 import ../stage
 import ./classes { WhenCondensed }
 import ./tolerance { TolerancePanel }
+
+const max_merged_shown = 5
 
 table purpose(format: Format) -> Str {
   :features => "OpenType feature code, with the classes first."
@@ -61,9 +64,10 @@ view Formats() {
 }
 
 view LooseEnds() {
+  live merged = merged_names(pipeline.reading.entries, pipeline.naming.name_of)
   (skipped, open) = (pipeline.reading.skipped.size, pipeline.open_oversights.size)
 
-  if skipped == 0 and open == 0 { return }
+  if skipped == 0 and open == 0 and @merged.is_empty() { return }
 
   <section class="card stack loose-ends">
     <h3>"Before you go"</h3>
@@ -73,6 +77,7 @@ view LooseEnds() {
         <button class="link" on.click={stage.show(:list)}>"See the list"</button>
       </p>
     }
+    if not @merged.is_empty() { <MergedNames merged={@merged}/> }
     if open > 0 {
       <p>
         "Nothing has been done about {open.with_noun("oversight", "oversights")}. "
@@ -80,4 +85,15 @@ view LooseEnds() {
       </p>
     }
   </section>
+}
+
+view MergedNames(merged: Map<Text, Text>) {
+  count = merged.size.with_noun("glyph name was", "glyph names were")
+  shown = merged.map((glyph, name) => "{glyph} into {name}")[..min(merged.size, max_merged_shown)]
+  more = if merged.size > shown.size { " and {merged.size - shown.size} more" } else { "" }
+
+  <p class="merged">
+    "{count} merged: {shown.join(", ")}{more}. If your font has such a glyph, it gets no kerning. "
+    <button class="link" on.click={stage.show(:names)}>"See the names"</button>
+  </p>
 }

@@ -1,4 +1,4 @@
-import test_tabs { css, role }
+import test_tabs { BrowserTab, css, role }
 import ../helpers { download, expect_exports, go_to, open_classes, open_with, small_font }
 
 with test_tabs
@@ -81,4 +81,50 @@ test "a change that's undone leaves the export at once, before the letters are r
   tab.click(role(:button, "Undo"))
   expect tab.is_disabled("Download pairs.txt")
   expect tab.has_text(css(".export"), "Aacute Y -120")
+}
+
+fn merged(tab: BrowserTab) -> List<Text> {
+  go_to(tab, "Export")
+  tab.texts(css(".loose-ends .merged")).map(it => Text(it.cut_text(". If your font").0))
+}
+
+test "the export warns of a glyph name that was merged, until it's kept apart" {
+  tab = open_with("L T -60\nLcedilla T -60\nLcommaaccent T -60\nLcommaaccent V -70\nĻ W -40")
+  expect merged(tab) == ["1 glyph name was merged: Lcedilla into Lcommaaccent"]
+  tab.click("See the names")
+  tab.click("Keep Lcedilla apart")
+  expect merged(tab) == [] and not tab.screen().contains("merged")
+}
+
+test "it counts each merged name once, and names the first five, with nothing else to warn of" {
+  tab = open_with("""
+    Aacute Eacute 1
+    Aacute Eacute 1
+    Aacute Eacute 1
+    uni00C9 /uni00C1 1
+    uni00C1 U+00C9 1
+    /Aacute É 1
+    u00C9 u00C1 1
+    u000C9 u000C1 1
+    """)
+  expect merged(tab) == [
+    "6 glyph names were merged: uni00C9 into Eacute, uni00C1 into Aacute, u00C9 into Eacute, "
+      + "u00C1 into Aacute, u000C9 into Eacute and 1 more",
+  ]
+  expect tab.count(css(".loose-ends p")) == 1
+}
+
+test "twins count as merged once they're joined" {
+  tab = open_with("A Tcommaaccent -100\nA uni021A -100\nV Ț -20")
+  expect merged(tab) == []
+  go_to(tab, "Names")
+  tab.click("Join Tcommaaccent and uni021A")
+  expect merged(tab) == ["1 glyph name was merged: uni021A into Tcommaaccent"]
+}
+
+test "a long merged name fits a phone" {
+  suffix = ".alternate".repeat(8)
+  tab = open_with("Aacute{suffix} V -10\nuni00C1{suffix} V -10")
+  tab.resize(390, 800)
+  expect merged(tab).size == 1 and not tab.overflows_horizontally(css(".loose-ends"))
 }
