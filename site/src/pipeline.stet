@@ -7,6 +7,7 @@ import ./rules/oversights { find }
 import ./rules/reading { read_list }
 import ./rules/renaming { Renaming }
 import ./rules/review
+import ./rules/spelling
 import ./session
 
 // Each setting is taken out by itself, so that a change to one only repeats the stages after it.
@@ -20,6 +21,7 @@ live saved_verdicts = session.project.verdicts
 
 pub live reading = read_list(@list)
 pub live naming = unify(@reading.entries, @kept_apart, @joined)
+pub live unknown_names = @naming.names.filter(name => spelling.text_of(name) is none)
 pub live alphabet = Alphabet.of(@naming.names + @coverage.unlisted(@naming.names))
 pub live conflicts = duplicates.conflicts(@naming.entries)
 live clicked = duplicates.carried_over(@choices, @alphabet)

@@ -2,7 +2,6 @@
 import extra/data_table
 import ../pipeline
 import ../rules/glyph_list { Twins }
-import ../rules/spelling
 import ../session
 import ./specimen { Glyph, label }
 
@@ -85,7 +84,7 @@ fn keep_apart(name: Str, twins: Twins?, is_apart: Bool) {
 
 view Inventory() {
   live names = pipeline.naming.names.sorted_by(name => pipeline.alphabet.rank(name))
-  live unknown = @names.filter(name => spelling.text_of(name) is none)
+  unknown = pipeline.unknown_names
 
   <section class="card stack">
     <h3>"Your letters"</h3>
@@ -100,9 +99,9 @@ view Inventory() {
       <p class="muted">"These are the first {max_letters_shown}."</p>
     }
     <p class="muted">"Those in red have accents, and will be compared with their plain letters."</p>
-    if not @unknown.is_empty() {
+    if not unknown.is_empty() {
       <p class="muted">
-        "{@unknown.size.with_noun("name isn't", "names aren't")} known. Such a glyph is grouped like any other, but isn't checked for oversights."
+        "{unknown.size.with_noun("name isn't", "names aren't")} known. Such a glyph is grouped like any other, but isn't checked for oversights."
       </p>
     }
   </section>

@@ -9,7 +9,7 @@ const cards_at_a_time = 30
 
 pub view OversightsStage() {
   var shown = cards_at_a_time
-  found = pipeline.oversights
+  (found, unchecked) = (pipeline.oversights, pipeline.unknown_names.size)
 
   <div class="with-aside aside-first">
     <section class="stack">
@@ -19,6 +19,11 @@ pub view OversightsStage() {
           "Each accented letter is compared with its plain one. Accept an oversight whole, or click just the pairs that you want."
         </p>
       </hgroup>
+      if unchecked > 0 {
+        <p class="card unchecked">
+          "{unchecked.with_noun("name wasn't", "names weren't")} checked, since the page doesn't know which letter such a name stands for."
+        </p>
+      }
       if found.is_empty() {
         <p class="empty">"Nothing looks forgotten or inconsistent."</p>
       }

@@ -233,3 +233,22 @@ test "nor are a character set's accents, though its capitals and its loosened pa
   accents = ["", "grave", "acute", "circumflex", "tilde", "dieresis", "ring"]
   expect_exports(tab, "T a -80" + accents.map(it => "\nT A{it} -60\nf a{it} 10").join(""))
 }
+
+fn unchecked(tab: BrowserTab) -> List<Text> {
+  go_to(tab, "Oversights")
+  tab.texts(css(".unchecked")).map(it => Text(it.cut(',').0))
+}
+
+test "the stage says how many names it didn't check, if there are any" {
+  tab = open_with("Alpha Tau -80\nAlpha Upsilon -70\nAlphatonos Tau -80\nA V -80")
+  expect unchecked(tab) == ["4 names weren't checked"] and tab.count(css(".oversight")) == 0
+  go_to(tab, "Names")
+  expect tab.has_text(css("aside"), "4 names aren't known.")
+  paste_over(tab, "A V -80")
+  expect unchecked(tab) == [] and not tab.screen().contains("checked")
+}
+
+test "it says so beside oversights too" {
+  tab = open_with("A V -80\nÁ V -60\nafii10023 V -10\n/afii10023 A -10")
+  expect unchecked(tab) == ["1 name wasn't checked"] and tab.count(css(".oversight")) == 2
+}
