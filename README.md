@@ -33,6 +33,7 @@ These are proved, for every input on which the code returns. Each is about one s
 - **A letter is in at most one class on each side.** (`Classes.list`)
 - The list of moved pairs has every pair that moved, with its right values, and no other. (`moves`)
 - The count of rules over the slider never rises with the tolerance. (`climb`) That it equals the number of rules in the result is only tested.
+- **The pairs that pairs.txt is written from are those that end with an adjustment, and the written zeros.** So at zero tolerance, with no fix accepted, they're every settled pair and no other. (`flat_pairs`)
 - The proofs stop at the rules and their expansion, as `Kerning.value` defines it. That an exported file means the same is only tested.
 
 **Names** (`unify`)

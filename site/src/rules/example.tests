@@ -44,7 +44,7 @@ test "each of the example's exports keeps every pair within the tolerance" {
   for tolerance in [0, 1, 5, 15, 40] {
     condensed = condense(pairs, [], Verdicts(), steps[tolerance].draft(grid), tolerance)
     expect condensed.kerning.rules.size == steps[tolerance].rule_count
-    for rebuilt in exported(condensed, alphabet) {
+    for rebuilt in exported(condensed, pairs, alphabet) {
       expect moves(pairs, rebuilt, beyond: tolerance) == []
     }
   }
@@ -61,7 +61,7 @@ test "so does each once every oversight in it is accepted" {
   steps = climb(grid)
   for tolerance in [0, 5, 40] {
     condensed = condense(pairs, fixes, verdicts, steps[tolerance].draft(grid), tolerance)
-    for rebuilt in exported(condensed, alphabet) {
+    for rebuilt in exported(condensed, pairs, alphabet) {
       expect moves(wanted, rebuilt, beyond: tolerance) == []
     }
   }

@@ -49,11 +49,11 @@ fn written(party: Party) -> Text {
 }
 
 // The pairs that a font would get from each export.
-pub fn exported(condensed: Condensed, alphabet: Alphabet) -> List<Pairs> {
+pub fn exported(condensed: Condensed, settled: Pairs, alphabet: Alphabet) -> List<Pairs> {
   [
-    compiled(write(:features, condensed, alphabet)),
-    compiled_ufo(write(:groups, condensed, alphabet), write(:kerning, condensed, alphabet)),
-    compiled_flat(write(:pairs, condensed, alphabet)),
+    compiled(write(:features, condensed, settled, alphabet)),
+    compiled_ufo(write(:groups, condensed, settled, alphabet), write(:kerning, condensed, settled, alphabet)),
+    compiled_flat(write(:pairs, condensed, settled, alphabet)),
   ]
 }
 

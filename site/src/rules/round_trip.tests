@@ -33,7 +33,7 @@ fn rebuilt(project: Project) -> List<Pairs> {
   verdicts = renaming.carry_over(project.verdicts)
   grid = Grid(amend(pairs, fixes, verdicts), alphabet)
   draft = climb(grid)[project.tolerance].draft(grid)
-  exported(condense(pairs, fixes, verdicts, draft, project.tolerance), alphabet)
+  exported(condense(pairs, fixes, verdicts, draft, project.tolerance), pairs, alphabet)
 }
 
 // A font's glyphs, many of which look alike.
@@ -120,7 +120,11 @@ test "at zero tolerance every export has the model's pairs, however they're spel
   (project, listed) = drawn.project()
   wanted = model.values_for(listed, project.policy, project.choices)
   expect settled(project).0 == wanted
-  for pairs in rebuilt(project) { expect moves(wanted, pairs) == [] }
+  exports = rebuilt(project)
+  for pairs in exports { expect moves(wanted, pairs) == [] }
+
+  // pairs.txt also has the zeros that were written out, and no other.
+  expect exports.last() == wanted
 }
 
 // A press is on some card, and some fix of it.

@@ -4,7 +4,7 @@ import ./alphabet { Alphabet }
 import ./approval { Condensed }
 import ./classes { Class, Party }
 import ./kerning { Kerning, Scope }
-import ./pairs { Pair, Pairs, Side }
+import ./pairs { Pair, Pairs, Side, value_in }
 
 pub table Format | file_name: Str {
   features       | "kern.fea"
@@ -13,12 +13,12 @@ pub table Format | file_name: Str {
   pairs          | "pairs.txt"
 }
 
-pub fn write(format: Format, condensed: Condensed, alphabet: Alphabet) -> Text {
+pub fn write(format: Format, condensed: Condensed, settled: Pairs, alphabet: Alphabet) -> Text {
   lines = match format {
     :features => feature_file(condensed.kerning, alphabet)
     :groups => plist(groups_entries(condensed.kerning))
     :kerning => plist(kerning_entries(condensed.kerning, alphabet))
-    :pairs => flat_list(condensed.expanded, alphabet)
+    :pairs => flat_list(flat_pairs(condensed.expanded, settled), alphabet)
   }
 
   lines.map(line => line + "\n").join("")
@@ -145,9 +145,29 @@ fn element(tag: Str, inside: [Text]) -> List<Text> {
   ["<{tag}>"] + inside.map(line => "  {line}") + ["</{tag}>"]
 }
 
+// A zero that was written out is kept, or it would be a missing pair once it's pasted back.
+fn flat_pairs(expanded: Pairs, settled: Pairs) -> Pairs {
+  claim every pair: Pair { value_in(result, pair) == value_in(expanded, pair) }
+  claim every pair: Pair {
+    result.has(pair) == (value_in(expanded, pair) != 0 or settled.get(pair) == some(0))
+  }
+
+  // If nothing has moved, these are just the settled pairs.
+  claim if every pair: Pair { value_in(expanded, pair) == value_in(settled, pair) } {
+    every pair: Pair { result.get(pair) == settled.get(pair) }
+  }
+
+  var flat = expanded
+  flat.retain((_, value) => value != 0)
+  for pair, value in settled {
+    if value == 0 and not flat.has(pair) { flat[pair] = 0 }
+  }
+
+  flat
+}
+
 fn flat_list(pairs: Pairs, alphabet: Alphabet) -> List<Text> {
   pairs.keys()
-    .filter(pair => pairs[pair] != 0)
     .sorted_by(pair => alphabet.rank_pair(pair))
     .map(pair => "{pair.left} {pair.right} {pairs[pair]}")
 }

@@ -11,7 +11,7 @@ fn written(format: Format, pairs: Pairs) -> Text {
   alphabet = alphabet_of(pairs)
   (left, right) = (classes_of(["A Aacute Agrave"]), classes_of(["V W Y Yacute"]))
   drafted = draft(Grid(pairs, alphabet), left, right, 0)
-  write(format, condense(pairs, [], Verdicts(), drafted, 0), alphabet)
+  write(format, condense(pairs, [], Verdicts(), drafted, 0), pairs, alphabet)
 }
 
 const block = "A Aacute Agrave: V W Y Yacute -80"
@@ -52,7 +52,14 @@ test "a UFO's two files name the same groups" {
       + "<key>A</key><dict><key>Y</key><integer>0</integer></dict></dict></plist>"
 }
 
-expect written(:pairs, pairs_of(["T: o -70", "A: o 0", "A: T -60"])) == "A T -60\nT o -70\n"
+expect written(:pairs, pairs_of(["T: o -70", "A: o 0", "A: T -60"])) == "A T -60\nA o 0\nT o -70\n"
+
+test "the flat list has a zero only where one was written and the pair ends at zero" {
+  settled = pairs_of(["A: T V W 0", "A: Y 3"])
+  expanded = pairs_of(["A: V -2", "A: W Y o 0"])
+  condensed = Condensed { kerning: Kerning {}, expanded }
+  expect write(:pairs, condensed, settled, alphabet_of(settled)) == "A T 0\nA V -2\nA W 0\n"
+}
 
 test "a font built from the feature file has every pair that was listed, and no other" (
   strokes: List<Stroke>,
@@ -93,7 +100,7 @@ test "every export says just what the rules do, however they overlap" (rules: Li
   }
 
   expanded = kerning.expand()
-  for pairs in exported(Condensed { kerning, expanded }, Alphabet.of(names)) {
+  for pairs in exported(Condensed { kerning, expanded }, Pairs(), Alphabet.of(names)) {
     expect moves(expanded, pairs) == []
   }
 }

@@ -21,7 +21,7 @@ table purpose(format: Format) -> Str {
 
 var chosen = Format.features
 
-live text = write(@chosen, outcome.condensed, pipeline.alphabet)
+live text = write(@chosen, outcome.condensed, pipeline.settled, pipeline.alphabet)
 
 pub view ExportStage() {
   <WhenCondensed>

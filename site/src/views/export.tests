@@ -6,8 +6,31 @@ with test_tabs
 test "at zero tolerance the flat export is the list itself" {
   tab = open_classes()
   go_to(tab, "Export")
-  expect download(tab, "pairs.txt") == small_font.replace("Á", "Aacute").replace("L o 0", "")
+  expect download(tab, "pairs.txt") == small_font.replace("Á", "Aacute") + "\n"
   expect tab.has_text(css(".loose-ends"), "Nothing has been done about 1 oversight.")
+}
+
+const with_zero = "A V -80\nAacute V 0\nA T -50\nAacute T -50"
+
+test "pairs.txt keeps a written zero, so that it isn't a missing pair when it's pasted back" {
+  tab = open_with(with_zero)
+  go_to(tab, "Export")
+  flat = download(tab, "pairs.txt")
+  expect flat == "A T -50\nA V -80\nAacute T -50\nAacute V 0\n"
+  go_to(tab, "List")
+  tab.click("Clear")
+  tab.paste("Kerning pairs", flat)
+  go_to(tab, "Oversights")
+  expect tab.is_disabled("No likely ones are left")
+}
+
+test "pairs.txt has a written zero's accepted value, and not a pair that was accepted at zero" {
+  tab = open_with("{with_zero}\nAacute W -30")
+  go_to(tab, "Oversights")
+  tab.click("Change Á V from 0 to −80")
+  tab.click("Change Á W from −30 to 0")
+  go_to(tab, "Export")
+  expect download(tab, "pairs.txt") == "A T -50\nA V -80\nAacute T -50\nAacute V -80\n"
 }
 
 test "the feature file follows the tolerance and the verdicts" {
