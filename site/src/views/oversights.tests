@@ -1,5 +1,5 @@
 import test_tabs { BrowserTab, css, role, wait }
-import ../helpers { expect_exports, figures, go_to, open_with, paste_over }
+import ../helpers { edit_to, expect_exports, figures, go_to, open_with, paste_over }
 
 with test_tabs
 
@@ -146,6 +146,37 @@ test "two glyphs that are kept apart have cards that say which is which" {
   expect tab.texts(css(".oversight h3")) == ["Ş on the left", "uni015E on the left"]
   tab.click("Change uni015E V from −20 to −10")
   expect_exports(tab, "S V -10\nScedilla V -20\nuni015E V -10")
+}
+
+test "a verdict doesn't pass to or from a glyph that's kept apart, when the other's line goes" {
+  set_time_limit(2m)
+  (accepted, remaining) = each(("uni015E", "Scedilla"), ("Ş", "uni015E"))
+  tab = open_with("S V -10\nScedilla V -20\nuni015E V -20")
+  go_to(tab, "Names")
+  tab.click("Keep uni015E apart")
+  go_to(tab, "Oversights")
+  tab.click("Change {accepted} V from −20 to −10")
+  edit_to(tab, "S V -10\n{remaining} V -20")
+  expect_exports(tab, "S V -10\n{remaining} V -20")
+
+  // The glyph that's left can still be given a verdict of its own.
+  go_to(tab, "Oversights")
+  tab.click("Accept 1 likely oversight")
+  expect_exports(tab, "S V -10\n{remaining} V -10")
+}
+
+test "a verdict follows joined twins to the name that's left, and can be taken back there" {
+  tab = open_with("T A -100\nTcommaaccent A -80\nuni021A A -80")
+  go_to(tab, "Names")
+  tab.click("Join Tcommaaccent and uni021A")
+  go_to(tab, "Oversights")
+  tab.click("Accept 1 likely oversight")
+  edit_to(tab, "T A -100\nuni021A A -80")
+  expect_exports(tab, "T A -100\nuni021A A -100")
+
+  go_to(tab, "Oversights")
+  tab.click("Accept Ț on the left: Inconsistent")
+  expect_exports(tab, "T A -100\nuni021A A -80")
 }
 
 // The Cyrillic Ё and the Latin Ë look just the same.
