@@ -67,9 +67,9 @@ These are proved, for every input on which the code returns. Each is about one s
 
 **Editing the list** (`Project.set_list`)
 
-- **No decision outlasts an edit that makes the list another font's than the one at the latest decision,** and no edit changes which list that is.
-- An edit loses nothing unless the list is another font's than that one, or than the list before it.
-- Telling one font's list from another's is only tested, and so is that each decision notes its list.
+- **An edit drops every decision if the new list counts as another font's, against the list at the latest decision.** An edit that keeps them goes on remembering that list.
+- An edit loses no decision unless the new list counts as another font's, against that list or the one before the edit.
+- What counts as another font's is only tested, and so is that the list is noted at each decision.
 
 These are only tested too:
 
@@ -97,7 +97,7 @@ It isn't proved that the code never panics. Indexes, and ranges such as the tole
   - The list before the edit. If most of that had been cut away, it's taken as it was before the cut.
   - The list at your latest decision, however many edits or reloads ago. A decision is a verdict, a click, a name kept apart or joined, or a character set. Taking one back isn't one. A list that had no pairs then is taken as it was before it was emptied, and a project that an earlier version saved goes by its saved list.
   - So emptying the list, or cutting down the one that you decided on, and pasting it back loses nothing.
-  - **This is a guess, and has a limit.** If you decide anything while two fonts' pairs are both in the list, deleting one font's is only a cut, and every decision stays. They also stay for a font that has half of your pairs with the same values, or that has nothing but such pairs. Press **Clear** to be sure of a fresh start. The other way round, your own list counts as another font's once you've changed or respelled over half of its pairs with no decision between, or cut it down to lines that are mostly newer than your latest decision. Undo then brings the decisions back.
+  - **This is a guess, and has a limit.** If you decide anything while two fonts' pairs are both in the list, deleting one font's is only a cut, and every decision stays. They also stay for a font that has half of your pairs with the same values, or that has nothing but such pairs. Press **Clear** to be sure of a fresh start. The other way round, your own list counts as another font's once you've changed or respelled over half of its pairs with no decision between, or cut it down to a few lines of which at least half are newer than your latest decision. A line that's cut off within its number is a new one. Undo then brings the decisions back.
 - "Accept the likely ones" leaves out room that seems to have been left for an accent, a zero that's written out, a pair that only the accented letter has (any that it would set to zero), and an unkerned letter such as Ľ whose mark sticks out. Room and marks are judged by short lists of letters in suspicion.stet, and not from outlines. A missing pair such as `T ä` is "Perhaps deliberate" even if ä has no pairs at all on that side, and the letter's remaining pairs are then "Forgotten".
 - Which pair has a typing slip is a guess, made by counting. A *family* is a plain pair and the pairs that differ from it only by accents. A *rival* is another value that matches the plain pair's except for a minus sign or a zero. The family's listed pairs are counted once duplicates are settled, the plain pair among them.
   - If a rival has more pairs than the plain value, the family is compared with the rival, so the plain pair gets a suggestion too. Of several rivals, the one with most pairs is taken, and then the one nearest zero.
@@ -109,7 +109,7 @@ It isn't proved that the code never panics. Indexes, and ranges such as the tole
 - Clear, "Load the example" and opening a file replace the list without asking. Undo brings it back, but a replaced list doesn't outlast a reload.
 - Pairs are drawn from left to right.
 
-A list of 2,700 pairs is condensed in about a tenth of a second. With 48,000, an edit takes about a second. The browser keeps about 5 MB, and the page says so if it can't save.
+A list of 2,700 pairs is condensed in about a tenth of a second. With 48,000, an edit takes about a second. The browser keeps about 5 MB, and the page says so if it can't save. A list that's been edited since the latest decision takes up twice the room, as both versions are kept.
 
 ## The code
 
