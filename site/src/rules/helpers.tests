@@ -52,7 +52,10 @@ fn written(party: Party) -> Text {
 pub fn exported(condensed: Condensed, settled: Pairs, alphabet: Alphabet) -> List<Pairs> {
   [
     compiled(write(:features, condensed, settled, alphabet)),
-    compiled_ufo(write(:groups, condensed, settled, alphabet), write(:kerning, condensed, settled, alphabet)),
+    compiled_ufo(
+      write(:groups, condensed, settled, alphabet),
+      write(:kerning, condensed, settled, alphabet),
+    ),
     compiled_flat(write(:pairs, condensed, settled, alphabet)),
   ]
 }

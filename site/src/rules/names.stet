@@ -175,9 +175,8 @@ pub fn unify(entries: [Entry], kept_apart: Set<Text>, joined: Set<Twins>) -> Nam
 // Each of the list's glyph names that's exported under another, with that one, in the list's order.
 pub fn merged_names(entries: [Entry], name_of: Map<Text, Text>) -> Map<Text, Text> {
   claim every glyph, name in result {
-    glyph != name and any written, given in name_of {
-      as_glyph_name(written) == glyph and given == name
-    }
+    glyph != name
+      and any written, given in name_of { as_glyph_name(written) == glyph and given == name }
   }
 
   claim every written, name in name_of {
