@@ -15,8 +15,20 @@ It opens on a made-up example. Press **Paste your own list**, and go through the
 2. **Names.** `Á`, `Aacute` and `uni00C1` become one letter, unless you keep two glyph names apart. `Tcommaaccent` and `uni021A` start apart, unless you join them.
 3. **Duplicates.** The last, the first or the most common value wins, or the one that you click.
 4. **Oversights.** Each accented letter is compared with its plain one, unless the plain pair looks like the slip. Accept or reject a suggestion whole, or pair by pair. The stage says how many names weren't checked.
-5. **Classes.** Slide the tolerance, and see the result on a map, in a line of proof text and in tables.
+5. **Classes.** Slide the tolerance, and see the result on a map, in a line of proof text and in tables. Make classes of your own there, or paste another weight's.
 6. **Export.** Take an OpenType feature file, a UFO's `groups.plist` and `kerning.plist`, or the flat pairs. The stage warns of glyph names that were merged, since such a glyph gets no kerning in your font.
+
+### Classes of your own
+
+A class of yours has a side, a name and at least one letter. Press **New class**, or **Edit** beside any class to keep it as yours, add letters, take one out, rename it or release it. Editing a found class first makes it yours.
+
+- Adding a letter takes it from any other class on that side, and a class that loses its last letter goes. A letter that you take out is *left out*: it has no class on that side until you add it to one or release it. The page groups the other letters, and never adds one to a class of yours.
+- Yours are in the map, the tables and the exports at every tolerance, even with one letter or no rule. Each says how many exceptions name one of its letters on that side. Oversights take no notice of them.
+- A name is ASCII letters, digits, `_`, `.` or `-`, and no two of yours on a side share one. A found class whose name you've taken gets `_2`, or the next free number.
+- **Paste classes** reads the `@L_` and `@R_` classes of a feature file, or the `public.kern1.` and `public.kern2.` groups of a groups.plist. They replace all your classes and left-out letters. Empty ones are skipped, and all else is ignored. The whole text is refused if it has no such class, one can't be read, a name comes twice on a side, or a letter is in two classes on a side.
+- A letter that neither your list nor your character set has is *waiting*. It isn't exported until it turns up, and nor is a class whose letters are all waiting.
+- A letter's place follows it to a new name, as its verdicts do. If two placed glyphs become one letter, it goes where its present name was placed, or else where you last placed one of them.
+- Each edit or paste is one step of Undo, and is saved. It's a decision, unless it's a release, so another font's list starts without it.
 
 ## The rules that it keeps
 
@@ -90,12 +102,12 @@ It isn't proved that the code never panics. Indexes, and ranges such as the tole
 - The Export stage counts the glyph names that are exported under another, joined twins among them, and names the first five in the list's order. A name counts once, with or without its slash. Typed letters and `U+` codes don't count.
 - Greek and `afii` names, such as `Alphatonos` and `afii10023`, aren't known, and nor is `AEacute`. They're grouped and exported, but aren't checked for oversights. Their `uniXXXX` names are.
 - Of duplicates that are equally common, the last wins. If an edit gives a letter another name, a click on its duplicates follows it.
-- The most specific rule wins, as in a UFO. An exception can be for one pair, or for one letter against a class. A letter that's like no other has no class.
+- The most specific rule wins, as in a UFO. An exception can be for one pair, or for one letter against a class. A letter that's like no other has no class, unless you give it one.
 - The tolerance runs from 0 to 40 units. It may give a small adjustment to a pair that had none, and the page says how many. It also applies to accepted values.
 - A verdict is on an exact change, and lapses if either value changes, or a pair that was missing is written out as zero. If an edit gives a letter another name, its verdicts follow it, unless either name is kept apart, or is one of the `Tcommaaccent` twins and they aren't joined.
-- A list that keeps under half of the old pairs with their values, and is at least half new, counts as another font's. It starts with no verdicts, clicks, names kept apart or joined, or character set, and the page says so. Layout, comments and unread lines don't count. Each edit is compared with two lists, and either can show that it's another font's:
+- A list that keeps under half of the old pairs with their values, and is at least half new, counts as another font's. It starts with no verdicts, clicks, names kept apart or joined, character set, classes of your own or left-out letters, and the page says so. Layout, comments and unread lines don't count. Each edit is compared with two lists, and either can show that it's another font's:
   - The list before the edit. If most of that had been cut away, it's taken as it was before the cut.
-  - The list at your latest decision, however many edits or reloads ago. A decision is a verdict, a click, a name kept apart or joined, or a character set. Taking one back isn't one. A list that had no pairs then is taken as it was before it was emptied, and a project that an earlier version saved goes by its saved list.
+  - The list at your latest decision, however many edits or reloads ago. A decision is a verdict, a click, a name kept apart or joined, a character set, or an edit or paste of classes. Taking one back isn't one, and nor is a release. A list that had no pairs then is taken as it was before it was emptied, and a project that an earlier version saved goes by its saved list.
   - So emptying the list, or cutting down the one that you decided on, and pasting it back loses nothing.
   - **This is a guess, and has a limit.** If you decide anything while two fonts' pairs are both in the list, deleting one font's is only a cut, and every decision stays. They also stay for a font that has half of your pairs with the same values, or that has nothing but such pairs. Press **Clear** to be sure of a fresh start. The other way round, your own list counts as another font's once you've changed or respelled over half of its pairs with no decision between, or cut it down to a few lines of which at least half are newer than your latest decision. A line that's cut off within its number is a new one. Undo then brings the decisions back.
 - "Accept the likely ones" leaves out room that seems to have been left for an accent, a zero that's written out, a pair that only the accented letter has (any that it would set to zero), and an unkerned letter such as Ľ whose mark sticks out. Room and marks are judged by short lists of letters in suspicion.stet, and not from outlines. A missing pair such as `T ä` is "Perhaps deliberate" even if ä has no pairs at all on that side, and the letter's remaining pairs are then "Forgotten".
