@@ -1,13 +1,7 @@
-// The classes on one side of a pair. A class is named after one of its letters.
+// The classes on one side of a pair. A class's name needn't be one of its letters.
 
 // What one side of a rule refers to.
 pub type Party = letter(Text) | class(Text)
-
-pub fn Party.name(self) -> Str {
-  match self {
-    :letter(name) | :class(name) => name
-  }
-}
 
 // Each letter points at its class, so there's no way to put one in two.
 pub data Classes { class_of: Map<Text, Text> = Map() }
@@ -24,6 +18,11 @@ pub fn Classes.party_of(self, letter: Str) -> Party {
   if @class_of.get(letter) is some(name) { :class(name) } else { :letter(letter) }
 }
 
+// A letter widened to its class, if it has one.
+pub fn Classes.widened(self, party: Party) -> Party {
+  if party is :letter(name) { @party_of(name) } else { party }
+}
+
 pub fn Classes.members(self, party: Party) -> List<Text> {
   claim every letter: Text { result.has(letter) == @covers(party, letter) }
 
@@ -38,6 +37,13 @@ pub fn Classes.members(self, party: Party) -> List<Text> {
       found
     }
   }
+}
+
+// Each class's first letter, by the class's name.
+pub fn Classes.leaders(self) -> Map<Text, Text> {
+  var leaders = Map<Text, Text>()
+  for letter, name in @class_of { _ = leaders.get_or_insert(name, letter) }
+  leaders
 }
 
 pub data Class { key name: Text, letters: List<Text> }

@@ -45,7 +45,10 @@ pub fn rules_of(kerning: Kerning) -> List<Text> {
 }
 
 fn written(party: Party) -> Text {
-  if party is :class(name) { "@{name}" } else { party.name() }
+  match party {
+    :class(name) => "@{name}"
+    :letter(name) => name
+  }
 }
 
 // The pairs that a font would get from each export.

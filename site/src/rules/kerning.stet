@@ -55,12 +55,7 @@ pub fn Kerning.is_exception(self, scope: Scope) -> Bool {
 
 // What an exception's pairs would get from their classes alone.
 pub fn Kerning.class_value(self, scope: Scope) -> Units {
-  block = Scope {
-    left: @left.party_of(scope.left.name()),
-    right: @right.party_of(scope.right.name()),
-  }
-
-  @rules.get(block) else 0
+  @rules.get(Scope { left: @left.widened(scope.left), right: @right.widened(scope.right) }) else 0
 }
 
 fn Kerning.covers(self, scope: Scope, pair: Pair) -> Bool {

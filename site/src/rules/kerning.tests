@@ -38,3 +38,11 @@ test "a rule is an exception only if it names a letter that has a class" {
 }
 
 expect two_classes().left.list() == [Class { name: "T", letters: ["T", "Tcaron"] }]
+
+test "an exception is compared with its classes' rule, whatever they're called" {
+  var kerning = two_classes()
+  kerning.left = Classes { class_of: Map.of_pairs([("T", "V"), ("V", "diagonal")]) }
+  kerning.rules = Map.of_pairs([(Scope { left: :class("V"), right: :class("a") }, -90)])
+  expect kerning.class_value(Scope { left: :class("V"), right: :letter("atilde") }) == -90
+  expect kerning.class_value(Scope { left: :letter("V"), right: :class("a") }) == 0
+}

@@ -24,14 +24,25 @@ pub fn write(format: Format, condensed: Condensed, settled: Pairs, alphabet: Alp
   lines.map(line => line + "\n").join("")
 }
 
-// The rules in the alphabet's order.
+// The rules in the alphabet's order, where a class goes by its first letter.
 pub fn scopes_of(kerning: Kerning, alphabet: Alphabet) -> List<Scope> {
+  (lefts, rights) = (kerning.left.leaders(), kerning.right.leaders())
   kerning.rules.keys()
-    .sorted_by(scope => (alphabet.rank(scope.left.name()), alphabet.rank(scope.right.name())))
+    .sorted_by(scope => (rank(scope.left, lefts, alphabet), rank(scope.right, rights, alphabet)))
+}
+
+fn rank(party: Party, leaders: Map<Text, Text>, alphabet: Alphabet) -> Int {
+  match party {
+    :class(name) => alphabet.rank(leaders[name])
+    :letter(name) => alphabet.rank(name)
+  }
 }
 
 pub fn party_name(side: Side, party: Party) -> Text {
-  if party is :class(name) { class_name(side, name) } else { party.name() }
+  match party {
+    :class(name) => class_name(side, name)
+    :letter(name) => name
+  }
 }
 
 fn class_name(side: Side, name: Str) -> Text {

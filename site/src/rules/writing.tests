@@ -1,10 +1,12 @@
 import ./approval { Verdicts, condense }
+import ./classes { Classes }
 import ./compiler { compiled }
 import ./drafting { draft }
 import ./grid { Grid }
 import ./helpers {
   Name, Nudge, Stroke, alphabet_of, classes_of, exported, names, painted, pairs_of,
 }
+import ./pairs { Units }
 import ./tolerance { moves }
 
 fn written(format: Format, pairs: Pairs) -> Text {
@@ -103,4 +105,16 @@ test "every export says just what the rules do, however they overlap" (rules: Li
   for pairs in exported(Condensed { kerning, expanded }, Pairs(), Alphabet.of(names)) {
     expect moves(expanded, pairs) == []
   }
+}
+
+test "a class's rules are sorted by its first letter, and not by its name" {
+  scopes =
+    [Party.letter("V"), :class("A"), :class("o")].map(left => Scope { left, right: :letter("W") })
+  kerning = Kerning {
+    left: Classes { class_of: Map.of_pairs([("Y", "A"), ("Aacute", "o"), ("oacute", "o")]) },
+    rules: Map.of(scopes, scope => (scope, Units(-10))),
+  }
+
+  expect scopes_of(kerning, Alphabet.of(names)).map(scope => party_name(:left, scope.left))
+    == ["@L_o", "V", "@L_A"]
 }

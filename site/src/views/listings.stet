@@ -98,7 +98,7 @@ fn rule_row(scope: Scope) -> RuleRow {
   kerning = outcome.kerning
   (lefts, rights) = (kerning.left.members(scope.left), kerning.right.members(scope.right))
   RuleRow {
-    sample: Pair { left: scope.left.name(), right: scope.right.name() },
+    sample: Pair { left: lefts[0], right: rights[0] },
     left: party_name(:left, scope.left),
     right: party_name(:right, scope.right),
     letters: (lefts + rights).map(letter => "{letter} {label(letter)}").join(" "),
