@@ -70,6 +70,9 @@ pub fn condense(
     value_in(result.expanded, pair) == result.kerning.value(pair)
   }
 
+  // Keeping the tolerance takes only exceptions, and never a change to a class.
+  claim identical(result.kerning.left, draft.left) and identical(result.kerning.right, draft.right)
+
   // At zero tolerance every pair comes back exactly, including those that have no adjustment.
   claim if tolerance == 0 and verdicts.is_empty() {
     every pair: Pair { value_in(result.expanded, pair) == value_in(settled, pair) }

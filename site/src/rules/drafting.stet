@@ -2,21 +2,31 @@
 import ./classes { Classes, Party }
 import ./grid { Block, Grid, Groups }
 import ./kerning { Kerning, Scope }
-import ./pairs { Units, distance }
+import ./pairs { Side, Units, distance }
+import ./places { Places, is_kept }
 import ./span { stand_in }
 import ./tolerance { Tolerance }
 
 // A rule within a block. With no row it covers every row, and likewise for the column.
 data Patch { row: Int? = none, column: Int? = none, value: Units }
 
-pub fn draft(grid: Grid, left: Classes, right: Classes, tolerance: Tolerance) -> Kerning {
+// The found classes can be any at all, even those from before the designer's latest edit.
+pub fn draft(
+  grid: Grid,
+  found_left: Classes,
+  found_right: Classes,
+  tolerance: Tolerance,
+) -> Kerning {
+  claim is_kept(grid.left, result.left) and is_kept(grid.right, result.right)
+
+  (left, right) = (with_hers(grid, :left, found_left), with_hers(grid, :right, found_right))
   (rows, columns) = (grid.groups_of(left), grid.groups_of(right))
   var rules = Map<Scope, Units>()
   for block in grid.blocks(rows, columns) {
     for patch in patches(block, tolerance) {
       scope = Scope {
-        left: party(grid, rows.members[block.left], patch.row),
-        right: party(grid, columns.members[block.right], patch.column),
+        left: party(grid, left, rows.members[block.left], patch.row),
+        right: party(grid, right, columns.members[block.right], patch.column),
       }
 
       rules[scope] = patch.value
@@ -24,8 +34,8 @@ pub fn draft(grid: Grid, left: Classes, right: Classes, tolerance: Tolerance) ->
   }
 
   Kerning {
-    left: only_used(grid.classes_of(rows), rules.keys().map(scope => scope.left)),
-    right: only_used(grid.classes_of(columns), rules.keys().map(scope => scope.right)),
+    left: only_used(left, grid.left, rules.keys().map(scope => scope.left)),
+    right: only_used(right, grid.right, rules.keys().map(scope => scope.right)),
     rules,
   }
 }
@@ -34,14 +44,23 @@ pub fn count_rules(blocks: [Block], tolerance: Tolerance) -> Int {
   blocks.sum(block => patches(block, tolerance).size)
 }
 
-fn party(grid: Grid, members: [Int], rank: Int?) -> Party {
-  if rank is some(at) { :letter(grid.names[members[at]]) } else { grid.party_of(members) }
+fn with_hers(grid: Grid, side: Side, found: Classes) -> Classes {
+  grid.places(side).over(grid.found_classes(side, grid.groups_of(found)))
 }
 
-// A high tolerance can take away all of a class's rules.
-fn only_used(classes: Classes, parties: [Party]) -> Classes {
+fn party(grid: Grid, classes: Classes, members: [Int], rank: Int?) -> Party {
+  if rank is some(at) { return :letter(grid.names[members[at]]) }
+  classes.party_of(grid.names[members[0]])
+}
+
+// A high tolerance can take away all of a class's rules. It then goes, unless it's one of hers.
+fn only_used(classes: Classes, places: Places, parties: [Party]) -> Classes {
   used = Set.of(parties)
-  Classes { class_of: classes.class_of.filter((_, name) => used.has(:class(name))) }
+  Classes {
+    class_of: classes.class_of.filter(
+      (letter, name) => places.of.has(letter) or used.has(:class(name))
+    ),
+  }
 }
 
 // The block either has a rule of its own or is left at zero, whichever takes fewer rules in all.

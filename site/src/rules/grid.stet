@@ -1,7 +1,8 @@
 // The pairs as a table of numbered letters, which is quicker to search than their names.
 import ./alphabet { Alphabet }
-import ./classes { Classes, Party }
-import ./pairs { Pairs, Units }
+import ./classes { Classes }
+import ./pairs { Pairs, Side, Units }
+import ./places { Places }
 
 data Cell { row: Int, column: Int, value: Units }
 
@@ -9,10 +10,19 @@ pub type Grid {
   pub readonly names: List<Text>,
   // For each letter, the number of that letter without its accents.
   pub readonly families: List<Int>,
+  pub readonly left: Places,
+  pub readonly right: Places,
   cells: List<Cell>,
 }
 
-pub fn Grid.new(pairs: Pairs, alphabet: Alphabet) -> Grid {
+pub fn Grid.new(
+  pairs: Pairs,
+  alphabet: Alphabet,
+  left: Places = Places {},
+  right: Places = Places {},
+) -> Grid {
+  claim identical(result.left, left) and identical(result.right, right)
+
   var letters = Set.of(alphabet.names())
   var cells = List<Cell>()
   for pair, value in pairs {
@@ -24,8 +34,20 @@ pub fn Grid.new(pairs: Pairs, alphabet: Alphabet) -> Grid {
     })
   }
 
+  for letter in left.present() + right.present() { letters.add(letter) }
+
   names = letters.keys()
-  Grid { names, families: names.map(name => number_of(edit letters, alphabet.plain(name))), cells }
+  families = names.map(name => number_of(edit letters, alphabet.plain(name)))
+  Grid { names, families, left, right, cells }
+}
+
+pub fn Grid.places(self, side: Side) -> read Places {
+  if side == :left { @left } else { @right }
+}
+
+// Whether the designer has put this letter in a class, or left it out.
+pub fn Grid.is_placed(self, side: Side, letter: Int) -> Bool {
+  @places(side).of.has(@names[letter])
 }
 
 fn number_of(edit letters: Set<Text>, name: Str) -> Int {
@@ -41,9 +63,12 @@ pub fn Grid.groups_of(self, classes: Classes) -> Groups {
   Groups { members: numbers.group_by(letter => classes.party_of(@names[letter])).values() }
 }
 
-pub fn Grid.classes_of(self, groups: Groups) -> Classes {
+// The classes that were found, each named after its first letter. They have no placed letters.
+pub fn Grid.found_classes(self, side: Side, groups: Groups) -> Classes {
   var classes = Classes {}
-  for members in groups.members {
+  for group in groups.members {
+    if group.size == 1 { continue }
+    members = group.filter(letter => not @is_placed(side, letter))
     if members.size == 1 { continue }
     for letter in members { classes.class_of[@names[letter]] = @names[members[0]] }
   }
@@ -51,17 +76,12 @@ pub fn Grid.classes_of(self, groups: Groups) -> Classes {
   classes
 }
 
-pub fn Grid.party_of(self, members: [Int]) -> Party {
-  name = @names[members[0]]
-  if members.size == 1 { :letter(name) } else { :class(name) }
-}
-
 // The pairs where a left group meets a right one, row by row, with 0 for those that aren't listed.
 pub data Block { left: Int, right: Int, width: Int, values: List<Units> }
 
 // Leaves out the blocks that have no adjustments, which are most of them.
 pub fn Grid.blocks(self, left: Groups, right: Groups) -> List<Block> {
-  (rows, columns) = (@places_in(left), @places_in(right))
+  (rows, columns) = (@seats_in(left), @seats_in(right))
   var blocks = List<Block>(), positions = Map<Int, Int>()
   for cell in @cells {
     (row, column) = (rows[cell.row], columns[cell.column])
@@ -83,13 +103,13 @@ pub fn Grid.blocks(self, left: Groups, right: Groups) -> List<Block> {
   blocks
 }
 
-data Place { group: Int, rank: Int }
+data Seat { group: Int, rank: Int }
 
-fn Grid.places_in(self, groups: Groups) -> List<Place> {
-  var places = List.filled(@names.size, Place { group: 0, rank: 0 })
+fn Grid.seats_in(self, groups: Groups) -> List<Seat> {
+  var seats = List.filled(@names.size, Seat { group: 0, rank: 0 })
   for group, members in groups.members {
-    for rank, letter in members { places[letter] = Place { group, rank } }
+    for rank, letter in members { seats[letter] = Seat { group, rank } }
   }
 
-  places
+  seats
 }

@@ -10,8 +10,8 @@ pub type Likeness = twins | near
 // How a group is spaced against each group on the other side, by that group's number.
 data Profile { letters: List<Int>, spans: Map<Int, Span> = Map() }
 
-// `blocks` has to be for these groups. A group is never split, and the answer is in alphabetical
-// order.
+// `blocks` has to be for these groups. A group is never split, one that the designer has placed is
+// left as it is, and the answer is in alphabetical order.
 pub fn joined(
   grid: Grid,
   groups: Groups,
@@ -22,7 +22,13 @@ pub fn joined(
 ) -> Groups {
   var leaders = List<Profile>(), leaders_by_partner = Map<Int, List<Int>>()
   for profile in take largest_first(groups, blocks, side, tolerance) {
-    partners = profile.partners(tolerance)
+    // With no partners, it neither finds a leader nor is found as one.
+    partners = if grid.is_placed(side, profile.letters[0]) {
+      []
+    } else {
+      profile.partners(tolerance)
+    }
+
     best = candidates(partners, leaders_by_partner, leaders.size)
       .map(at => (at, gain(grid, leaders[at], profile, likeness, tolerance)))
       .filter(((_, gained)) => gained > 0)

@@ -5,6 +5,7 @@ import ./classes { Classes, Party }
 import ./compiler { compiled, compiled_flat, compiled_ufo }
 import ./kerning { Kerning }
 import ./pairs { Pair, Pairs, Units }
+import ./places { Place, Places }
 import ./writing { write }
 
 // Reads rows such as "A Aacute: V W -80", which kerns each of the first letters with each of the
@@ -36,6 +37,23 @@ pub fn classes_of(classes: [Str]) -> Classes {
   }
 
   Classes { class_of }
+}
+
+// Each class is written as in "round: D O Q", and the left-out letters have no name before them.
+pub fn places_of(rows: [Str]) -> Places {
+  var places = Places {}
+  for row in rows {
+    (name, some(letters)) = row.cut(':') else panic("a row has a colon")
+    for letter in letters.words() {
+      places.of[letter] = if name.is_empty() { Place.left_out } else { Place.class(name) }
+    }
+  }
+
+  places
+}
+
+pub fn written_classes(classes: Classes) -> List<Text> {
+  classes.list().map(class => "{class.name}: {class.letters.join(" ")}")
 }
 
 pub fn rules_of(kerning: Kerning) -> List<Text> {

@@ -5,9 +5,11 @@ import ./grid { Block, Grid, Groups }
 import ./grouping { Likeness, joined }
 import ./kerning { Kerning }
 import ./pairs { Side }
+import ./places { is_kept }
 import ./tolerance { Tolerance, max_tolerance }
 
-// `tolerance` is how much of the allowance this step uses.
+// `tolerance` is how much of the allowance this step uses. Its classes are just the found ones, and
+// its count takes in the designer's own too.
 pub data Step { tolerance: Tolerance, left: Classes, right: Classes, rule_count: Int }
 
 // There's a step for each tolerance. Where a higher one saves nothing, the step below is kept, so
@@ -29,13 +31,18 @@ pub fn climb(grid: Grid) -> List<Step> {
   steps
 }
 
-pub fn Step.draft(self, grid: Grid) -> Kerning { draft(grid, @left, @right, @tolerance) }
+pub fn Step.draft(self, grid: Grid) -> Kerning {
+  claim is_kept(grid.left, result.left) and is_kept(grid.right, result.right)
+
+  draft(grid, @left, @right, @tolerance)
+}
 
 type Search { left: Groups, right: Groups, blocks: List<Block> }
 
 fn Search.new(grid: Grid) -> Search {
-  alone = grid.groups_of(Classes {})
-  Search { left: alone, right: alone, blocks: grid.blocks(alone, alone) }
+  left = grid.groups_of(grid.left.over(Classes {}))
+  right = grid.groups_of(grid.right.over(Classes {}))
+  Search { left, right, blocks: grid.blocks(left, right) }
 }
 
 // Classes on one side make the letters on the other look more alike, so the sides take turns.
@@ -56,8 +63,8 @@ fn Search.join(edit self, grid: Grid, side: Side, likeness: Likeness, tolerance:
 fn Search.step(self, grid: Grid, tolerance: Tolerance) -> Step {
   Step {
     tolerance,
-    left: grid.classes_of(@left),
-    right: grid.classes_of(@right),
+    left: grid.found_classes(:left, @left),
+    right: grid.found_classes(:right, @right),
     rule_count: count_rules(@blocks, tolerance),
   }
 }
