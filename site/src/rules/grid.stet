@@ -45,9 +45,10 @@ pub fn Grid.places(self, side: Side) -> read Places {
   if side == :left { @left } else { @right }
 }
 
-// Whether the designer has put this letter in a class, or left it out.
-pub fn Grid.is_placed(self, side: Side, letter: Int) -> Bool {
-  @places(side).of.has(@names[letter])
+// It's also true of two letters that the designer hasn't placed.
+pub fn Grid.share_a_place(self, side: Side, one: Int, other: Int) -> Bool {
+  places = @places(side).of
+  places.is_empty() or places.get(@names[one]) == places.get(@names[other])
 }
 
 fn number_of(edit letters: Set<Text>, name: Str) -> Int {
@@ -68,7 +69,7 @@ pub fn Grid.found_classes(self, side: Side, groups: Groups) -> Classes {
   var classes = Classes {}
   for group in groups.members {
     if group.size == 1 { continue }
-    members = group.filter(letter => not @is_placed(side, letter))
+    members = group.filter(letter => not @places(side).of.has(@names[letter]))
     if members.size == 1 { continue }
     for letter in members { classes.class_of[@names[letter]] = @names[members[0]] }
   }

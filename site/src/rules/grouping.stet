@@ -10,8 +10,8 @@ pub type Likeness = twins | near
 // How a group is spaced against each group on the other side, by that group's number.
 data Profile { letters: List<Int>, spans: Map<Int, Span> = Map() }
 
-// `blocks` has to be for these groups. A group is never split, one that the designer has placed is
-// left as it is, and the answer is in alphabetical order.
+// `blocks` has to be for these groups. A group is never split, letters that the designer has placed
+// differently never meet, and the answer is in alphabetical order.
 pub fn joined(
   grid: Grid,
   groups: Groups,
@@ -22,14 +22,9 @@ pub fn joined(
 ) -> Groups {
   var leaders = List<Profile>(), leaders_by_partner = Map<Int, List<Int>>()
   for profile in take largest_first(groups, blocks, side, tolerance) {
-    // With no partners, it neither finds a leader nor is found as one.
-    partners = if grid.is_placed(side, profile.letters[0]) {
-      []
-    } else {
-      profile.partners(tolerance)
-    }
-
+    partners = profile.partners(tolerance)
     best = candidates(partners, leaders_by_partner, leaders.size)
+      .filter(at => grid.share_a_place(side, leaders[at].letters[0], profile.letters[0]))
       .map(at => (at, gain(grid, leaders[at], profile, likeness, tolerance)))
       .filter(((_, gained)) => gained > 0)
       .min_by(((_, gained)) => -gained)

@@ -37,12 +37,14 @@ pub fn Step.draft(self, grid: Grid) -> Kerning {
   draft(grid, @left, @right, @tolerance)
 }
 
+// The designer's classes needn't be of letters that behave alike, so the search sees each as the
+// groups that it finds inside it. Taken whole, one would hide the pairs that few of its letters
+// have.
 type Search { left: Groups, right: Groups, blocks: List<Block> }
 
 fn Search.new(grid: Grid) -> Search {
-  left = grid.groups_of(grid.left.over(Classes {}))
-  right = grid.groups_of(grid.right.over(Classes {}))
-  Search { left, right, blocks: grid.blocks(left, right) }
+  alone = grid.groups_of(Classes {})
+  Search { left: alone, right: alone, blocks: grid.blocks(alone, alone) }
 }
 
 // Classes on one side make the letters on the other look more alike, so the sides take turns.
@@ -61,10 +63,13 @@ fn Search.join(edit self, grid: Grid, side: Side, likeness: Likeness, tolerance:
 }
 
 fn Search.step(self, grid: Grid, tolerance: Tolerance) -> Step {
-  Step {
-    tolerance,
-    left: grid.found_classes(:left, @left),
-    right: grid.found_classes(:right, @right),
-    rule_count: count_rules(@blocks, tolerance),
+  (left, right) = (grid.found_classes(:left, @left), grid.found_classes(:right, @right))
+  rule_count = if grid.left.of.is_empty() and grid.right.of.is_empty() {
+    count_rules(@blocks, tolerance)
+  } else {
+    (rows, columns) = (grid.groups_of(grid.left.over(left)), grid.groups_of(grid.right.over(right)))
+    count_rules(grid.blocks(rows, columns), tolerance)
   }
+
+  Step { tolerance, left, right, rule_count }
 }

@@ -29,6 +29,17 @@ test "a letter that's just like hers isn't added to her class, and a left-out on
   expect rules_of(kerning) == ["@C V -30", "@round V -30", "D V -30"]
 }
 
+test "letters are still grouped by a pair that few of her class's letters have" {
+  kerning = with_left(["T: o oacute -70", "F P: A -40"], places_of(["top: F P T"]))
+  expect written_classes(kerning.right) == ["o: o oacute"]
+  expect rules_of(kerning) == ["@top A -40", "T @o -70", "T A 0"]
+}
+
+test "a letter that she has placed doesn't keep two others apart" {
+  kerning = with_left(["P: a -50", "Q: a -58", "R: a -42"], places_of([": Q"]), tolerance: 4)
+  expect written_classes(kerning.left) == ["P: P R"]
+}
+
 test "a found class gives way to her name, even if her letters are all waiting" {
   (rows, places) = (["A Aacute: V -80", "L: V -60"], places_of(["A: L"]))
   expect written_classes(with_left(rows, places).left) == ["A: L", "A_2: A Aacute"]
