@@ -14,8 +14,8 @@ pub table Coverage | label: Str {
 
 pub Coverage is Json
 
-// The accented letters that the font has and the list doesn't, where the list has the plain one.
-pub fn Coverage.unlisted(self, names: [Text]) -> List<Text> {
+// The accented letters that the font has and the list doesn't.
+pub fn Coverage.missing(self, names: [Text]) -> List<Text> {
   lowercase = match self {
     :listed => ""
     :western => western_letters
@@ -25,9 +25,13 @@ pub fn Coverage.unlisted(self, names: [Text]) -> List<Text> {
   listed = Set.of(names.filter_map(name => spelling.standard_name(name)))
   (unicode.upper(lowercase) + lowercase).chars.list()
     .filter_map(letter => spelling.standard_name("{letter}"))
-    .filter(
-      name => not listed.has(name) and spelling.base_of(name) is some(base) and listed.has(base)
-    )
+    .filter(name => not listed.has(name))
+}
+
+// Those of them whose plain letter is in the list.
+pub fn Coverage.unlisted(self, names: [Text]) -> List<Text> {
+  listed = Set.of(names.filter_map(name => spelling.standard_name(name)))
+  @missing(names).filter(name => spelling.base_of(name) is some(base) and listed.has(base))
 }
 
 expect Coverage.listed.unlisted(["Y", "c"]) == []

@@ -4,8 +4,12 @@ import ./approval { Condensed }
 import ./classes { Classes, Party }
 import ./compiler { compiled, compiled_flat, compiled_ufo }
 import ./kerning { Kerning }
+import ./names as naming_rules { unify }
 import ./pairs { Pair, Pairs, Units }
 import ./places { Place, Places }
+import ./project { Project }
+import ./reading { read_list }
+import ./repertoire { Repertoire }
 import ./writing { write }
 
 // Reads rows such as "A Aacute: V W -80", which kerns each of the first letters with each of the
@@ -27,6 +31,12 @@ pub fn pairs_of(rows: [Str]) -> Pairs {
 
 pub fn alphabet_of(pairs: Pairs) -> Alphabet {
   Alphabet.of(pairs.keys().flat_map(pair => [pair.left, pair.right]))
+}
+
+pub fn font_of(project: Project) -> Repertoire {
+  naming = unify(read_list(project.list).entries, project.kept_apart, project.joined)
+  alphabet = Alphabet.of(naming.names + project.coverage.unlisted(naming.names))
+  Repertoire(naming, alphabet, project.coverage, project.kept_apart, project.joined)
 }
 
 // Each class is written as its letters, as in "A Aacute".

@@ -13,7 +13,7 @@ fn Renaming.is_apart(self, name: Str) -> Bool {
     or Twins.all.any(it => (name == it.named or name == it.coded) and not @joined.has(it))
 }
 
-fn Renaming.name_now(self, name: Text) -> Text {
+pub fn Renaming.name_now(self, name: Text) -> Text {
   now = @alphabet.name_of(name)
   if now == name or @is_apart(name) or @is_apart(now) { name } else { now }
 }
