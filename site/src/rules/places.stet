@@ -1,13 +1,19 @@
 // Where the designer has put letters on one side, and how that overrules the classes that are
 // found.
+import json { Json }
 import ./classes { Classes }
 
 pub type Place = class(Text) | left_out
+pub Place is Json
 
 // A letter that's waiting has a place, but isn't in the font yet.
 pub data Places { of: Map<Text, Place> = Map(), waiting: Set<Text> = Set() }
 
 pub fn Places.present(self) -> List<Text> { @of.keys().filter(letter => not @waiting.has(letter)) }
+
+pub fn Places.letters_in(self, place: Place) -> List<Text> {
+  @of.keys().filter(letter => @of[letter] == place)
+}
 
 // The names of her classes, even those whose letters are all waiting.
 pub fn Places.names(self) -> Set<Text> {

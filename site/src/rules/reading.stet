@@ -78,13 +78,19 @@ fn read_line(text: Str, edit letters: Set<Text>) -> (Pair, Units) fails Fault {
   (left, right, number) = fields_of(text)
   for name in [left, right] {
     if letters.has(name) { continue }
-    if is_numbered(name) { fail Fault.name }
-    standard = spelling.standard_name(name) else fail Fault.name
-    if is_class(standard) { fail Fault.class }
+    if fault_in_letter(name) is some(fault) { fail fault }
     letters.add(name)
   }
 
   (Pair { left, right }, read_units(number))
+}
+
+pub fn is_letter(word: Str) -> Bool { fault_in_letter(word) is none }
+
+fn fault_in_letter(word: Str) -> Fault? {
+  if is_numbered(word) { return :name }
+  standard = spelling.standard_name(word) else return :name
+  if is_class(standard) { :class } else { none }
 }
 
 fn fields_of(text: Str) -> (Str, Str, Str) fails Fault {
@@ -135,7 +141,7 @@ fn is_class(word: Str) -> Bool {
 fn is_numbered(word: Str) -> Bool { word.size > 1 and word[0] == '\\' and word[1].is_digit() }
 
 // Takes off a spreadsheet's comma and quotes, but leaves a field that is one.
-fn bare(field: Str) -> Str {
+pub fn bare(field: Str) -> Str {
   cell = if field.size > 1 { field.strip_suffix(",") else field } else { field }
   is_quoted = cell.size > 2 and cell.starts_with("\"") and cell.ends_with("\"")
   if is_quoted { cell[1..cell.size - 1] } else { cell }

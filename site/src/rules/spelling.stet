@@ -52,7 +52,7 @@ pub fn split_suffix(name: Str) -> (Str, Str) {
   if dot > 0 and is_made_for_names(name[dot..]) { (name[..dot], name[dot..]) } else { (name, "") }
 }
 
-fn is_made_for_names(text: Str) -> Bool { text.bytes.all(byte => name_bytes.has(byte)) }
+pub fn is_made_for_names(text: Str) -> Bool { text.bytes.all(byte => name_bytes.has(byte)) }
 
 fn is_glyph_name(name: Str) -> Bool {
   name.size > 0 and name[0] is not '0'..='9' | '-' and is_made_for_names(name)
