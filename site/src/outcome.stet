@@ -9,13 +9,17 @@ import ./rules/tolerance { moves }
 import ./session
 
 // While a search runs, these are the last one's. The result still keeps the tolerance, since
-// `condense` takes any draft, but it may have more rules than it will.
+// `condense` takes any draft, and it has the designer's latest classes, since each draft is made
+// with those. But it may have more rules than it will.
 pub var steps = List<Step>()
 pub var is_searching = true
 
 pub live tolerance = session.project.tolerance
 pub live wanted = amend(pipeline.settled, pipeline.fixes, pipeline.verdicts)
-live grid = Grid(@wanted, pipeline.alphabet)
+
+live grid =
+  Grid(@wanted, pipeline.alphabet, left: pipeline.left_places, right: pipeline.right_places)
+
 live draft = if @steps.get(@tolerance) is some(step) { step.draft(@grid) } else { Kerning {} }
 
 pub live condensed =

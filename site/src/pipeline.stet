@@ -6,6 +6,7 @@ import ./rules/names { unify }
 import ./rules/oversights { find }
 import ./rules/reading { read_list }
 import ./rules/renaming { Renaming }
+import ./rules/repertoire { Repertoire }
 import ./rules/review
 import ./rules/spelling
 import ./session
@@ -18,6 +19,8 @@ live policy = session.project.policy
 live choices = session.project.choices
 live coverage = session.project.coverage
 live saved_verdicts = session.project.verdicts
+live left_classes = session.project.left_classes
+live right_classes = session.project.right_classes
 
 pub live reading = read_list(@list)
 pub live naming = unify(@reading.entries, @kept_apart, @joined)
@@ -46,3 +49,7 @@ pub fn change_verdicts(make_change: fn(edit Verdicts)) {
   )
   session.change((edit it) => it.verdicts = changed)
 }
+
+live font = Repertoire(@naming, @alphabet, @coverage, @kept_apart, @joined)
+pub live left_places = @left_classes.places(@font)
+pub live right_places = @right_classes.places(@font)

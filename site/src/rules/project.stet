@@ -4,8 +4,10 @@ import ./approval { Verdicts }
 import ./coverage { Coverage }
 import ./duplicates { Policy }
 import ./glyph_list { Twins }
-import ./pairs { Pair, Pairs, Units }
+import ./own_classes { Edit, OwnClasses, Refusal }
+import ./pairs { Pair, Pairs, Side, Units }
 import ./reading { read_list }
+import ./repertoire { Repertoire }
 import ./tolerance { Tolerance }
 
 // These are OpenType's limits.
@@ -24,6 +26,8 @@ pub data Project {
   choices: Pairs = Map(),
   coverage: Coverage = :listed,
   verdicts: Verdicts = Map(),
+  left_classes: OwnClasses = OwnClasses {},
+  right_classes: OwnClasses = OwnClasses {},
   tolerance: Tolerance = 0,
   units_per_em: Em = 1000,
 }
@@ -32,7 +36,9 @@ pub Project is Json
 
 // Whether there's anything that another font's list would start without.
 pub fn Project.has_decisions(self) -> Bool {
-  @kept_apart.size + @joined.size + @choices.size + @verdicts.size > 0 or @coverage != :listed
+  @kept_apart.size + @joined.size + @choices.size + @verdicts.size > 0
+    or @left_classes.placements.size + @right_classes.placements.size > 0
+    or @coverage != :listed
 }
 
 // The list that the next edit is compared with.
@@ -49,8 +55,19 @@ pub fn Project.note_decisions(edit self, earlier: Project) {
     or @choices.any((pair, value) => earlier.choices.get(pair) != value)
     or @verdicts.any((fix, verdict) => earlier.verdicts.get(fix) != verdict)
     or (@coverage != earlier.coverage and @coverage != :listed)
-  if not is_decision { return }
+  if is_decision { @tie_to_list() }
+}
 
+// Any edit but a release is a decision.
+pub fn Project.edit_classes(edit self, side: Side, change: Edit, font: Repertoire) fails Refusal {
+  claim if fails { identical(self, old self) }
+
+  edit own = if side == :left { @left_classes } else { @right_classes }
+  own = (copy own).edited(change, font)
+  if change is not :release_class(_) | :release_letter(_) { @tie_to_list() }
+}
+
+fn Project.tie_to_list(edit self) {
   // A list with no pairs could turn into any font's, so the one that was emptied stands in for it.
   is_cut_down = not @emptied_list.is_empty() and not listed_in(@list).is_empty()
   @decided_list = if is_cut_down { @list } else { none }
@@ -86,6 +103,8 @@ pub fn Project.set_list(edit self, list: Str) {
     self = Project {
       list,
       decided_list: none,
+      left_classes: OwnClasses {},
+      right_classes: OwnClasses {},
       policy: @policy,
       tolerance: @tolerance,
       units_per_em: @units_per_em,

@@ -1,4 +1,6 @@
 import ./approval { Fix }
+import ./classes { Class }
+import ./helpers { font_of }
 
 fn decided() -> Project {
   var project = Project { list: "A V -80\nAacute W -60\nA W -60\nT o -70", tolerance: 5 }
@@ -6,7 +8,13 @@ fn decided() -> Project {
   project.choices[Pair { left: "T", right: "o" }] = -70
   project.kept_apart.add("uni00C1")
   project.joined.add(:capital)
+  edit_classes(edit project, :left, :make("apex", "A Á"))
+  edit_classes(edit project, :right, :take_out(Class { name: "V", letters: ["V", "W"] }, "W"))
   project
+}
+
+fn edit_classes(edit project: Project, side: Side, change: Edit) {
+  project.edit_classes(side, change, font_of(project)) catch refusal { panic("{refusal.reason}") }
 }
 
 test "decisions outlast an edit" {
@@ -178,6 +186,33 @@ test "each kind of decision ties them all to the list as it is then" {
   expect outlasts_the_first_font((edit it) => it.verdicts[fix] = :rejected)
   expect outlasts_the_first_font((edit it) => it.verdicts[Fix { ..fix, to: -70 }] = :accepted)
   expect outlasts_the_first_font((edit it) => it.coverage = :central)
+}
+
+test "each edit of a class is a decision, unless it's a release" {
+  apex = Class { name: "apex", letters: ["A", "Aacute"] }
+  decisions: List<Edit> = [
+    :make("flat", "P"),
+    :keep(Class { name: "L", letters: ["L", "P"] }),
+    :add(apex, "P"),
+    :take_out(apex, "A"),
+    :rename(apex, "A"),
+  ]
+  for change in decisions {
+    expect outlasts_the_first_font((edit it) => edit_classes(edit it, :left, change))
+  }
+
+  expect not outlasts_the_first_font(
+    (edit it) => edit_classes(edit it, :left, :release_class("apex"))
+  )
+  expect not outlasts_the_first_font(
+    (edit it) => edit_classes(edit it, :right, :release_letter("W"))
+  )
+}
+
+test "a class on either side is a decision by itself" (side: Side) {
+  var project = Project { list: "A V -80" }
+  edit_classes(edit project, side, :make("apex", "A"))
+  expect project.has_decisions()
 }
 
 test "a setting that outlasts a font is no decision, and nor is taking one back" {
