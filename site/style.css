@@ -261,7 +261,20 @@ h3 { font-size: 1.1rem }
 /* The listings */
 
 .class-list { align-content: start }
-.listings .columns { --gap: 2.5rem; --column-width: 24rem }
+.class-lists { --gap: 2.5rem; --column-width: 24rem }
+.class-list code, .refusal, .waiting { overflow-wrap: anywhere }
+.class-list .own { display: block; color: var(--muted-foreground) }
+.class-list .own b { color: var(--tight) }
+
+.waiting {
+  align-self: center;
+  padding: .05rem .35rem;
+  border: 1px dashed var(--muted-foreground);
+  border-radius: 3px;
+  font: .8rem var(--font-sans);
+}
+
+.waiting small { color: var(--muted-foreground) }
 
 /* The map */
 

@@ -78,3 +78,36 @@ pub fn expect_exports(tab: BrowserTab, list: Str) {
   expect moves(wanted, compiled_ufo(download(tab, "groups.plist"), download(tab, "kerning.plist")))
     == []
 }
+
+pub fn make_class(tab: BrowserTab, side: Str, name: Str, letters: Str) {
+  go_to(tab, "Classes")
+  tab.click("New class on the {side}")
+  tab.type("Name", name)
+  tab.type("Letters", letters)
+  tab.click("Make the class")
+}
+
+// The classes in kern.fea, as in "@L_A A Aacute". It expects groups.plist to have just the same.
+pub fn exported_classes(tab: BrowserTab) -> List<Text> {
+  go_to(tab, "Export")
+  in_features = download(tab, "kern.fea").lines()
+    .filter(line => line.starts_with("@"))
+    .map(line => line.replace("= [", "").replace("];", ""))
+  var in_groups = List<Text>()
+  for line in download(tab, "groups.plist").lines().map(it => Text(it.trim())) {
+    if line.strip_prefix("<key>public.kern") is some(key) {
+      in_groups.push((if key[0] == '1' { "@L_" } else { "@R_" }) + key[2..].cut('<').0)
+    } else if line.strip_prefix("<string>") is some(glyph) {
+      in_groups[in_groups.size - 1].add(" {glyph.cut('<').0}")
+    }
+  }
+
+  expect in_groups == in_features
+  in_features
+}
+
+// What the tables of classes say, cell by cell, of each class's name and letters.
+pub fn listed_classes(tab: BrowserTab) -> Text {
+  go_to(tab, "Classes")
+  tab.texts(css(".class-list td :is(code, .own, .inventory > span)")).join(" | ")
+}

@@ -4,6 +4,9 @@ import ./rules/approval { Verdicts }
 import ./rules/duplicates
 import ./rules/names { unify }
 import ./rules/oversights { find }
+import ./rules/own_classes { Edit }
+import ./rules/pairs { Side }
+import ./rules/places { Places }
 import ./rules/reading { read_list }
 import ./rules/renaming { Renaming }
 import ./rules/repertoire { Repertoire }
@@ -53,3 +56,15 @@ pub fn change_verdicts(make_change: fn(edit Verdicts)) {
 live font = Repertoire(@naming, @alphabet, @coverage, @kept_apart, @joined)
 pub live left_places = @left_classes.places(@font)
 pub live right_places = @right_classes.places(@font)
+
+pub fn places(side: Side) -> Places {
+  if side == :left { @left_places } else { @right_places }
+}
+
+// Returns the reason if the edit is refused.
+pub fn edit_classes(side: Side, change: Edit) -> Text? {
+  var changed = copy session.project
+  changed.edit_classes(side, change, @font) catch refusal { return refusal.reason }
+  session.change((edit it) => it = copy changed)
+  none
+}

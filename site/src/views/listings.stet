@@ -5,8 +5,9 @@ import widgets/tabs
 import ../outcome
 import ../pipeline
 import ../rules/kerning { Scope }
-import ../rules/pairs { Pair, Side, Units, distance }
+import ../rules/pairs { Pair, Units, distance }
 import ../rules/writing { party_name, scopes_of }
+import ./class_lists { ClassLists }
 import ./specimen { Specimen, label, pair_label, signed }
 
 table Listing | title: Str {
@@ -31,53 +32,12 @@ pub view Listings() {
     </tabs.Tabs>
     <tabs.Panel id="listings" class="stack">
       match @shown {
-        :classes => <div class="columns">
-          for side in Side.all { <ClassList side={side}/> }
-        </div>
+        :classes => <ClassLists/>
         :adjustments => <Rules are_exceptions={false}/>
         :exceptions => <Rules are_exceptions={true}/>
         :moved => <MovedPairs/>
       }
     </tabs.Panel>
-  </section>
-}
-
-data ClassRow { name: Text, letters: List<Text>, size: Int }
-ClassRow is fields.Fields
-
-view ClassList(side: Side) {
-  live rows = outcome.kerning.classes(side).list().map(class => ClassRow {
-    name: party_name(side, :class(class.name)),
-    letters: class.letters,
-    size: class.letters.size,
-  })
-
-  live columns = [
-    data_table.column("name", "Class", width: 140),
-    data_table.column("members", "Letters", cell_class: "wrap", has_data: false),
-    data_table.column("size", "Size", width: 64),
-  ]
-  live table = data_table.table(@rows, row => row.name, @columns, is_paged: false)
-
-  <section class="stack class-list" data-side={side}>
-    <h3>"On the {side.name} of a pair"</h3>
-    <data_table.Table
-      table={@table}
-      label="Classes on the {side.name}"
-      empty="No two letters behave alike on this side."
-      cards={false}
-      style.max-height="50rem"
-    >
-      view cell(row, field) {
-        match field {
-          "name" => <code>{row.name}</code>
-          "members" => <span class="inventory">
-            for letter in row.letters { <span data-tip={letter}>{label(letter)}</span> }
-          </span>
-          else => "{@table.cell_text(row, field)}"
-        }
-      }
-    </data_table.Table>
   </section>
 }
 

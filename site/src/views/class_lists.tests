@@ -1,0 +1,101 @@
+import test_tabs { css, role, wait }
+import ../helpers {
+  download, edit_to, expect_exports, exported_classes, figures, go_to, listed_classes, make_class,
+  open_with, rows,
+}
+
+with test_tabs
+
+const round_list = "O V -30\nQ V -30\nD V -20\nO Y -40\nQ Y -40\nD Y -40"
+
+test "a class of mine gets rules and exceptions, and is exported even with none" {
+  set_time_limit(2m)
+  tab = open_with(round_list)
+  make_class(tab, "left", "round", "D O Q")
+  expect listed_classes(tab) == "@L_round | Mine · 1 exception | D | O | Q"
+  expect figures(tab)[4] == "3 rules"
+  tab.click("Adjustments")
+  expect rows(tab) == ["@L_round V −30 3", "@L_round Y −40 3"]
+  expect tab.texts(css("td .specimen")) == ["D V", "D Y"]
+  tab.click("Exceptions")
+  expect rows(tab) == ["D V −20 −30 1"]
+  expect exported_classes(tab) == ["@L_round D O Q"]
+  expect_exports(tab, round_list)
+
+  for (tolerance, count) in [("5", "2 rules"), ("40", "0 rules")] {
+    tab.type("Tolerance", tolerance)
+    expect figures(tab)[4] == count and exported_classes(tab) == ["@L_round D O Q"]
+    expect tab.attribute(css(".rule-counts .chosen"), "data-tip") == "± {tolerance}: {count}"
+  }
+}
+
+test "a class of mine gives no adjustment to a pair that had none" {
+  list = "T e -70\nT o -70\nn V -10"
+  tab = open_with(list)
+  make_class(tab, "right", "round", "o e n")
+  expect listed_classes(tab) == "@R_round | Mine · 1 exception | e | n | o"
+  expect_exports(tab, list)
+  expect download(tab, "pairs.txt") == list + "\n"
+}
+
+test "a class counts the exceptions that name its letters on its own side" {
+  tab = open_with("A B -80\nA C -80\nA D -80\nB B -80\nB C -80\nB D -20\nC B -80\nC C -80\nC D -20")
+  make_class(tab, "left", "first", "A B C")
+  make_class(tab, "right", "second", "B C D")
+  make_class(tab, "right", "other", "A")
+  wait(1s)
+  expect tab.texts(css(".own"))
+    == ["Mine · 2 exceptions", "Mine · 0 exceptions", "Mine · 2 exceptions"]
+}
+
+test "my class is in the tables and the exports before the letters are regrouped" {
+  tab = open_with(round_list)
+  make_class(tab, "left", "L", "O")
+  expect figures(tab)[4] == "grouping…" and tab.is_visible("@L_L")
+  tab.click(css(".stage-title", text: "Export"))
+  expect figures(tab)[4] == "grouping…" and tab.has_text(css(".export"), "@L_L = [O];")
+}
+
+test "a letter waits until the list or the character set has it" {
+  set_time_limit(2m)
+  tab = open_with("O V -30\nT o -70")
+  make_class(tab, "left", "round", "O Q Ó")
+  make_class(tab, "right", "e", "é")
+  expect listed_classes(tab)
+    == "@L_round | Mine · 0 exceptions | O | Q waiting | Oacute waiting | "
+      + "@R_e | Mine · 0 exceptions | eacute waiting"
+  expect exported_classes(tab) == ["@L_round O"] and figures(tab)[3] == "none to review"
+
+  go_to(tab, "Oversights")
+  tab.type("Accented letters in my font", "western")
+  expect exported_classes(tab) == ["@L_round O Oacute", "@R_e eacute"]
+  expect_exports(tab, "O V -30\nT o -70")
+}
+
+test "joined twins go where the name that's exported was placed" {
+  set_time_limit(2m)
+  tab = open_with("Tcommaaccent A -80\nuni021A A -80\nuni021A o -50")
+  make_class(tab, "left", "one", "uni021A")
+  make_class(tab, "left", "two", "Tcommaaccent")
+  go_to(tab, "Names")
+  tab.click("Join Tcommaaccent and uni021A")
+  expect exported_classes(tab) == ["@L_one uni021A"]
+  tab.click(role(:button, "Undo"))
+  expect exported_classes(tab) == ["@L_two Tcommaaccent", "@L_one uni021A"]
+}
+
+test "my class follows a respelling and outlasts a reload, but not another font's list" {
+  set_time_limit(2m)
+  list = "A V -80\nAacute V -80\nL T -60\nP A -40"
+  tab = open_with(list)
+  make_class(tab, "left", "apex", "A Á")
+  edit_to(tab, list.replace("Aacute", "uni00C1"))
+  tab.reload()
+  expect exported_classes(tab) == ["@L_apex A uni00C1"]
+
+  edit_to(tab, "A W -50\nAacute W -50")
+  expect tab.screen().contains("This looks like another font's list")
+  expect listed_classes(tab) == "@L_A | A | Á"
+  tab.click(role(:button, "Undo"))
+  expect exported_classes(tab) == ["@L_apex A uni00C1"]
+}
