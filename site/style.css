@@ -264,7 +264,17 @@ h3 { font-size: 1.1rem }
 .class-lists { --gap: 2.5rem; --column-width: 24rem }
 .class-list code, .refusal, .waiting { overflow-wrap: anywhere }
 .class-list .own { display: block; color: var(--muted-foreground) }
-.class-list .own b { color: var(--tight) }
+.class-list:focus { outline: none }
+.edit-class { display: inline-flex; gap: .4rem; align-items: center; min-height: 2rem }
+.edit-class svg { flex: none; width: .9rem; color: var(--muted-foreground) }
+.edit-class:hover svg { color: var(--foreground) }
+.left-out button { max-width: 100%; height: auto; white-space: normal }
+b.mine { color: var(--tight) }
+.class-editor .chip { max-width: 100%; height: auto; white-space: normal }
+.class-editor { overflow-wrap: anywhere }
+.class-editor .rename button { align-self: end }
+.class-editor .rename label { flex: 1 }
+.class-editor .members { --gap: .35rem }
 
 .waiting {
   align-self: center;

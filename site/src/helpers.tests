@@ -90,7 +90,8 @@ pub fn make_class(tab: BrowserTab, side: Str, name: Str, letters: Str) {
 // The classes in kern.fea, as in "@L_A A Aacute". It expects groups.plist to have just the same.
 pub fn exported_classes(tab: BrowserTab) -> List<Text> {
   go_to(tab, "Export")
-  in_features = download(tab, "kern.fea").lines()
+  in_features = download(tab, "kern.fea")
+    .lines()
     .filter(line => line.starts_with("@"))
     .map(line => line.replace("= [", "").replace("];", ""))
   var in_groups = List<Text>()

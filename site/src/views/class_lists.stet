@@ -5,9 +5,10 @@ import extra/data_table
 import ../outcome
 import ../pipeline
 import ../rules/pairs { Side }
+import ../rules/places { Places }
 import ../rules/roster { roster }
 import ../rules/writing { party_name }
-import ./class_editor { Member, NewClass }
+import ./class_editor { EditClass, Member, Mine, NewClass }
 
 pub view ClassLists() {
   <div class="columns class-lists">
@@ -20,8 +21,10 @@ ClassRow is fields.Fields
 
 view ClassList(side: Side) {
   var is_making = false
+  var edited: Text? = none
   live places = pipeline.places(side)
-  live rows = roster(outcome.kerning, side, @places).map(it => ClassRow {
+  live classes = roster(outcome.kerning, side, @places)
+  live rows = @classes.map(it => ClassRow {
     name: it.class.name,
     letters: it.class.letters,
     size: it.class.letters.size,
@@ -36,7 +39,17 @@ view ClassList(side: Side) {
   ]
   live table = data_table.table(@rows, row => row.name, @columns, is_paged: false)
 
-  <section class="stack class-list" data-side={side}>
+  // The button that opened the editor may have gone, with its class or with its old name.
+  action close_editor() {
+    restart if running
+
+    name = @edited.take() else return
+    await next_draw()
+    Window.focus("classes-{side.name}")
+    Window.focus_match(`[aria-label="Edit ` + party_name(side, :class(name)) + `"]`, 0)
+  }
+
+  <section id="classes-{side.name}" class="stack class-list" data-side={side} tabindex="-1">
     <div class="row">
       <h3>"On the {side.name} of a pair"</h3>
       <button
@@ -47,6 +60,7 @@ view ClassList(side: Side) {
         <Icon name={icons.plus}/>"New class"
       </button>
     </div>
+    <LeftOut side={side} places={@places}/>
     <data_table.Table
       table={@table}
       label="Classes on the {side.name}"
@@ -56,7 +70,7 @@ view ClassList(side: Side) {
     >
       view cell(row, field) {
         match field {
-          "name" => <Title row={row} side={side}/>
+          "name" => <Title row={row} side={side} on.edit={@edited = row.name}/>
           "members" => <span class="inventory">
             for letter in row.letters {
               <Member letter={letter} is_waiting={@places.waiting.has(letter)}/>
@@ -66,15 +80,40 @@ view ClassList(side: Side) {
         }
       }
     </data_table.Table>
+    if @classes.first_where(it => it.class.name == @edited) is some(listed) {
+      <EditClass side={side} listed={listed} on.rename={@edited = value} on.close={close_editor()}/>
+    }
     if @is_making { <NewClass side={side} on.close={@is_making = false}/> }
   </section>
 }
 
-view Title(row: ClassRow, side: Side) {
-  <code>{party_name(side, :class(row.name))}</code>
-  if row.is_own {
-    <small class="own">
-      <b>"Mine"</b>" · {row.exceptions.with_noun("exception", "exceptions")}"
-    </small>
-  }
+view Title(row: ClassRow, side: Side, on.edit) {
+  name = party_name(side, :class(row.name))
+
+  <button class="plain edit-class" aria-label="Edit {name}" data-tip="Edit" on.click={on.edit()}>
+    <code>{name}</code><Icon name={icons.pencil}/>
+  </button>
+  if row.is_own { <small class="own"><Mine exceptions={row.exceptions}/></small> }
+}
+
+view LeftOut(side: Side, places: Places) {
+  letters = places.letters_in(:left_out)
+
+  if letters.is_empty() { return }
+
+  <div class="row left-out">
+    <h4>"Left out"</h4>
+    for letter in letters {
+      <button
+        class="small"
+        aria-label="Release {letter} on the {side.name}"
+        on.click={_ = pipeline.edit_classes(side, :release_letter(letter))}
+      >
+        <span class="inventory">
+          <Member letter={letter} is_waiting={places.waiting.has(letter)}/>
+        </span>
+        "Release"
+      </button>
+    }
+  </div>
 }
