@@ -302,6 +302,7 @@ b.mine { color: var(--tight) }
   dominant-baseline: central;
 }
 
+.drawing text.own { fill: var(--tight); font-weight: 700; text-decoration: underline }
 .drawing text.suspect { fill: var(--flag) }
 .exception-marks { stroke: var(--foreground); stroke-width: 4; stroke-linecap: round }
 .oversight-marks { stroke: var(--flag); stroke-width: 6.5; stroke-linecap: round }
@@ -324,6 +325,7 @@ b.mine { color: var(--tight) }
 
 .legend > :first-child { margin-right: auto }
 .legend i { display: inline-block; width: .65rem; height: .65rem; margin-right: .35rem }
+.legend u { margin-right: .35rem; color: var(--tight); font-weight: 700 }
 .legend .tight { background: var(--tight) }
 .legend .loose { background: var(--loose) }
 .legend .exception { border-radius: 50%; background: var(--foreground); scale: .6 }

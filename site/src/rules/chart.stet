@@ -22,7 +22,9 @@ pub data Band { key name: Text, extent: Extent }
 
 pub data Axis { bands: List<Band> = [], letters: Map<Text, Extent> = Map(), length: Int = 0 }
 
-fn axis(letters: Set<Text>, classes: Classes, alphabet: Alphabet, unit: Int) -> Axis {
+// A class of the designer's own gets its band even if it has no pairs.
+fn axis(take letters: Set<Text>, classes: Classes, alphabet: Alphabet, unit: Int) -> Axis {
+  letters.extend(classes.class_of.keys())
   var laid = Axis {}
   in_order = letters.keys().sorted_by(letter => alphabet.rank(letter))
   for _, members in in_order.group_by(letter => classes.party_of(letter)) {

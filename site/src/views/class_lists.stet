@@ -93,7 +93,9 @@ view Title(row: ClassRow, side: Side, on.edit) {
   <button class="plain edit-class" aria-label="Edit {name}" data-tip="Edit" on.click={on.edit()}>
     <code>{name}</code><Icon name={icons.pencil}/>
   </button>
-  if row.is_own { <small class="own"><Mine exceptions={row.exceptions}/></small> }
+  if row.is_own {
+    <small class="own"><Mine exceptions={row.exceptions}/></small>
+  }
 }
 
 view LeftOut(side: Side, places: Places) {

@@ -39,13 +39,13 @@ test "a class of mine gives no adjustment to a pair that had none" {
 }
 
 test "a class counts the exceptions that name its letters on its own side" {
-  tab = open_with("A B -80\nA C -80\nA D -80\nB B -80\nB C -80\nB D -20\nC B -80\nC C -80\nC D -20")
+  tab = open_with("A B -10\nA C -80\nA D -20\nB B -80\nB C -80\nB D -20\nC B -80\nC C -80\nC D -20")
   make_class(tab, "left", "first", "A B C")
   make_class(tab, "right", "second", "B C D")
   make_class(tab, "right", "other", "A")
   wait(1s)
-  expect tab.texts(css(".own"))
-    == ["Mine · 2 exceptions", "Mine · 0 exceptions", "Mine · 2 exceptions"]
+  expect tab.texts(css(".class-list .own"))
+    == ["Mine · 1 exception", "Mine · 0 exceptions", "Mine · 2 exceptions"]
 }
 
 test "my class is in the tables and the exports before the letters are regrouped" {
@@ -98,4 +98,13 @@ test "my class follows a respelling and outlasts a reload, but not another font'
   expect listed_classes(tab) == "@L_A | A | Á"
   tab.click(role(:button, "Undo"))
   expect exported_classes(tab) == ["@L_apex A uni00C1"]
+}
+
+test "my classes wait while the list is empty" {
+  tab = open_with(round_list)
+  make_class(tab, "left", "round", "D O")
+  edit_to(tab, "")
+  expect listed_classes(tab) == "@L_round | Mine · 0 exceptions | D waiting | O waiting"
+  edit_to(tab, round_list)
+  expect exported_classes(tab) == ["@L_round D O"]
 }

@@ -1,7 +1,9 @@
 // The fifth stage, which shows the classes and rules at the chosen tolerance.
 import ../outcome
 import ../pipeline
+import ../rules/pairs { Side }
 import ../stage
+import ./class_lists { ClassLists }
 import ./listings { Listings }
 import ./map { PairMap }
 import ./proof { Proof }
@@ -14,6 +16,10 @@ pub view ClassesStage() {
     <Proof/>
     <Listings/>
   </WhenCondensed>
+  // Her own classes outlast an emptied list, with their letters waiting.
+  if pipeline.settled.is_empty() and Side.all.any(side => not pipeline.places(side).of.is_empty()) {
+    <ClassLists/>
+  }
 }
 
 // Draws its children once there's a result to show.

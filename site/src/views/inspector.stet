@@ -122,7 +122,10 @@ view Facts(pair: Pair) {
       classes = kerning.classes(side)
       party = classes.party_of(pair.on(side))
       if party is :class(_) {
-        <dt>{party_name(side, party)}</dt>
+        <dt>
+          {party_name(side, party)}
+          if pipeline.places(side).of.has(pair.on(side)) { " " <b class="mine">"Mine"</b> }
+        </dt>
         <dd class="inventory">{classes.members(party).map(letter => label(letter)).join(" ")}</dd>
       }
     }

@@ -4,7 +4,9 @@ import extra/zoomable { Zoomable }
 import ../outcome
 import ../pipeline
 import ../rules/chart { Chart, shade_count }
-import ../rules/pairs { Pair }
+import ../rules/pairs { Pair, Side }
+import ../rules/places { Place }
+import ../rules/writing { party_name }
 import ../session
 import ./inspector { Inspector }
 import ./specimen { label }
@@ -98,11 +100,14 @@ view Bands() {
 
   <g class="row-bands">
     for band in @chart.rows.bands {
+      own = own_class(:left, pipeline.left_places.of.get(band.name))
       <line x1="0" x2={width} y1={band.extent.start} y2={band.extent.start}/>
       <text
         x={-margin / 2}
         y={band.extent.middle()}
         class.suspect={@suspects.has((:left, band.name))}
+        class.own={own is not none}
+        data-tip={own}
       >
         {short_label(band.name)}
       </text>
@@ -110,16 +115,23 @@ view Bands() {
   </g>
   <g class="column-bands">
     for band in @chart.columns.bands {
+      own = own_class(:right, pipeline.right_places.of.get(band.name))
       <line y1="0" y2={height} x1={band.extent.start} x2={band.extent.start}/>
       <text
         x={band.extent.middle()}
         y={-margin / 2}
         class.suspect={@suspects.has((:right, band.name))}
+        class.own={own is not none}
+        data-tip={own}
       >
         {short_label(band.name)}
       </text>
     }
   </g>
+}
+
+fn own_class(side: Side, place: Place?) -> Text? {
+  if place is some(:class(name)) { party_name(side, :class(name)) } else { none }
 }
 
 fn short_label(name: Str) -> Text { unicode.first_graphemes(label(name), 2) }
@@ -131,5 +143,8 @@ view Legend() {
     <span><i class="loose"></i>"Looser"</span>
     <span><i class="exception"></i>"Exception"</span>
     <span><i class="flag"></i>"Oversight to review"</span>
+    if not pipeline.left_places.names().is_empty() or not pipeline.right_places.names().is_empty() {
+      <span><u>"A"</u>"A class of mine"</span>
+    }
   </figcaption>
 }

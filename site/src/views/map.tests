@@ -1,5 +1,5 @@
 import test_tabs { BrowserTab, css }
-import ../helpers { expect_exports, go_to, open_classes, open_with, paste_over }
+import ../helpers { expect_exports, go_to, make_class, open_classes, open_with, paste_over }
 
 with test_tabs
 
@@ -109,4 +109,19 @@ test "a forgotten letter is marked on its own side, and a loosened pair has its 
     and tab.count(css(".column-bands .suspect")) == 0
   expect tab.attribute(css(".oversight-marks"), "d") == "M30 24h0"
   expect tab.attribute(css(".cells.loose"), "d") == "M40 48h20v16h-20z"
+}
+
+test "my classes have marked bands, even with one letter or no rule" {
+  tab = open_with("A V -80\nL V -60\nT o -70")
+  make_class(tab, "left", "odd", "T A")
+  make_class(tab, "right", "flat", "L Q")
+  expect tab.texts(css(".row-bands text")) == ["A", "L"]
+  expect tab.texts(css(".column-bands text")) == ["L", "V", "o"]
+  expect tab.attribute(css(".row-bands .own"), "data-tip") == "@L_odd"
+  expect tab.attribute(css(".column-bands .own"), "data-tip") == "@R_flat"
+
+  tab.type("Right letter", "L")
+  tab.press("enter")
+  expect facts(tab)
+    == "In your list | not there | Result | 0 | @L_odd Mine | A T | @R_flat Mine | L"
 }
