@@ -105,7 +105,7 @@ fn OwnClasses.release(edit self, letters: [Text], font: Repertoire) {
   @placements.retain(it => not released.has(font.letter_of(it.glyph)))
 }
 
-fn check_name(name: Str) fails Refusal {
+pub fn check_name(name: Str) fails Refusal {
   if name.is_empty() { fail Refusal { reason: "A class needs a name." } }
   if not is_made_for_names(name) {
     fail Refusal {

@@ -6,6 +6,7 @@ import ./duplicates { Policy }
 import ./glyph_list { Twins }
 import ./own_classes { Edit, OwnClasses, Refusal }
 import ./pairs { Pair, Pairs, Side, Units }
+import ./pasting { pasted }
 import ./reading { read_list }
 import ./repertoire { Repertoire }
 import ./tolerance { Tolerance }
@@ -65,6 +66,16 @@ pub fn Project.edit_classes(edit self, side: Side, change: Edit, font: Repertoir
   edit own = if side == :left { @left_classes } else { @right_classes }
   own = (copy own).edited(change, font)
   if change is not :release_class(_) | :release_letter(_) { @tie_to_list() }
+}
+
+// Replaces all her classes and left-out letters, and returns how many classes were read.
+pub fn Project.paste_classes(edit self, file: Str, font: Repertoire) -> Int fails Refusal {
+  claim if fails { identical(self, old self) }
+
+  read = pasted(file, font)
+  (@left_classes, @right_classes) = (read.left, read.right)
+  @tie_to_list()
+  read.class_count
 }
 
 fn Project.tie_to_list(edit self) {

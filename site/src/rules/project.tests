@@ -209,6 +209,12 @@ test "each edit of a class is a decision, unless it's a release" {
   )
 }
 
+test "a paste is a decision, even if it only does away with letters" {
+  expect outlasts_the_first_font(
+    (edit it) => _ = it.paste_classes("@L_apex = [A];", font_of(it)) catch _ { panic("refused") }
+  )
+}
+
 test "a class on either side is a decision by itself" (side: Side) {
   var project = Project { list: "A V -80" }
   edit_classes(edit project, side, :make("apex", "A"))

@@ -1,22 +1,23 @@
 // Follows a list from its text to each export, through the stages that no proof joins up.
 import ./alphabet { Alphabet }
-import ./approval { Verdict, Verdicts, amend, condense }
+import ./approval { Condensed, Verdict, Verdicts, amend, condense }
 import ./coverage { Coverage }
 import ./duplicates { Policy, carried_over, settle }
 import ./glyph_list { Twins }
 import ./grid { Grid }
-import ./helpers { Nudge, Stroke, exported, painted }
+import ./helpers { Nudge, Stroke, exported, font_of, painted }
 import ./ladder { climb }
 import ./model { Spelled }
 import ./names { unify }
 import ./oversights { Oversight, find }
-import ./pairs { Pair, Pairs, Units, value_in }
+import ./pairs { Pair, Pairs, Side, Units, value_in }
 import ./project { Project }
 import ./reading { read_list }
 import ./renaming { Renaming }
 import ./review
 import ./spelling { standard_name, text_of }
 import ./tolerance { Tolerance, moves }
+import ./writing { Format, write }
 
 // What the first three stages make of a project, chained as in pipeline.stet.
 fn settled(project: Project) -> (Pairs, Alphabet) {
@@ -25,15 +26,23 @@ fn settled(project: Project) -> (Pairs, Alphabet) {
   (settle(naming.entries, project.policy, carried_over(project.choices, alphabet)), alphabet)
 }
 
-// The pairs that a font would get from each export, chained as in outcome.stet.
-fn rebuilt(project: Project) -> List<Pairs> {
+// What the later stages make of it, chained as in outcome.stet.
+fn outcome(project: Project) -> Condensed {
   (pairs, alphabet) = settled(project)
   fixes = find(pairs, alphabet).flat_map(it => it.fixes)
   renaming = Renaming { alphabet, kept_apart: project.kept_apart, joined: project.joined }
   verdicts = renaming.carry_over(project.verdicts)
-  grid = Grid(amend(pairs, fixes, verdicts), alphabet)
+  font = font_of(project)
+  (left, right) = (project.left_classes.places(font), project.right_classes.places(font))
+  grid = Grid(amend(pairs, fixes, verdicts), alphabet, left: left, right: right)
   draft = climb(grid)[project.tolerance].draft(grid)
-  exported(condense(pairs, fixes, verdicts, draft, project.tolerance), pairs, alphabet)
+  condense(pairs, fixes, verdicts, draft, project.tolerance)
+}
+
+// The pairs that a font would get from each export.
+fn rebuilt(project: Project) -> List<Pairs> {
+  (pairs, alphabet) = settled(project)
+  exported(outcome(project), pairs, alphabet)
 }
 
 // A font's glyphs, many of which look alike.
@@ -125,6 +134,36 @@ test "at zero tolerance every export has the model's pairs, however they're spel
 
   // pairs.txt also has the zeros that were written out, and no other.
   expect exports.last() == wanted
+}
+
+test "any export's classes can be pasted back at another tolerance, and move no pair beyond it" (
+  drawn: Drawn,
+  first: Tolerance,
+  second: Tolerance,
+  is_ufo: Bool,
+) {
+  set_time_limit(2m)
+  (started, listed) = drawn.project()
+  (pairs, alphabet) = settled(started)
+  before = outcome(Project { ..started, tolerance: first })
+  if Side.all.all(side => before.kerning.classes(side).class_of.is_empty()) { return }
+
+  var project = Project { ..started, tolerance: second }
+  format: Format = if is_ufo { :groups } else { :features }
+  count = project.paste_classes(write(format, before, pairs, alphabet), font_of(project))
+  expect count == Side.all.sum(side => before.kerning.classes(side).list().size)
+
+  after = outcome(project)
+  for side in Side.all {
+    for class in before.kerning.classes(side).list() {
+      expect after.kerning.classes(side).members(:class(class.name)) == class.letters
+    }
+  }
+
+  wanted = model.values_for(listed, project.policy, project.choices)
+  for export in exported(after, pairs, alphabet) {
+    expect moves(wanted, export, beyond: second) == []
+  }
 }
 
 // A press is on some card, and some fix of it.
