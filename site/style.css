@@ -274,6 +274,7 @@ b.mine { color: var(--tight) }
 .class-editor { overflow-wrap: anywhere }
 .class-editor .rename button { align-self: end }
 .class-editor .rename label { flex: 1 }
+.class-editor textarea { min-height: 9rem; max-height: 45vh; font-family: var(--font-mono) }
 .class-editor .members { --gap: .35rem }
 
 .waiting {

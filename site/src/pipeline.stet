@@ -4,7 +4,7 @@ import ./rules/approval { Verdicts }
 import ./rules/duplicates
 import ./rules/names { unify }
 import ./rules/oversights { find }
-import ./rules/own_classes { Edit }
+import ./rules/own_classes { Edit, Refusal }
 import ./rules/pairs { Side }
 import ./rules/places { Places }
 import ./rules/reading { read_list }
@@ -67,4 +67,12 @@ pub fn edit_classes(side: Side, change: Edit) -> Text? {
   changed.edit_classes(side, change, @font) catch refusal { return refusal.reason }
   session.change((edit it) => it = copy changed)
   none
+}
+
+// Returns how many classes were read.
+pub fn paste_classes(file: Str) -> Int fails Refusal {
+  var changed = copy session.project
+  count = changed.paste_classes(file, @font)
+  session.change((edit it) => it = copy changed)
+  count
 }

@@ -167,7 +167,7 @@ pub view Mine(exceptions: Int) {
   <b class="mine">"Mine"</b>" · {exceptions.with_noun("exception", "exceptions")}"
 }
 
-view Refused(reason: Text?) {
+pub view Refused(reason: Text?) {
   if reason is some(text) { <p class="alert danger refusal" role="alert">{text}</p> }
 }
 

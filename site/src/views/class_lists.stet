@@ -9,8 +9,10 @@ import ../rules/places { Places }
 import ../rules/roster { roster }
 import ../rules/writing { party_name }
 import ./class_editor { EditClass, Member, Mine, NewClass }
+import ./paste_classes { PasteClasses }
 
 pub view ClassLists() {
+  <PasteClasses/>
   <div class="columns class-lists">
     for side in Side.all { <ClassList side={side}/> }
   </div>

@@ -31,11 +31,14 @@ fn set_list(list: Str, gesture: session.Gesture? = none) {
   }
 }
 
+pub fn text_in(file: File) -> Text? {
+  if Files.size(file) > max_file_size { none } else { await Files.read_text(file) }
+}
+
 action open_file(file: File) {
   restart if running
 
-  text = if Files.size(file) > max_file_size { none } else { await Files.read_text(file) }
-  if text is some(list) {
+  if await text_in(file) is some(list) {
     // Old Mac files end their lines in a carriage return alone.
     set_list(list.replace("\r\n", "\n").replace("\r", "\n"))
   } else {
