@@ -57,6 +57,11 @@ pub fn Classes.list(self) -> List<Class> {
     }
   }
 
+  // No two classes share a name.
+  claim every i, one in result {
+    every j, other in result { i == j or one.name != other.name }
+  }
+
   claim every class in result {
     every letter: Text {
       class.letters.has(letter) == (@class_of.get(letter) == class.name)

@@ -27,19 +27,58 @@ pub type Edit =
   | release_class(name: Text)
   | release_letter(Text)
 
+// Of a letter's placements, one under its present name counts, and otherwise the latest.
+spec fn counts(placements: [Placement], at: Int, letter: Text, font: Repertoire) -> Bool {
+  0 <= at < placements.size
+    and font.letter_of(placements[at].glyph) == letter
+    and every other_at, other in placements {
+      if font.letter_of(other.glyph) == letter {
+        if (other.glyph == letter) == (placements[at].glyph == letter) {
+          other_at <= at
+        } else {
+          placements[at].glyph == letter
+        }
+      }
+    }
+}
+
 // Each letter's place, under its present name and in the alphabet's order.
 pub fn OwnClasses.places(self, font: Repertoire) -> Places {
-  var counted = Map<Text, Placement>()
-  for placement in @placements {
-    letter = font.letter_of(placement.glyph)
-    if placement.glyph == letter or counted.get(letter)?.glyph != letter {
-      counted[letter] = placement
+  claim every placement in @placements { result.of.has(font.letter_of(placement.glyph)) }
+  claim every letter, place in result.of {
+    any at, placement in @placements {
+      placement.place == place and counts(@placements, at, letter, font)
     }
   }
 
+  claim every letter, _ in result.of { result.waiting.has(letter) != font.has(letter) }
+
+  var counted = Map<Text, Int>()
+  for at, placement in @placements {
+    invariant every done in @placements[..at] { counted.has(font.letter_of(done.glyph)) }
+    invariant every letter, chosen in counted { counts(@placements[..at], chosen, letter, font) }
+
+    letter = font.letter_of(placement.glyph)
+    is_outranked = placement.glyph != letter
+      and counted.get(letter) is some(earlier)
+      and @placements[earlier].glyph == letter
+    if not is_outranked { counted[letter] = at }
+  }
+
   var places = Places {}
-  for letter in counted.keys().sorted_by(it => font.alphabet.rank(it)) {
-    places.of[letter] = counted[letter].place
+  in_order = counted.keys().sorted_by(it => font.alphabet.rank(it))
+  prove every letter: Text { in_order.has(letter) == counted.has(letter) }
+  for at, letter in in_order {
+    invariant every done in in_order[..at] { places.of.has(done) }
+    invariant every done, place in places.of {
+      counted.get(done) is some(chosen) and @placements[chosen].place == place
+    }
+
+    invariant every done: Text {
+      places.waiting.has(done) == (places.of.has(done) and not font.has(done))
+    }
+
+    places.of[letter] = @placements[counted[letter]].place
     if not font.has(letter) { places.waiting.add(letter) }
   }
 

@@ -69,6 +69,10 @@ pub fn Places.over(self, found: Classes) -> Classes {
 
   renamed = free_names(Set.of(found.class_of.values()), @names())
   for letter, name in found.class_of {
+    invariant every done, its_name in found.class_of {
+      @of.has(done) or _rest.has(done) or class_of.get(done) == renamed.get(its_name)
+    }
+
     if not @of.has(letter) { class_of[letter] = renamed[name] }
   }
 
@@ -85,6 +89,15 @@ fn free_names(names: Set<Text>, taken: Set<Text>) -> Map<Text, Text> {
 
   var given = Map<Text, Text>(), numbered = Set<Text>()
   for name in names {
+    invariant every done, it in given {
+      if it == done { names.has(it) } else { numbered.has(it) }
+    }
+
+    invariant every it in numbered { not names.has(it) }
+    invariant every one, its in given {
+      every other, others in given { one == other or its != others }
+    }
+
     if not taken.has(name) {
       given[name] = name
       continue

@@ -16,6 +16,7 @@ pub view ClassesStage() {
     <Proof/>
     <Listings/>
   </WhenCondensed>
+
   // Her own classes outlast an emptied list, with their letters waiting.
   if pipeline.settled.is_empty() and Side.all.any(side => not pipeline.places(side).of.is_empty()) {
     <ClassLists/>
