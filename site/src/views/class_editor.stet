@@ -43,7 +43,7 @@ pub view NewClass(side: Side, on.close) {
 
 // Each edit takes effect at once. `on.rename` sends the name that the class has from then on.
 pub view EditClass(side: Side, listed: Listed, on.rename: Text, on.close) {
-  var name = listed.class.name
+  var name = listed.class.name, typed = ""
   var refusal: Text? = none
 
   fn apply(change: Edit) { @refusal = pipeline.edit_classes(side, change) }
@@ -53,15 +53,16 @@ pub view EditClass(side: Side, listed: Listed, on.rename: Text, on.close) {
     if @refusal is none { on.rename(@name.trim()) }
   }
 
-  // A name that was typed and not yet entered counts too.
+  // What was typed and not yet entered counts too.
   fn finish() {
     @refusal = none
-    if @name.trim() != listed.class.name { rename() }
+    if not @typed.is_blank() { apply(:add(listed.class, @typed)) }
+    if @refusal is none and @name.trim() != listed.class.name { rename() }
     if @refusal is none { on.close() }
   }
 
   fn keep() {
-    if @name.trim() == listed.class.name { apply(:keep(listed.class)) }
+    if @typed.is_blank() and @name.trim() == listed.class.name { apply(:keep(listed.class)) }
     finish()
   }
 
@@ -90,6 +91,7 @@ pub view EditClass(side: Side, listed: Listed, on.rename: Text, on.close) {
       <Letters
         side={side}
         letters={listed.class.letters}
+        typed={edit @typed}
         on.add={apply(:add(listed.class, value))}
         on.take_out={remove(:take_out(listed.class, value))}
       />
@@ -118,8 +120,7 @@ view NameField(edit name: Text) {
 
 // What's typed is offered whole as the one option. The field's own way of taking typed text would
 // split it at commas and semicolons, which are letters here.
-view Letters(side: Side, letters: [Text], on.add: Text, on.take_out: Text) {
-  var typed = ""
+view Letters(side: Side, letters: [Text], edit typed: Text, on.add: Text, on.take_out: Text) {
   live waiting = pipeline.places(side).waiting
   live chosen = letters.map(letter => Option { value: letter, label: letter })
 

@@ -1,4 +1,4 @@
-import test_tabs { BrowserTab, css, role, wait }
+import test_tabs { BrowserTab, css, open_tab, role, wait }
 import ../helpers {
   download, edit_to, exported_classes, go_to, listed_classes, make_class, open_with,
 }
@@ -97,6 +97,32 @@ test "a refused edit leaves a found class as it was, and punctuation can be type
   tab.type("Name", "apex")
   tab.click("Done")
   expect exported_classes(tab) == ["@L_apex A Aacute comma semicolon"]
+}
+
+test "Done takes the letters and the name that were typed, and letters count only once" {
+  tab = open_with(apexes)
+  open_editor(tab, "@L_A")
+  add(tab, "V")
+  tab.click("Remove: V")
+  tab.click("Done")
+  expect exported_classes(tab) == ["@L_A A Aacute"]
+
+  open_editor(tab, "@L_A")
+  tab.type("Add letters", "L")
+  tab.type("Name", "apex")
+  tab.click("Done")
+  expect exported_classes(tab) == ["@L_apex A Aacute L"]
+}
+
+test "an editor whose class another tab took away doesn't come back with it" {
+  first = open_with(apexes)
+  open_editor(first, "@L_A")
+  second = open_tab("/")
+  make_class(second, "left", "apex", "A Á")
+  expect first.count(css("dialog")) == 0
+  second.click(role(:button, "Undo"))
+  wait(1s)
+  expect first.is_visible("@L_A") and first.count(css("dialog")) == 0
 }
 
 test "the editor closes when my class goes, and doesn't turn to the found one of that name" {

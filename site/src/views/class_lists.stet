@@ -26,6 +26,7 @@ view ClassList(side: Side) {
   var edited: Text? = none
   live places = pipeline.places(side)
   live classes = roster(outcome.kerning, side, @places)
+  live in_editor = @classes.first_where(it => it.class.name == @edited)
   live rows = @classes.map(it => ClassRow {
     name: it.class.name,
     letters: it.class.letters,
@@ -49,6 +50,12 @@ view ClassList(side: Side) {
     await next_draw()
     Window.focus("classes-{side.name}")
     Window.focus_match(`[aria-label="Edit ` + party_name(side, :class(name)) + `"]`, 0)
+  }
+
+  // Regrouping or another tab may take the class away, and the editor mustn't come back with it.
+  task close_if_gone {
+    run while @edited is not none and @in_editor is none
+    close_editor()
   }
 
   <section id="classes-{side.name}" class="stack class-list" data-side={side} tabindex="-1">
@@ -82,7 +89,7 @@ view ClassList(side: Side) {
         }
       }
     </data_table.Table>
-    if @classes.first_where(it => it.class.name == @edited) is some(listed) {
+    if @in_editor is some(listed) {
       <EditClass side={side} listed={listed} on.rename={@edited = value} on.close={close_editor()}/>
     }
     if @is_making { <NewClass side={side} on.close={@is_making = false}/> }

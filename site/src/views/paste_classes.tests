@@ -60,6 +60,8 @@ test "an opened file replaces my classes and left-out letters on both sides, unl
   expect tab.count(css(".left-out")) == 1
 
   tab.click("Paste classes")
+  tab.click("Open a file")
+  expect tab.count(css(".refusal")) == 0
   tab.add_file("font.otf", "font/otf", [0xff, 0xfe, 0xff])
   tab.type(css("dialog [type=file]"), "font.otf")
   expect tab.has_text(css(".refusal"), "font.otf isn't a feature file")
