@@ -84,6 +84,19 @@ test "joined twins go where the name that's exported was placed" {
   expect exported_classes(tab) == ["@L_two Tcommaaccent", "@L_one uni021A"]
 }
 
+test "a glyph that's kept apart has a place of its own, even once it has left the list" {
+  set_time_limit(2m)
+  list = "Scedilla V -10\nScedilla W -30\nT o -70"
+  tab = open_with("{list}\nuni015E V -20")
+  go_to(tab, "Names")
+  tab.click("Keep uni015E apart")
+  make_class(tab, "left", "coded", "uni015E")
+  expect exported_classes(tab) == ["@L_coded uni015E"]
+  edit_to(tab, list)
+  expect listed_classes(tab) == "@L_coded | Mine · 0 exceptions | uni015E waiting"
+  expect exported_classes(tab) == []
+}
+
 test "my class follows a respelling and outlasts a reload, but not another font's list" {
   set_time_limit(2m)
   list = "A V -80\nAacute V -80\nL T -60\nP A -40"
