@@ -20,7 +20,7 @@ It opens on a made-up example. Press **Paste your own list**, and go through the
 
 ### Classes of your own
 
-A class of yours has a side, a name and at least one letter. Press **New class**, or **Edit** beside any class to keep it as yours, add letters, take one out, rename it or release it. Editing a found class first makes it yours.
+A class of yours has a side, a name and at least one letter. Under the map, press **New class**, or press any class's name to keep it as yours, add letters, take one out, rename it or release it. Editing a found class first makes it yours.
 
 - Adding a letter takes it from any other class on that side, and a class that loses its last letter goes. A letter that you take out is *left out*: it has no class on that side until you add it to one or release it. The page groups the other letters, and never adds one to a class of yours.
 - Yours are in the map, the tables and the exports at every tolerance, even with one letter or no rule. Each says how many exceptions name one of its letters on that side. Oversights take no notice of them.
@@ -42,11 +42,20 @@ These are proved, for every input on which the code returns. Each is about one s
 - **At any tolerance, each pair ends within it** of its own value, unless a fix for that very pair is both suggested and accepted.
 - **A zero that's written out only changes by a fix that was accepted for a written zero,** apart from the tolerance. Accepting that pair while it was missing doesn't count.
 - **An accepted fix that's still suggested is applied:** its pair ends within the tolerance of the new value. (With `find`, which never gives a pair two fixes.)
-- **A letter is in at most one class on each side.** (`Classes.list`)
+- **A letter is in at most one class on each side, and no two classes share a name.** (`Classes.list`)
 - The list of moved pairs has every pair that moved, with its right values, and no other. (`moves`)
 - The count of rules over the slider never rises with the tolerance. (`climb`) That it equals the number of rules in the result is only tested.
 - **The pairs that pairs.txt is written from are those that end with an adjustment, and the written zeros.** So at zero tolerance, with no fix accepted, they're every settled pair and no other. (`flat_pairs`)
 - The proofs stop at the rules and their expansion, as `Kerning.value` defines it. That an exported file means the same is only tested.
+
+**Your classes** (`Step.draft`, `Places.over` and `OwnClasses.places`)
+
+- **At every tolerance, each class of yours is in the result under your name, with exactly your letters apart from waiting ones, and a left-out letter is in no class.** That holds whatever the search found, so it holds while the page is regrouping too.
+- The rules for the result hold whatever classes you make, and keeping the tolerance changes no class. (`condense`)
+- Giving way to your names never merges two found classes, or splits one. That such a class gets the next free number is only tested.
+- Every placed letter has a place: the one that was given under its present name, or else the latest. It's waiting just when the font lacks it.
+- A refused edit or paste changes nothing.
+- Which letter a spelling means and which letters the font has (repertoire.stet) are only tested. So are what each edit does, against a plain model, reading and refusing pasted classes, the count of a class's exceptions, and that the exported text has the result's classes.
 
 **Names** (`unify`)
 
@@ -116,6 +125,12 @@ It isn't proved that the code never panics. Indexes, and ranges such as the tole
   - If it has just as many, the family is still compared with the plain pair.
   - In both cases, each of the family's cards says that the plain pair may be the slip, and "Accept the likely ones" leaves them all to you, even a missing pair.
 - An accepted change stays accepted for as long as it's suggested, even once it's no longer among the likely ones. Old approvals aren't reopened, including those that an earlier "Accept the likely ones" gave and today's wouldn't.
+- In a class of yours:
+  - Letters are typed with spaces between. Any word that could be a glyph's name is taken as one, so `DOQ` is a waiting glyph. Names are case-sensitive, and a class whose letters are all waiting still holds its name. **Done** also takes a name or letters that you typed and didn't enter.
+  - A character set has just its accented letters, and has them even where the list lacks the plain one. So with Western European `é` is never waiting, and `e` is until it's listed.
+  - If the list has only one of the `Tcommaaccent` twins, either name means that one when you add or paste it, unless you give both. After that, a place doesn't pass from one twin to the other until they're joined. A waiting `Ț` goes with whichever turns up.
+  - When two placed glyphs become one letter, the place that lost is remembered, and comes back if you separate them. It's forgotten once you place or release that letter, release that class or give its name to another.
+  - A pasted class can't be read if it has a range such as `a-z`, another class or a numbered glyph in it, has a bad name, or lacks its `;`. A kerning.plist is refused, as it has no classes' letters. A paste that changes nothing isn't a step of Undo.
 - A letter that the list never mentions is only suggested if you choose a character set.
 - pairs.txt has a line for a pair that's settled as a written zero and ends at zero, so that pasting it back doesn't make that a missing pair. Any other pair that ends at zero is left out.
 - Clear, "Load the example" and opening a file replace the list without asking. Undo brings it back, but a replaced list doesn't outlast a reload.
@@ -125,7 +140,7 @@ A list of 2,700 pairs is condensed in about a tenth of a second. With 48,000, an
 
 ## The code
 
-- site/src/rules has the rules, with no state or views. In the order that a list goes through them, the main ones are reading, names, duplicates, oversights (with review and renaming), ladder (with grouping and drafting), approval (with tolerance and kerning) and writing. The lemmas for names are in its proofs/.
+- site/src/rules has the rules, with no state or views. In the order that a list goes through them, the main ones are reading, names, duplicates, oversights (with review and renaming), own_classes (with repertoire, pasting and class_file), ladder (with grouping, drafting and places), approval (with tolerance and kerning) and writing. The lemmas for names are in its proofs/.
 - session.stet keeps the project, pipeline.stet and outcome.stet chain the stages, and views/ draws them.
 
-It uses Stet's look, data_table, code_view, zoomable, undo, uploads, icons, tabs, toasts, tooltips, combobox and shortcuts. It leaves out dialog, since Undo takes the place of asking; menus, since the few choices fit in plain fields; panes, since the page scrolls as one sheet; and diff_view, since moved pairs are better sorted by how far they moved than shown as changed lines. The map is drawn by hand, as there's no part for charts.
+It uses Stet's look, data_table, code_view, zoomable, undo, uploads, icons, tabs, toasts, tooltips, combobox (with its MultiSelect for a class's letters), dialog and shortcuts. Dialogs are only for editing, since Undo takes the place of asking. It leaves out sortable, since a class's letters have no order to drag them into; menus, since the few choices fit in plain fields; panes, since the page scrolls as one sheet; and diff_view, since moved pairs are better sorted by how far they moved than shown as changed lines. The map is drawn by hand, as there's no part for charts. A groups.plist is read by hand, as this copy of Stet has no guide to its XML reader.
