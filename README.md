@@ -15,8 +15,17 @@ It opens on a made-up example. Press **Paste your own list**, and go through the
 2. **Names.** `Á`, `Aacute` and `uni00C1` become one letter, unless you keep two glyph names apart. `Tcommaaccent` and `uni021A` start apart, unless you join them.
 3. **Duplicates.** The last, the first or the most common value wins, or the one that you click.
 4. **Oversights.** Each accented letter is compared with its plain one, unless the plain pair looks like the slip. Accept or reject a suggestion whole, or pair by pair. The stage says how many names weren't checked.
-5. **Classes.** Slide the tolerance, and see the result on a map, in a line of proof text and in tables. Make classes of your own there, or paste another weight's.
+5. **Classes.** Slide the tolerance, and see the result on a map, in a line of proof text and in tables. Round the adjustments, make classes of your own there, or paste another weight's.
 6. **Export.** Take an OpenType feature file, a UFO's `groups.plist` and `kerning.plist`, or the flat pairs. The stage warns of glyph names that were merged, since such a glyph gets no kerning in your font.
+
+### Round numbers
+
+**Round to**, beside the slider, is Off, 5 or 10. It takes each adjustment and exception in the result to the nearest multiple, and halfway goes away from zero. Your list, the oversights and your verdicts stay as they are.
+
+- **Rounding never takes a pair beyond the tolerance,** since the brief says that no pair moves further without approval. If the nearest multiple would, the rule takes the one on its other side. If that would too, the rule stays as it is, and the page says how many did. So at ±0 nothing is rounded.
+- A pair is measured from its value in your list, or from the fix that you accepted, so grouping and rounding share the one tolerance.
+- Rounding changes no class, and adds or removes no rule.
+- The choice is one step of Undo, and is saved. It isn't a decision, so another font's list keeps it. **Clear** and "Load the example" put it back to Off.
 
 ### Classes of your own
 
