@@ -233,8 +233,9 @@ h3 { font-size: 1.1rem }
 
 .headline { font: 1.65rem/1.3 var(--serif); font-variant-numeric: lining-nums tabular-nums }
 .headline b { color: var(--tight) }
-.slider { display: grid }
-.slider label { display: block; justify-self: end; font-variant-numeric: tabular-nums }
+.slider { display: grid; grid-template-columns: minmax(0, 1fr) auto; column-gap: 1.25rem }
+.slider > [for] { display: block; justify-self: end; font-variant-numeric: tabular-nums }
+.round-to { grid-area: 1 / 2 / span 3; align-self: start }
 .slider input { width: 100%; margin: 0; accent-color: var(--tight) }
 .rule-counts { display: flex; gap: 2px; align-items: end; height: 2.25rem; padding-inline: 4px }
 
@@ -247,6 +248,7 @@ h3 { font-size: 1.1rem }
 }
 
 .rule-counts .chosen { background: var(--tight) }
+.unrounded { color: var(--flag) }
 
 @media (width < 70rem) {
   .tolerance { grid-template-columns: minmax(0, 1fr) 18.75rem }

@@ -61,6 +61,7 @@ pub fn rows(tab: BrowserTab) -> List<Text> {
   cells.chunks(tab.count(css("thead th")) - 1).list().map(row => row.join(" "))
 }
 
+// Chromium drops any download after the tenth in a second, so a test should make no more than ten.
 pub fn download(tab: BrowserTab, name: Str) -> Text {
   tab.click(name)
   tab.click("Download {name}")

@@ -15,6 +15,7 @@ pub var steps = List<Step>()
 pub var is_searching = true
 
 pub live tolerance = session.project.tolerance
+pub live rounding = session.project.rounding
 pub live wanted = amend(pipeline.settled, pipeline.fixes, pipeline.verdicts)
 
 live grid =
@@ -23,11 +24,11 @@ live grid =
 live draft = if @steps.get(@tolerance) is some(step) { step.draft(@grid) } else { Kerning {} }
 
 pub live condensed =
-  condense(pipeline.settled, pipeline.fixes, pipeline.verdicts, @draft, @tolerance)
+  condense(pipeline.settled, pipeline.fixes, pipeline.verdicts, @draft, @tolerance, rounding: @rounding)
 
 pub live kerning = @condensed.kerning
 
-// The pairs that the tolerance has moved.
+// The pairs that grouping or rounding has moved.
 pub live moved = moves(@wanted, @condensed.expanded)
 
 task search {

@@ -2,6 +2,7 @@
 import json { Json }
 import ./kerning { Kerning }
 import ./pairs { Pair, Pairs, Units, distance, value_in }
+import ./rounding { Rounding, round }
 import ./tolerance { Tolerance, fit }
 
 // A suggested change. A zero that's written out is told from a pair that's missing, since approving
@@ -65,6 +66,7 @@ pub fn condense(
   verdicts: Verdicts,
   draft: Kerning,
   tolerance: Tolerance,
+  rounding: Rounding = :off,
 ) -> Condensed {
   claim every pair: Pair {
     value_in(result.expanded, pair) == result.kerning.value(pair)
@@ -106,6 +108,7 @@ pub fn condense(
       or any fix in fixes { fix.pair == pair and is_approved(fix, settled, verdicts) }
   }
 
-  kerning = fit(draft, amend(settled, fixes, verdicts), tolerance)
+  wanted = amend(settled, fixes, verdicts)
+  kerning = round(fit(draft, wanted, tolerance), wanted, tolerance, rounding)
   Condensed { kerning, expanded: kerning.expand() }
 }

@@ -8,6 +8,7 @@ import ./names { unify }
 import ./oversights
 import ./pairs { Pairs }
 import ./reading { read_list }
+import ./rounding { Rounding }
 import ./tolerance { moves }
 
 fn example() -> (Pairs, Alphabet) {
@@ -63,6 +64,22 @@ test "so does each once every oversight in it is accepted" {
     condensed = condense(pairs, fixes, verdicts, steps[tolerance].draft(grid), tolerance)
     for rebuilt in exported(condensed, pairs, alphabet) {
       expect moves(wanted, rebuilt, beyond: tolerance) == []
+    }
+  }
+}
+
+test "at ±10 all but a few of the example's rules can be rounded, and no pair moves further" {
+  set_time_limit(2m)
+  (pairs, alphabet) = example()
+  grid = Grid(pairs, alphabet)
+  draft = climb(grid)[10].draft(grid)
+  expect draft.rules.count((_, value) => value % 5 != 0) == 34
+  for (choice, left_over) in [(Rounding.fives, 2), (Rounding.tens, 9)] {
+    condensed = condense(pairs, [], Verdicts(), draft, 10, rounding: choice)
+    rules = condensed.kerning.rules
+    expect rules.size == 118 and rules.count((_, value) => not choice.is_round(value)) == left_over
+    for rebuilt in exported(condensed, pairs, alphabet) {
+      expect moves(condensed.expanded, rebuilt) == [] and moves(pairs, rebuilt, beyond: 10) == []
     }
   }
 }

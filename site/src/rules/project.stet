@@ -9,6 +9,7 @@ import ./pairs { Pair, Pairs, Side, Units }
 import ./pasting { pasted }
 import ./reading { read_list }
 import ./repertoire { Repertoire }
+import ./rounding { Rounding }
 import ./tolerance { Tolerance }
 
 // These are OpenType's limits.
@@ -30,6 +31,7 @@ pub data Project {
   left_classes: OwnClasses = OwnClasses {},
   right_classes: OwnClasses = OwnClasses {},
   tolerance: Tolerance = 0,
+  rounding: Rounding = :off,
   units_per_em: Em = 1000,
 }
 
@@ -88,6 +90,7 @@ fn Project.tie_to_list(edit self) {
 // list before it, and with the one at the latest decision, since a font can be swapped bit by bit.
 pub fn Project.set_list(edit self, list: Str) {
   claim @list == list
+  claim @tolerance == old @tolerance and @rounding == old @rounding
 
   // Decisions stay only with the font whose list they were made on, and an edit keeps that list.
   claim if @has_decisions() {
@@ -118,6 +121,7 @@ pub fn Project.set_list(edit self, list: Str) {
       right_classes: OwnClasses {},
       policy: @policy,
       tolerance: @tolerance,
+      rounding: @rounding,
       units_per_em: @units_per_em,
     }
 

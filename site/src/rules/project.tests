@@ -223,6 +223,7 @@ test "a class on either side is a decision by itself" (side: Side) {
 
 test "a setting that outlasts a font is no decision, and nor is taking one back" {
   expect not outlasts_the_first_font((edit it) => it.tolerance = 9)
+  expect not outlasts_the_first_font((edit it) => it.rounding = :tens)
   expect not outlasts_the_first_font((edit it) => it.policy = :earliest)
   expect not outlasts_the_first_font((edit it) => it.units_per_em = 2048)
   expect not outlasts_the_first_font((edit it) => it.verdicts.clear())

@@ -15,6 +15,7 @@ import ./project { Project }
 import ./reading { read_list }
 import ./renaming { Renaming }
 import ./review
+import ./rounding { Rounding }
 import ./spelling { standard_name, text_of }
 import ./tolerance { Tolerance, moves }
 import ./writing { Format, write }
@@ -36,7 +37,7 @@ fn outcome(project: Project) -> Condensed {
   (left, right) = (project.left_classes.places(font), project.right_classes.places(font))
   grid = Grid(amend(pairs, fixes, verdicts), alphabet, left: left, right: right)
   draft = climb(grid)[project.tolerance].draft(grid)
-  condense(pairs, fixes, verdicts, draft, project.tolerance)
+  condense(pairs, fixes, verdicts, draft, project.tolerance, rounding: project.rounding)
 }
 
 // The pairs that a font would get from each export.
@@ -205,10 +206,11 @@ test "every export stays within the tolerance of the list and its accepted fixes
   coverage: Coverage,
   presses: List<Press>,
   tolerance: Tolerance,
+  rounding: Rounding,
 ) {
   set_time_limit(2m)
   (started, listed) = drawn.project()
-  var project = Project { ..started, coverage, tolerance }, accepted = Map<Pair, Bool>()
+  var project = Project { ..started, coverage, tolerance, rounding }, accepted = Map<Pair, Bool>()
   (pairs, alphabet) = settled(project)
   cards = find(pairs, alphabet)
   if not cards.is_empty() {

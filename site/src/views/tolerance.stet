@@ -1,8 +1,9 @@
-// The slider, with what each tolerance saves and what the chosen one costs.
+// The slider and the rounding, with what each tolerance saves and what the chosen one costs.
 import ../outcome
 import ../pipeline
 import ../rules/pairs { Side, distance }
 import ../rules/review
+import ../rules/rounding { Rounding }
 import ../rules/tolerance { Tolerance, max_tolerance }
 import ../session
 
@@ -24,6 +25,7 @@ pub view TolerancePanel() {
         on.input={slide(value)}
         on.change={session.end_gesture()}
       />
+      <RoundTo/>
     </div>
     <Fidelity/>
   </section>
@@ -31,6 +33,15 @@ pub view TolerancePanel() {
 
 fn slide(tolerance: Tolerance) {
   session.change((edit it) => it.tolerance = tolerance, gesture: :sliding)
+}
+
+view RoundTo() {
+  <label class="round-to">
+    "Round to"
+    <select value={outcome.rounding} on.change={session.change((edit it) => it.rounding = value)}>
+      for choice in Rounding.all { <option value={choice.name}>{choice.label}</option> }
+    </select>
+  </label>
 }
 
 view Savings() {
@@ -70,6 +81,7 @@ view RuleCounts() {
 view Fidelity() {
   moved = outcome.moved
   newly_kerned = moved.count(move => move.from == 0)
+  unrounded = outcome.kerning.rules.count((_, value) => not outcome.rounding.is_round(value))
   approved = review.count_accepted(pipeline.fixes, pipeline.verdicts)
 
   <div class="fidelity" role="status">
@@ -88,6 +100,12 @@ view Fidelity() {
         "{newly_kerned.with_commas()} of them had no adjustment."
       }
     </p>
+    if unrounded > 0 {
+      <p class="unrounded">
+        "{unrounded.with_noun("rule isn't", "rules aren't")} rounded, "
+        "as that would move a pair beyond the tolerance."
+      </p>
+    }
     if approved > 0 {
       <p class="muted">
         "That's after your {approved.with_noun("approved change", "approved changes")}."
