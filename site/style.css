@@ -289,6 +289,11 @@ b.mine { color: var(--tight) }
 
 .waiting small { color: var(--muted-foreground) }
 
+/* A narrower window needs this room for the letters. */
+@media (width >= 60rem) {
+  .class-list th:first-child { width: 13rem }
+}
+
 /* The map */
 
 .map { margin: 0; padding: .75rem }

@@ -121,3 +121,14 @@ test "my classes wait while the list is empty" {
   edit_to(tab, round_list)
   expect exported_classes(tab) == ["@L_round D O"]
 }
+
+test "a name as long as @R_Ccircumflex has one line in a wide window, and the table fits a phone" {
+  tab = open_with("A Ccircumflex -20\nA Gcircumflex -20\nV o -30\nW o -30")
+  tab.resize(1280, 800)
+  go_to(tab, "Classes")
+  heights = tab.bounding_boxes(css(".class-list code")).map(box => box.height)
+  expect tab.texts(css(".class-list code")) == ["@L_V", "@R_Ccircumflex"]
+  expect heights[0] == heights[1]
+  tab.resize(390, 800)
+  expect not tab.overflows_horizontally(css(".class-list :has(> table)"))
+}
