@@ -22,9 +22,9 @@ It opens on a made-up example. Press **Paste your own list**, and go through the
 
 **Round to**, beside the slider, is Off, 5 or 10. It takes each adjustment and exception in the result to the nearest multiple, and halfway goes away from zero. Your list, the oversights and your verdicts stay as they are.
 
-- **Rounding never takes a pair beyond the tolerance,** since the brief says that no pair moves further without approval. If the nearest multiple would, the rule takes the one on its other side. If that would too, the rule stays as it is, and the page says how many did. So at ±0 nothing is rounded.
+- **Rounding never takes a pair beyond the tolerance,** since the brief says that no pair moves further without approval. If the nearest multiple would, the rule takes the one on its other side. If that would too, the rule stays as it is, and the page says how many did. So at ±0 nothing is rounded. At ±10, the example has 2 such rules with 5, and 9 with 10.
 - A pair is measured from its value in your list, or from the fix that you accepted, so grouping and rounding share the one tolerance.
-- Rounding changes no class, and adds or removes no rule.
+- Rounding changes no class, and adds or removes no rule. It never adds exceptions to make a class round, and a multiple that doesn't fit in a font's 16 bits isn't used.
 - The choice is one step of Undo, and is saved. It isn't a decision, so another font's list keeps it. **Clear** and "Load the example" put it back to Off.
 
 ### Classes of your own
@@ -56,6 +56,14 @@ These are proved, for every input on which the code returns. Each is about one s
 - The count of rules over the slider never rises with the tolerance. (`climb`) That it equals the number of rules in the result is only tested.
 - **The pairs that pairs.txt is written from are those that end with an adjustment, and the written zeros.** So at zero tolerance, with no fix accepted, they're every settled pair and no other. (`flat_pairs`)
 - The proofs stop at the rules and their expansion, as `Kerning.value` defines it. That an exported file means the same is only tested.
+
+**Rounding** (`round` and `condense`)
+
+- **The rules for the result hold with Off, 5 and 10 alike.**
+- **Each rule gets the nearest multiple that keeps all the pairs that it decides within the tolerance,** and of two that are equally near, the one further from zero. It stays as it was only if it's a multiple already, or there's no such multiple.
+- Rounding changes no class, and adds or removes no rule. With Off it changes no value.
+- No edit of the list changes the choice or the tolerance. (`Project.set_list`)
+- The page's count of the rules that aren't rounded is only tested, and so is that the choice is no decision.
 
 **Your classes** (`Step.draft`, `Places.over` and `OwnClasses.places`)
 
@@ -104,7 +112,7 @@ These are proved, for every input on which the code returns. Each is about one s
 These are only tested too:
 
 - Reading the list.
-- The stages together. Drawn lists, with typed letters and several names for one, go from their text to every export with names kept apart or joined, clicked duplicates, verdicts and a tolerance. They're compared with a plain model of the names and duplicates (round_trip.tests). That the page chains the stages in the same way is tested on examples.
+- The stages together. Drawn lists, with typed letters and several names for one, go from their text to every export with names kept apart or joined, clicked duplicates, verdicts, a tolerance and rounding. They're compared with a plain model of the names and duplicates (round_trip.tests). That the page chains the stages in the same way is tested on examples.
 - The exported text. The tests read each format back with a small reader of their own, which for a UFO also refuses a glyph in two groups on one side. No real font compiler has been run on any.
 - That the classes are sensible and the rules few. They aren't always the fewest possible.
 - All that the page shows, saves and undoes, and that each button calls the rule that it should. Loading a real font for the previews was only tried by hand.
@@ -149,7 +157,7 @@ A list of 2,700 pairs is condensed in about a tenth of a second. With 48,000, an
 
 ## The code
 
-- site/src/rules has the rules, with no state or views. In the order that a list goes through them, the main ones are reading, names, duplicates, oversights (with review and renaming), own_classes (with repertoire, pasting and class_file), ladder (with grouping, drafting and places), approval (with tolerance and kerning) and writing. The lemmas for names are in its proofs/.
+- site/src/rules has the rules, with no state or views. In the order that a list goes through them, the main ones are reading, names, duplicates, oversights (with review and renaming), own_classes (with repertoire, pasting and class_file), ladder (with grouping, drafting and places), approval (with tolerance, rounding and kerning) and writing. The lemmas for names are in its proofs/.
 - session.stet keeps the project, pipeline.stet and outcome.stet chain the stages, and views/ draws them.
 
 It uses Stet's look, data_table, code_view, zoomable, undo, uploads, icons, tabs, toasts, tooltips, combobox (with its MultiSelect for a class's letters), dialog and shortcuts. Dialogs are only for editing, since Undo takes the place of asking. It leaves out sortable, since a class's letters have no order to drag them into; menus, since the few choices fit in plain fields; panes, since the page scrolls as one sheet; and diff_view, since moved pairs are better sorted by how far they moved than shown as changed lines. The map is drawn by hand, as there's no part for charts. A groups.plist is read by hand, as this copy of Stet has no guide to its XML reader.

@@ -23,8 +23,14 @@ live grid =
 
 live draft = if @steps.get(@tolerance) is some(step) { step.draft(@grid) } else { Kerning {} }
 
-pub live condensed =
-  condense(pipeline.settled, pipeline.fixes, pipeline.verdicts, @draft, @tolerance, rounding: @rounding)
+pub live condensed = condense(
+  pipeline.settled,
+  pipeline.fixes,
+  pipeline.verdicts,
+  @draft,
+  @tolerance,
+  rounding: @rounding,
+)
 
 pub live kerning = @condensed.kerning
 

@@ -1,8 +1,8 @@
 // Applies the fixes that the designer accepted, and states what holds of the final result.
 import json { Json }
-import ./kerning { Kerning }
+import ./kerning { Kerning, Scope }
 import ./pairs { Pair, Pairs, Units, distance, value_in }
-import ./rounding { Rounding, round }
+import ./rounding { Rounding, is_rounded, round }
 import ./tolerance { Tolerance, fit }
 
 // A suggested change. A zero that's written out is told from a pair that's missing, since approving
@@ -107,6 +107,19 @@ pub fn condense(
     distance(value_in(result.expanded, pair), value_in(settled, pair)) <= tolerance
       or any fix in fixes { fix.pair == pair and is_approved(fix, settled, verdicts) }
   }
+
+  // Rounding keeps the same rules, and gives each the nearest multiple that the tolerance allows.
+  spec amended = amend(settled, fixes, verdicts)
+  spec unrounded = fit(draft, amended, tolerance)
+  claim every scope: Scope {
+    result.kerning.rules.has(scope) == unrounded.rules.has(scope)
+  }
+
+  claim every scope, value in result.kerning.rules {
+    is_rounded(unrounded, scope, value, amended, tolerance, rounding)
+  }
+
+  claim if rounding == :off { result.kerning == unrounded }
 
   wanted = amend(settled, fixes, verdicts)
   kerning = round(fit(draft, wanted, tolerance), wanted, tolerance, rounding)
