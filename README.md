@@ -41,83 +41,89 @@ A class of yours has a side, a name and at least one letter. Under the map, pres
 
 ## The rules that it keeps
 
-The search for classes only proposes. A small proved step then expands the proposal, and adds an exception for any pair that would move too far. In these rules, "the pairs" are those left once the names are unified and the duplicates settled.
+The search for classes only proposes. A small proved step then expands the proposal, and adds an exception for any pair that would move too far.
 
-These are proved, for every input on which the code returns. Each is about one stage, given what the one before it hands over.
+In these rules, *the pairs* are those left once the names are unified and the duplicates settled. A *fix* is a suggested change to one pair, and a *verdict* is your accepting or rejecting it. A *written zero* is a pair that's listed with 0, as opposed to a missing one.
+
+Each rule is proved, except where it says otherwise. A proof covers one stage, given what the stage before hands it. What the proofs take on trust is under "Only tested" below, and [REVIEWS.md](REVIEWS.md) has the bugs that a review found there.
 
 **The result** (`condense`, in approval.stet)
 
 - **At zero tolerance, with no fix accepted, expanding the result gives every pair exactly.** That includes the pairs with no adjustment, listed or not.
 - **At any tolerance, each pair ends within it** of its own value, unless a fix for that very pair is both suggested and accepted.
-- **A zero that's written out only changes by a fix that was accepted for a written zero,** apart from the tolerance. Accepting that pair while it was missing doesn't count.
-- **An accepted fix that's still suggested is applied:** its pair ends within the tolerance of the new value. (With `find`, which never gives a pair two fixes.)
-- **A letter is in at most one class on each side, and no two classes share a name.** (`Classes.list`)
-- The list of moved pairs has every pair that moved, with its right values, and no other. (`moves`)
-- The count of rules over the slider never rises with the tolerance. (`climb`) That it equals the number of rules in the result is only tested.
-- **The pairs that pairs.txt is written from are those that end with an adjustment, and the written zeros.** So at zero tolerance, with no fix accepted, they're every settled pair and no other. (`flat_pairs`)
-- The proofs stop at the rules and their expansion, as `Kerning.value` defines it. That an exported file means the same is only tested.
+- **An accepted fix that's still suggested is applied:** its pair ends within the tolerance of the new value.
+- A fix that you accepted while a pair was missing doesn't apply once that pair is a written zero.
+- **A letter is in at most one class on each side, and no two classes on a side share a name.** (`Classes.list`)
+- The list of moved pairs has every pair that grouping or rounding moved, with its right values, and no other. An accepted fix isn't a move, and its pair is measured from the new value. (`moves`)
+- The count of rules over the slider never rises with the tolerance. (`climb`) That it's the number of rules in the result is only tested.
+- **pairs.txt is written from the pairs that end with an adjustment, and the written zeros.** So at zero tolerance, with no fix accepted, that's all the pairs and no other. (`flat_pairs`)
 
 **Rounding** (`round` and `condense`)
 
 - **The rules for the result hold with Off, 5 and 10 alike.**
-- **Each rule gets the nearest multiple that keeps all the pairs that it decides within the tolerance,** and of two that are equally near, the one further from zero. It stays as it was only if it's a multiple already, or there's no such multiple.
+- **Each rule gets the nearest multiple that keeps all its pairs within the tolerance.** Of two that are equally near, it gets the one further from zero. If there's no such multiple, it stays as it was.
 - Rounding changes no class, and adds or removes no rule. With Off it changes no value.
-- No edit of the list changes the choice or the tolerance. (`Project.set_list`)
-- The page's count of the rules that aren't rounded is only tested, and so is that the choice is no decision.
+- Editing the list never changes **Round to** or the tolerance. (`Project.set_list`)
 
 **Your classes** (`Step.draft`, `Places.over` and `OwnClasses.places`)
 
-- **At every tolerance, each class of yours is in the result under your name, with exactly your letters apart from waiting ones, and a left-out letter is in no class.** That holds whatever the search found, so it holds while the page is regrouping too.
-- The rules for the result hold whatever classes you make, and keeping the tolerance changes no class. (`condense`)
-- Giving way to your names never merges two found classes, or splits one. That such a class gets the next free number is only tested.
-- Every placed letter has a place: the one that was given under its present name, or else the latest. It's waiting just when the font lacks it.
+- **At every tolerance, each class of yours is in the result under your name, with exactly your letters apart from waiting ones. A left-out letter is in no class.** That holds even while the page is regrouping.
+- The rules for the result hold whatever classes you make. The tolerance is kept by adding exceptions, and never by changing a class. (`condense`)
+- When a found class is renamed because you've taken its name, it's neither merged with another nor split.
+- A letter goes where you put it under its present name, or else where you last put it under another. It's waiting just when neither your list nor your character set has it.
 - A refused edit or paste changes nothing.
-- Which letter a spelling means and which letters the font has (repertoire.stet) are only tested. So are what each edit does, against a plain model, reading and refusing pasted classes, the count of a class's exceptions, and that the exported text has the result's classes.
 
 **Names** (`unify`)
 
-- Every line is kept, in its place and with its value, and a spelling gets the same name on every line.
-- **A glyph name that's kept apart keeps its name, and no other glyph name is merged into it.** The same goes for `Tcommaaccent` and `uni021A`, or the lowercase two, where both are listed and aren't joined, except that the coded one may take in the letter's other names.
+These are about the names in your list. A name that's only in a class of yours can be exported under another with no warning.
+
+- Every line that was read is kept, in its place and with its value. A spelling gets the same name on every line.
+- **A glyph name that's kept apart keeps its name, and no other glyph name is merged into it.**
+- `Tcommaaccent` and `uni021A` are kept apart in that way if both are listed and you haven't joined them, except that `uni021A` may take in the letter's other names. So are `tcommaaccent` and `uni021B`.
 - All the other spellings of a letter share one name. It's a glyph name that the list has for that letter, or the standard name if the list has none.
 - **No line goes to another letter:** its new name means the same letter as its spelling did, or is that letter's standard name.
-- No two glyphs get the same label: where a letter would mean another glyph, the name is used. (`Alphabet.label`) Labels can still look alike, as Latin and Cyrillic ones do, and the map cuts long ones short.
-- Each spelling that's renamed is among those handed to the Names stage, with the name that's really used.
-- The Export stage is handed every glyph name that's exported under another, with that name, and no other. (`merged_names`) Their order is only tested.
-- The proofs take spelling.stet's word for which letter a spelling means, and for what's a glyph name. That's only tested, and so is that a standard name means its own letter. So is which of a letter's names it takes.
+- No two glyphs get the same label on the page. (`Alphabet.label`) Labels can still look alike, as Latin and Cyrillic ones do, and the map cuts long ones short.
+- The Names stage is given every spelling that's renamed, with the name that's really used.
+- The Export stage is given every glyph name that's exported under another, with that name, and no other. (`merged_names`)
 
 **Duplicates** (`settle` and `conflicts`)
 
 - No pair is lost, and each gets a value that it was listed with.
-- **A value that you clicked wins,** for as long as the pair is listed with it. Otherwise it's the last, the first or a most common one, as you chose.
+- **A value that you clicked wins,** for as long as the pair is listed with it under the same names. A pair with no click gets the last, the first or a most common value, as you chose.
+- It isn't proved that a click stays with its own glyph. If you delete a glyph that's kept apart, its clicks can pass to the one that it was kept apart from, which is a bug.
 - Every pair whose lines disagree is reported as a conflict, with all of those lines.
-- Which of two equally common values wins is only tested, and so is that a click follows its letter to a new name.
 
 **Oversights** (`find`, review.stet and renaming.stet)
 
-- Accepting, rejecting or reopening an oversight does that to each of its fixes, and to no other. Clicking one fix changes whether that one is accepted, and no other. (`decide` and `toggle`)
+- Accepting, rejecting or reopening an oversight does that to each of its fixes, and to no other. (`decide`)
+- Clicking one fix accepts it, or rejects it if it was accepted. The oversight's other open fixes are rejected, and nothing else is accepted or taken back. (`toggle`)
 - The two buttons beside the map decide an oversight's open fixes, and change no verdict that was already given. (`decide_rest`)
-- Every verdict that counts was given for that very change, under those names or others that mean the same letters and aren't apart. (`carry_over`) Which names mean the same letter and which are apart is only tested, and so is that a verdict does follow its letter, and can then be changed.
-- "Accept the likely ones" accepts every open fix of a likely oversight, decides nothing else, and changes no verdict that was already given. (`accept_likely`)
-- **It approves no change in a family whose plain value is matched or outnumbered by a rival.** Families and rivals are defined below.
-- It approves no change to a plain pair or to a zero that's written out, and none that would leave a pair with no adjustment.
-- **It adds no pair that would close up the room for an accent,** whether or not the letter has other pairs on that side. That's a missing pair in a tight spot whose plain pair is negative, unless you've listed that letter with the partner's plain form.
-- The last three would hold if nothing were ever suggested. Finding oversights, which ones are likely, which value to suggest, which spots are tight and which family a pair is in are only tested. So is that a wholly unkerned letter gets the same suggestions as a partly kerned one, and none bolder.
+- A verdict counts only for the very change that it was given for. It can follow a letter to a new name, but never to or from a glyph that's kept apart. (`carry_over`)
+- "Accept the likely ones" accepts every open fix of a likely oversight, decides nothing else, and changes no verdict that was already given. (`accept_likely`) It never does any of these:
+  - **Change a family whose plain pair may be the slip,** because a rival value is listed at least as often. Families and rivals are defined below.
+  - Change a plain pair or a written zero, or leave a pair with no adjustment.
+  - **Add a missing pair where the page knows that an accent needs room,** such as `T ä` when `T a` is negative. The exception is a pair such as `Ť ä`, once you've listed `T ä`.
+- That last rule doesn't protect every accent. The page knows only a short list of tight spots, without `T ģ` or `f_f ì`. And a pair that you listed can still be tightened, if it looks like a typing slip or a small inconsistency.
 
 **Editing the list** (`Project.set_list`)
 
-- **An edit drops every decision if the new list counts as another font's, against the list at the latest decision.** An edit that keeps them goes on remembering that list.
-- An edit loses no decision unless the new list counts as another font's, against that list or the one before the edit.
-- What counts as another font's is only tested, and so is that the list is noted at each decision.
+- **An edit drops all your decisions if the new list counts as another font's,** compared with the list at your latest decision, however many edits ago that was.
+- It also may if the new list counts as another font's compared with the one before the edit. No other edit drops them, though a verdict stops counting once its values change.
 
-These are only tested too:
+**Only tested**
 
-- Reading the list.
-- The stages together. Drawn lists, with typed letters and several names for one, go from their text to every export with names kept apart or joined, clicked duplicates, verdicts, a tolerance and rounding. They're compared with a plain model of the names and duplicates (round_trip.tests). That the page chains the stages in the same way is tested on examples.
-- The exported text. The tests read each format back with a small reader of their own, which for a UFO also refuses a glyph in two groups on one side. No real font compiler has been run on any.
+- Reading the list, and reading or refusing pasted classes.
+- Which letter a spelling means, which of its names a letter takes, which names are apart, and which letters your list and character set have.
+- Which of two equally common duplicates wins, and that a click or a verdict does follow its letter to a new name.
+- Finding oversights. The rules above would hold if nothing were ever suggested. So it's only tested which ones are found and which are likely, the suggested values, which spots are tight, and which family a pair is in.
+- What each edit of a class does, and which number a renamed class gets.
+- What counts as another font's list, what counts as a decision, and that the list is noted at each one.
 - That the classes are sensible and the rules few. They aren't always the fewest possible.
-- All that the page shows, saves and undoes, and that each button calls the rule that it should. Loading a real font for the previews was only tried by hand.
+- The exported text. The proofs stop at the rules and what they expand to (`Kerning.value`). The tests read each format back with a small reader of their own, and no real font compiler has been run on any.
+- The stages together. Generated lists go from their text to every export, and are compared with a plain model (round_trip.tests). That the page chains the stages in the same way is tested on examples.
+- All that the page shows, counts, saves and undoes, and that each button calls the rule that it should. Loading a real font for the previews was only tried by hand.
 
-It isn't proved that the code never panics. Indexes, and ranges such as the tolerance's 0 to 40, are checked at run time wherever the compiler can't prove them.
+It isn't proved that the code always finishes, or never panics. Indexes, and ranges such as the tolerance's 0 to 40, are checked at run time wherever the compiler can't prove them.
 
 ## What was decided, where the brief is silent
 
