@@ -49,3 +49,40 @@ I saw each of these. They may be deliberate, and most are named in README.md, bu
 8. **Should a groups.plist that's cut short be refused?** If it ends after a group, the groups so far replace all her classes, and the page says only how many it read.
 9. **Should a note be read as a pair?** `Last updated 2019`, with no `#`, is exported as a pair of the glyphs `Last` and `updated`. It only adds to the count of unknown names.
 10. **Should choosing 5 or 10 count as approval to go beyond the tolerance?** The ticket asks for the nearest multiple, and SPEC.md for the tolerance. The page keeps the tolerance and says so, so at ±0, where the slider starts, nothing is rounded.
+
+## 2027-01-09, second review, at 69d087b
+
+The code is the same as above, so I looked where that review didn't, again with the built page in Chromium. Its bugs and questions still stand, and aren't repeated.
+
+**Tried, with nothing wrong:**
+
+- The Copy button against the download, for all four exports of 50,944 pairs. Typing quickly into that list lost no keystroke, though each took about half a second.
+- Lists that hardly condense: 58,564 pairs with noise in every value, and 30,000 scattered over 3,000 glyphs. No step took over 10 seconds.
+- In the list: a dead key, dragging lines, typed brackets and quotes, odd spaces, and glyphs named `__proto__` and `constructor`. Files in UTF-16 and Latin-1, with old Mac line ends, and one that was changed and opened again.
+- The class editor by keyboard, pointing at the zoomed map, searching the tables, and loading a real font for the previews.
+- A reload straight after a keystroke, Back after another tab's change, a browser that refuses to save, and a project written by hand in the first version's format.
+
+### Bugs, worst first
+
+**1. Accepting two oversights can copy one's mistake to another pair, and export it with nothing left to review.**
+
+- Input: paste `A T -80 | Á T 75 | A Ť -80 | Á Ť -85`. Only `Á T` is far out. On Oversights, accept both cards.
+- Right answer: `Á Ť` is −80, like the other three, or it's still offered for review. She has said that +75 is wrong, and the card's reason for changing `Á Ť` is that Ť differs from T.
+- What it did: pairs.txt has `Aacute T -80` and `Aacute Tcaron 75`. A pair that was 5 units out is now 155 out, and the page says "none to review". The tile does show −85 → +75, but a card with more than four fixes hides the rest until she asks.
+- "Accept the likely ones" alone also exports `Aacute Tcaron 75`, while the `Á T` that it copied is still undecided.
+- **It happens on the example.** Accept all 20 oversights. `T o`, `T ö` and `Ť o` are −93, but `Ť ö`, which the page added, is −48. Open that pairs.txt as the list, and the page calls four of its own Ť pairs "Inconsistent". DejaVu Serif's pairs give 24 such pairs of Ţ and Ț, and DejaVu Sans's give 30.
+
+**2. Some accented letters are neither checked nor counted as unchecked, and the page says that nothing looks wrong.**
+
+- Input: paste `O V -40 | Oacute V -40 | Oacute.loclPLK V 40`, and go to Oversights. The last is the Polish form of Ó, with its minus sign lost. A font has no `O.loclPLK`.
+- Right answer: an oversight for that pair, or a note that one name wasn't checked. README.md says that each accented letter is compared with its plain one, and that "The stage says how many names weren't checked."
+- What it did: it said "Nothing looks forgotten or inconsistent", with no note.
+- It's the same for `Aacute V -80 | Agrave V -80 | Adieresis V 80`, where the list has no plain A.
+- With `Alpha V -80 | uni1F08 V 80 | uni1F09 V -80`, it says that 1 name wasn't checked, though none of the three Greek ones was. README.md says that Greek letters' `uniXXXX` names are checked.
+
+### For the owner to decide
+
+1. **Should Vietnamese Ứ and Ớ get the room that Ư and Ơ get?** They have the same horn. With `U A -40 | Ư A -10 | Ứ A -10 | Ừ A -10`, "Accept the likely ones" leaves Ư to her as "Perhaps deliberate", but tightens Ứ and Ừ to −40. It also adds a missing `Ứ A` at U's full value, while warning that Ư "may collide".
+2. **Should the page keep saying that it can't save?** Verdicts take room too, which README.md doesn't mention. A list of 58,564 pairs is saved in 0.6 MB, but no longer fits once 50,585 likely fixes are accepted. The page says so once. After **Dismiss**, I made a class and got no warning, and a reload lost both it and the verdicts.
+3. **Should a long export say to use Copy or Download?** Selecting its text by hand and pressing Ctrl+C gives only about the first 10,000 lines, and then a line such as `[… +19788]`. The two buttons give it all.
+4. **Should `AV = -80` be refused?** It's exported as a pair of the glyphs `AV` and `equal`, and `LT - 60` as `LT hyphen 60`. Neither is listed as unread, or mentioned under "Before you go". This is a likelier form of question 9 above.
