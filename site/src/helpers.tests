@@ -80,6 +80,12 @@ pub fn expect_exports(tab: BrowserTab, list: Str) {
     == []
 }
 
+// The same for pairs.txt alone, which takes one download.
+pub fn expect_pairs(tab: BrowserTab, list: Str) {
+  go_to(tab, "Export")
+  expect moves(compiled_flat(list), compiled_flat(download(tab, "pairs.txt"))) == []
+}
+
 pub fn make_class(tab: BrowserTab, side: Str, name: Str, letters: Str) {
   go_to(tab, "Classes")
   tab.click("New class on the {side}")

@@ -1,5 +1,5 @@
 import test_tabs { BrowserTab, css, role, wait }
-import ../helpers { edit_to, expect_exports, figures, go_to, open_with, paste_over }
+import ../helpers { edit_to, expect_exports, expect_pairs, figures, go_to, open_with, paste_over }
 
 with test_tabs
 
@@ -282,4 +282,49 @@ test "the stage says how many names it didn't check, if there are any" {
 test "it says so beside oversights too" {
   tab = open_with("A V -80\nÁ V -60\nafii10023 V -10\n/afii10023 A -10")
   expect unchecked(tab) == ["1 name wasn't checked"] and tab.count(css(".oversight")) == 2
+}
+
+fn offered(tab: BrowserTab) -> List<Text> {
+  go_to(tab, "Oversights")
+  tab.texts(css(".fix[aria-pressed=false] b"))
+}
+
+test "a missing pair that copied a value loses it once that's corrected, and is offered the new one" {
+  set_time_limit(2m)
+  copied = "T o -90\nT odieresis -50\nTcaron o -90\nTcaron odieresis -50"
+  tab = open_with("T o -90\nT ö -50\nŤ o -90\n")
+  go_to(tab, "Oversights")
+  tab.click("Accept 1 likely oversight")
+  expect_pairs(tab, copied)
+
+  go_to(tab, "Oversights")
+  tab.click("Change T ö from −50 to −90")
+  expect_exports(tab, "T o -90\nT odieresis -90\nTcaron o -90")
+  expect figures(tab)[3] == "1 to review" and offered(tab) == ["→ −90"]
+
+  tab.click(role(:button, "Undo"))
+  expect_pairs(tab, copied)
+  tab.click(role(:button, "Redo"))
+  go_to(tab, "Oversights")
+  tab.click("Change Ť ö from 0 to −90")
+  tab.reload()
+  expect_exports(tab, copied.replace("-50", "-90"))
+}
+
+const far_out = "A T -80\nAacute T 75\nA Tcaron -80\nAacute Tcaron -85\n"
+
+test "a listed pair isn't likely to need a value that's undecided, and follows its correction" {
+  set_time_limit(2m)
+  tab = open_with(far_out)
+  go_to(tab, "Oversights")
+  expect tab.is_visible("No likely ones are left")
+  expect_exports(tab, far_out)
+
+  go_to(tab, "Oversights")
+  tab.click("Change Á T from +75 to −80")
+  expect_pairs(tab, far_out.replace("75", "-80"))
+  expect offered(tab) == ["→ −80"]
+  tab.click("Change Á Ť from −85 to −80")
+  expect_exports(tab, far_out.replace("75", "-80").replace("-85", "-80"))
+  expect figures(tab)[3] == "none to review"
 }
