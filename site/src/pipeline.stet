@@ -33,14 +33,13 @@ pub live conflicts = duplicates.conflicts(@naming.entries)
 live clicked = duplicates.carried_over(@choices, @alphabet)
 pub live settled = duplicates.settle(@naming.entries, @policy, @clicked)
 
-pub live oversights = find(@settled, @alphabet)
-
 pub live verdicts = Renaming {
   alphabet: @alphabet,
   kept_apart: @kept_apart,
   joined: @joined,
 }.carry_over(@saved_verdicts)
 
+pub live oversights = find(@settled, @alphabet, @verdicts)
 pub live open_oversights = @oversights.filter(it => review.standing(it, @verdicts) == :open)
 pub live fixes = @oversights.flat_map(it => it.fixes)
 

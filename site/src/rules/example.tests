@@ -1,13 +1,15 @@
+import random
 import ./alphabet { Alphabet }
-import ./approval { Verdict, Verdicts, condense }
+import ./approval { Verdicts, amend, condense }
 import ./duplicates { settle }
 import ./grid { Grid }
-import ./helpers { exported }
+import ./helpers { exported, pairs_of }
 import ./ladder { climb }
 import ./names { unify }
 import ./oversights
 import ./pairs { Pairs }
 import ./reading { read_list }
+import ./review
 import ./rounding { Rounding }
 import ./tolerance { moves }
 
@@ -20,7 +22,7 @@ expect read_list(list).skipped == []
 
 test "every mistake that was planted in the example is found, and nothing else" {
   (pairs, alphabet) = example()
-  found = oversights.find(pairs, alphabet).group_by(it => it.subject.suspicion)
+  found = oversights.find(pairs, alphabet, Verdicts()).group_by(it => it.subject.suspicion)
   expect found.map(
     (
       suspicion,
@@ -54,11 +56,12 @@ test "each of the example's exports keeps every pair within the tolerance" {
 test "so does each once every oversight in it is accepted" {
   set_time_limit(2m)
   (pairs, alphabet) = example()
-  fixes = oversights.find(pairs, alphabet).flat_map(it => it.fixes)
+  verdicts = all_accepted(pairs, alphabet, 0)
+  fixes = oversights.find(pairs, alphabet, verdicts).flat_map(it => it.fixes)
   var wanted = copy pairs
   for fix in fixes { wanted[fix.pair] = fix.to }
 
-  (grid, verdicts) = (Grid(wanted, alphabet), Map.of(fixes, fix => (fix, Verdict.accepted)))
+  grid = Grid(wanted, alphabet)
   steps = climb(grid)
   for tolerance in [0, 5, 40] {
     condensed = condense(pairs, fixes, verdicts, steps[tolerance].draft(grid), tolerance)
@@ -66,6 +69,34 @@ test "so does each once every oversight in it is accepted" {
       expect moves(wanted, rebuilt, beyond: tolerance) == []
     }
   }
+}
+
+// Accepts the open oversight that the seed picks, until none is left.
+fn all_accepted(pairs: Pairs, alphabet: Alphabet, seed: u8) -> Verdicts {
+  var verdicts = Verdicts(), order = random.new(seed)
+  loop {
+    open = oversights.find(pairs, alphabet, verdicts)
+      .filter(it => review.standing(it, verdicts) == :open)
+    if open.is_empty() { return verdicts }
+    review.decide(edit verdicts, open[order.below(open.size)], :accepted)
+  }
+}
+
+test "in whatever order the example's oversights are accepted, no value is left over from a corrected one" {
+  set_time_limit(2m)
+  (pairs, alphabet) = example()
+  verdicts = all_accepted(pairs, alphabet, u8(each(0..8)))
+  fixes = oversights.find(pairs, alphabet, verdicts).flat_map(it => it.fixes)
+  wanted = amend(pairs, fixes, verdicts)
+  for pair, value in pairs_of([
+    "Tcaron: adieresis atilde -87",
+    "Tcaron: odieresis otilde -93",
+    "Lcaron: Ydieresis -100",
+  ]) {
+    expect wanted[pair] == value
+  }
+
+  expect oversights.find(wanted, alphabet, Verdicts()) == []
 }
 
 test "at ±10 all but a few of the example's rules can be rounded, and no pair moves further" {

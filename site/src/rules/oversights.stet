@@ -1,7 +1,7 @@
 // Stage 4 compares each accented letter with its plain one, and suggests what may be oversights.
 // It looks at the pairs and not at the classes, so the slider doesn't change what it finds.
 import ./alphabet { Alphabet }
-import ./approval { Fix }
+import ./approval { Fix, Verdict, Verdicts }
 import ./pairs { Pair, Pairs, Side, Units, value_in }
 import ./suspicion { Suspicion, is_slip, judge, judge_unkerned, needs_room }
 
@@ -42,7 +42,45 @@ spec fn is_left_open(pairs: Pairs, alphabet: Alphabet, pair: Pair, side: Side) -
     and not pairs.has(sample)
 }
 
-pub fn find(pairs: Pairs, alphabet: Alphabet) -> List<Oversight> {
+// No plain letter is itself built on another.
+spec fn is_flat(alphabet: Alphabet) -> Bool {
+  every name: Text { alphabet.plain(alphabet.plain(name)) == alphabet.plain(name) }
+}
+
+// The pairs, and the oversights that were found in them with these verdicts.
+spec data Findings { pairs: Pairs, alphabet: Alphabet, verdicts: Verdicts, found: [Oversight] }
+
+// A change to this pair is suggested, and has this verdict.
+spec fn Findings.has_fix(self, pair: Pair, verdict: Verdict?) -> Bool {
+  any oversight in @found {
+    any fix in oversight.fixes { fix.pair == pair and @verdicts.get(fix) == verdict }
+  }
+}
+
+// `source` is in the fix's family, has its new value and hasn't been corrected. If the fix is
+// likely and would replace a listed value, `source` isn't waiting for a verdict either.
+spec fn Findings.is_source(self, source: Pair, subject: Subject, fix: Fix) -> Bool {
+  plain_pair(@alphabet, source) == plain_pair(@alphabet, fix.pair)
+    and value_in(@pairs, source) == fix.to
+    and not @has_fix(source, :accepted)
+    and not (subject.suspicion.is_likely and @pairs.has(fix.pair) and @has_fix(source, none))
+}
+
+spec fn Findings.has_sources(self) -> Bool {
+  every oversight in @found {
+    every fix in oversight.fixes {
+      any source: Pair { @is_source(source, oversight.subject, fix) }
+    }
+  }
+}
+
+pub fn find(pairs: Pairs, alphabet: Alphabet, verdicts: Verdicts) -> List<Oversight> {
+  // No value is suggested from one that's been corrected, and no listed pair is likely to need one
+  // that's undecided.
+  claim if is_flat(alphabet) {
+    Findings { pairs, alphabet, verdicts, found: result }.has_sources()
+  }
+
   // Where the plain pair may be the slip, no change to its family is offered as likely.
   claim every oversight in result {
     every fix in oversight.fixes {

@@ -1,10 +1,10 @@
-import ./approval { Verdicts, amend }
+import ./approval { Verdict, Verdicts, amend }
 import ./helpers { Stroke, alphabet_of, painted, pairs_of }
-import ./review { accept_likely }
+import ./review { accept_likely, decide, toggle }
 
 fn found(rows: [Str]) -> List<Text> {
   pairs = pairs_of(rows)
-  find(pairs, alphabet_of(pairs)).map(it => {
+  find(pairs, alphabet_of(pairs), Verdicts()).map(it => {
     fixes = it.fixes.map(fix => "{fix.pair.left} {fix.pair.right} {fix.from} to {fix.to}")
     "{it.subject.suspicion.name}, {it.subject.letter} on the {it.subject.side.name}: {fixes.join(", ")}"
   })
@@ -108,7 +108,7 @@ test "each fix is for an accented letter or an outnumbered plain pair, and no pa
   pairs = painted(strokes)
   alphabet = alphabet_of(pairs)
   var seen = Set<Pair>()
-  for oversight in find(pairs, alphabet) {
+  for oversight in find(pairs, alphabet, Verdicts()) {
     is_outnumbered = oversight.subject.suspicion == :outnumbered
     expect alphabet.is_accented(oversight.subject.letter) != is_outnumbered
     for fix in oversight.fixes {
@@ -154,7 +154,7 @@ test "a family follows its plain pair unless a rival outnumbers it, and a doubt 
     pairs[pair] = values[cell.value % values.size]
   }
 
-  oversights = find(pairs, alphabet_of(pairs))
+  oversights = find(pairs, alphabet_of(pairs), Verdicts())
   fixes = oversights.flat_map(it => it.fixes)
   var verdicts = Verdicts()
   accept_likely(edit verdicts, oversights)
@@ -202,7 +202,8 @@ const tight_letters: List<Text> = [
 
 fn suspicions(pairs: Pairs, alphabet: Alphabet) -> Map<Fix, Suspicion> {
   Map.of_pairs(
-    find(pairs, alphabet).flat_map(it => it.fixes.map(fix => (fix, it.subject.suspicion)))
+    find(pairs, alphabet, Verdicts())
+      .flat_map(it => it.fixes.map(fix => (fix, it.subject.suspicion)))
   )
 }
 
@@ -231,5 +232,51 @@ test "a letter with no pairs on a side gets the same fixes as one with some, and
     if suspicion != :reshaped { expect suspicion.is_likely == partly[fix].is_likely }
 
     if partly[fix] == :deliberate { expect suspicion is :deliberate | :reshaped }
+  }
+}
+
+// One family, whose values are mostly far enough apart to look deliberate.
+const family_lefts: List<Text> = ["T", "Tcaron", "Tcedilla"]
+const family_rights: List<Text> = ["o", "odieresis", "oacute"]
+const family_values: List<Units> = [-90, -85, -50, -45, -20, 0, 75, 90]
+
+type Press = likely | whole(card: u8, verdict: Verdict?) | one(card: u8, fix: u8)
+
+test "however a family is reviewed, no pair gets a corrected value, or is likely to lose its own to an undecided one" (
+  cells: List<Cell>,
+  presses: List<Press>,
+) {
+  var pairs = pairs_of(["T Tcaron: o -90", "T: odieresis -50"]), verdicts = Verdicts()
+  for cell in cells {
+    pair = Pair { left: family_lefts[cell.left % 3], right: family_rights[cell.right % 3] }
+    pairs[pair] = family_values[cell.value % family_values.size]
+  }
+
+  alphabet = alphabet_of(pairs)
+  for press in presses {
+    cards = find(pairs, alphabet, verdicts)
+    if cards.is_empty() { return }
+    fixes = cards.flat_map(it => it.fixes)
+    before = amend(pairs, fixes, verdicts)
+    undecided = fixes.filter(fix => not verdicts.has(fix)).map(fix => fix.pair)
+    match press {
+      :likely => accept_likely(edit verdicts, cards)
+      :whole(at, verdict) => decide(edit verdicts, cards[at % cards.size], verdict)
+      :one(at, within) => {
+        card = cards[at % cards.size]
+        toggle(edit verdicts, card, card.fixes[within % card.fixes.size])
+      }
+    }
+
+    after = amend(pairs, find(pairs, alphabet, verdicts).flat_map(it => it.fixes), verdicts)
+    for pair, value in after {
+      // A zero may be a missing pair's.
+      if value == 0 { continue }
+      keepers = pairs.keys().filter(it => pairs[it] == value and after[it] == value)
+      expect not keepers.is_empty()
+      if press is :likely and pairs.has(pair) and value != before[pair] {
+        expect keepers.any(it => not undecided.has(it))
+      }
+    }
   }
 }

@@ -1,6 +1,6 @@
 // Follows a list from its text to each export, through the stages that no proof joins up.
 import ./alphabet { Alphabet }
-import ./approval { Condensed, Verdict, Verdicts, amend, condense }
+import ./approval { Condensed, Fix, Verdict, Verdicts, amend, condense }
 import ./coverage { Coverage }
 import ./duplicates { Policy, carried_over, settle }
 import ./glyph_list { Twins }
@@ -30,9 +30,9 @@ fn settled(project: Project) -> (Pairs, Alphabet) {
 // What the later stages make of it, chained as in outcome.stet.
 fn outcome(project: Project) -> Condensed {
   (pairs, alphabet) = settled(project)
-  fixes = find(pairs, alphabet).flat_map(it => it.fixes)
   renaming = Renaming { alphabet, kept_apart: project.kept_apart, joined: project.joined }
   verdicts = renaming.carry_over(project.verdicts)
+  fixes = find(pairs, alphabet, verdicts).flat_map(it => it.fixes)
   font = font_of(project)
   (left, right) = (project.left_classes.places(font), project.right_classes.places(font))
   grid = Grid(amend(pairs, fixes, verdicts), alphabet, left: left, right: right)
@@ -170,13 +170,15 @@ test "any export's classes can be pasted back at another tolerance, and move no 
 // A press is on some card, and some fix of it.
 type Press = accept_likely | decide(card: u8, verdict: Verdict?) | toggle(card: u8, fix: u8)
 
-// Makes a press on the project, and notes in `accepted` what it should do to each pair.
-fn make(press: Press, cards: [Oversight], edit verdicts: Verdicts, edit accepted: Map<Pair, Bool>) {
+// Makes a press on the project, and notes in `accepted` what it should do to each fix.
+fn make(press: Press, cards: [Oversight], edit verdicts: Verdicts, edit accepted: Map<Fix, Bool>) {
+  if cards.is_empty() { return }
+
   match press {
     :accept_likely => {
       review.accept_likely(edit verdicts, cards)
       for card in cards.filter(it => it.subject.suspicion.is_likely) {
-        for fix in card.fixes { _ = accepted.get_or_insert(fix.pair, true) }
+        for fix in card.fixes { _ = accepted.get_or_insert(fix, true) }
       }
     }
     :decide(at, verdict) => {
@@ -184,9 +186,9 @@ fn make(press: Press, cards: [Oversight], edit verdicts: Verdicts, edit accepted
       review.decide(edit verdicts, card, verdict)
       for fix in card.fixes {
         if verdict is none {
-          accepted.swap_remove(fix.pair)
+          accepted.swap_remove(fix)
         } else {
-          accepted[fix.pair] = verdict == some(:accepted)
+          accepted[fix] = verdict == some(:accepted)
         }
       }
     }
@@ -195,7 +197,7 @@ fn make(press: Press, cards: [Oversight], edit verdicts: Verdicts, edit accepted
       clicked = card.fixes[within % card.fixes.size]
       review.toggle(edit verdicts, card, clicked)
       for fix in card.fixes {
-        accepted[fix.pair] = (accepted.get(fix.pair) else false) != (fix == clicked)
+        accepted[fix] = (accepted.get(fix) else false) != (fix == clicked)
       }
     }
   }
@@ -210,16 +212,16 @@ test "every export stays within the tolerance of the list and its accepted fixes
 ) {
   set_time_limit(2m)
   (started, listed) = drawn.project()
-  var project = Project { ..started, coverage, tolerance, rounding }, accepted = Map<Pair, Bool>()
+  var project = Project { ..started, coverage, tolerance, rounding }, accepted = Map<Fix, Bool>()
   (pairs, alphabet) = settled(project)
-  cards = find(pairs, alphabet)
-  if not cards.is_empty() {
-    for press in presses { make(press, cards, edit project.verdicts, edit accepted) }
+  for press in presses {
+    cards = find(pairs, alphabet, project.verdicts)
+    make(press, cards, edit project.verdicts, edit accepted)
   }
 
   var wanted = model.values_for(listed, project.policy, project.choices)
-  for fix in cards.flat_map(it => it.fixes) {
-    if accepted.get(fix.pair) == true { wanted[fix.pair] = fix.to }
+  for fix in find(pairs, alphabet, project.verdicts).flat_map(it => it.fixes) {
+    if accepted.get(fix) == true { wanted[fix.pair] = fix.to }
   }
 
   exports = rebuilt(project)
@@ -236,7 +238,7 @@ test "a pair that's written in after the review is exported as it's written" (
   set_time_limit(2m)
   var project = Project { ..drawn.project().0, coverage, policy: :latest, choices: Map() }
   (pairs, alphabet) = settled(project)
-  cards = find(pairs, alphabet)
+  cards = find(pairs, alphabet, project.verdicts)
   for card in cards { review.decide(edit project.verdicts, card, :accepted) }
 
   missing = cards.flat_map(it => it.fixes).filter(fix => not pairs.has(fix.pair))
@@ -279,11 +281,12 @@ test "spelling a reviewed list's letters another way changes no pair in an expor
 ) {
   set_time_limit(2m)
   listed = painted(strokes)
-  var project = Project { list: respelled(listed, before) }, accepted = Map<Pair, Bool>()
+  var project = Project { list: respelled(listed, before) }, accepted = Map<Fix, Bool>()
   (pairs, alphabet) = settled(project)
-  cards = find(pairs, alphabet)
-  if cards.is_empty() { return }
-  for press in presses { make(press, cards, edit project.verdicts, edit accepted) }
+  for press in presses {
+    cards = find(pairs, alphabet, project.verdicts)
+    make(press, cards, edit project.verdicts, edit accepted)
+  }
 
   wanted = by_letter(rebuilt(project)[0])
   project.list = respelled(listed, after)
