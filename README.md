@@ -99,8 +99,10 @@ These are about the names in your list. A name that's only in a class of yours c
 - Clicking one fix accepts it, or rejects it if it was accepted. The oversight's other open fixes are rejected, and nothing else is accepted or taken back. (`toggle`)
 - The two buttons beside the map decide an oversight's open fixes, and change no verdict that was already given. (`decide_rest`)
 - A verdict counts only for the very change that it was given for. It can follow a letter to a new name, but never to or from a glyph that's kept apart. (`carry_over`)
+- **Nothing is suggested from a value that you've corrected.** Each suggested value is that of another pair in its family, whose own change you haven't accepted. (`find`)
 - "Accept the likely ones" accepts every open fix of a likely oversight, decides nothing else, and changes no verdict that was already given. (`accept_likely`) It never does any of these:
   - **Change a family whose plain pair may be the slip,** because a rival value is listed at least as often. Families and rivals are defined below.
+  - **Give a listed pair a value that's copied from one that you haven't decided.** A missing pair can get such a value.
   - Change a plain pair or a written zero, or leave a pair with no adjustment.
   - **Add a missing pair where the page knows that an accent needs room,** such as `T ä` when `T a` is negative. The exception is a pair such as `Ť ä`, once you've listed `T ä`.
 - That last rule doesn't protect every accent. The page knows only a short list of tight spots, without `T ģ` or `f_f ì`. And a pair that you listed can still be tightened, if it looks like a typing slip or a small inconsistency.
@@ -115,7 +117,7 @@ These are about the names in your list. A name that's only in a class of yours c
 - Reading the list, and reading or refusing pasted classes.
 - Which letter a spelling means, which of its names a letter takes, which names are apart, and which letters your list and character set have.
 - Which of two equally common duplicates wins, and that a click or a verdict does follow its letter to a new name.
-- Finding oversights. The rules above would hold if nothing were ever suggested. So it's only tested which ones are found and which are likely, the suggested values, which spots are tight, and which family a pair is in.
+- Finding oversights. The rules above would hold if nothing were ever suggested. So it's only tested which ones are found and which are likely, the suggested values, which spots are tight, and which family a pair is in. The two rules on copied values assume that no plain letter is itself built on another, which is tested too.
 - What each edit of a class does, and which number a renamed class gets.
 - What counts as another font's list, what counts as a decision, and that the list is noted at each one.
 - That the classes are sensible and the rules few. They aren't always the fewest possible.
@@ -147,6 +149,7 @@ It isn't proved that the code always finishes, or never panics. Indexes, and ran
   - If a rival has more pairs than the plain value, the family is compared with the rival, so the plain pair gets a suggestion too. Of several rivals, the one with most pairs is taken, and then the one nearest zero.
   - If it has just as many, the family is still compared with the plain pair.
   - In both cases, each of the family's cards says that the plain pair may be the slip, and "Accept the likely ones" leaves them all to you, even a missing pair.
+- A pair with two accents copies the room that one of them seems to have been given, so `Ť ö` is offered the value of `T ö`. If it's listed, its card says "Depends on another pair" where it would have been likely, until you decide `T ö`. Once you accept a change to `T ö`, `Ť ö` is offered the new value, and keeps its own until you accept that. If you take the change back, the earlier suggestion returns, with any verdict that you gave it.
 - An accepted change stays accepted for as long as it's suggested, even once it's no longer among the likely ones. Old approvals aren't reopened, including those that an earlier "Accept the likely ones" gave and today's wouldn't.
 - In a class of yours:
   - Letters are typed with spaces between. Any word that could be a glyph's name is taken as one, so `DOQ` is a waiting glyph. Names are case-sensitive, and a class whose letters are all waiting still holds its name. **Done** also takes a name or letters that you typed and didn't enter.
@@ -163,7 +166,7 @@ A list of 2,700 pairs is condensed in about a tenth of a second. With 48,000, an
 
 ## The code
 
-- site/src/rules has the rules, with no state or views. In the order that a list goes through them, the main ones are reading, names, duplicates, oversights (with review and renaming), own_classes (with repertoire, pasting and class_file), ladder (with grouping, drafting and places), approval (with tolerance, rounding and kerning) and writing. The lemmas for names are in its proofs/.
+- site/src/rules has the rules, with no state or views. In the order that a list goes through them, the main ones are reading, names, duplicates, oversights (with review and renaming), own_classes (with repertoire, pasting and class_file), ladder (with grouping, drafting and places), approval (with tolerance, rounding and kerning) and writing. The lemmas for names and oversights are in its proofs/.
 - session.stet keeps the project, pipeline.stet and outcome.stet chain the stages, and views/ draws them.
 
 It uses Stet's look, data_table, code_view, zoomable, undo, uploads, icons, tabs, toasts, tooltips, combobox (with its MultiSelect for a class's letters), dialog and shortcuts. Dialogs are only for editing, since Undo takes the place of asking. It leaves out sortable, since a class's letters have no order to drag them into; menus, since the few choices fit in plain fields; panes, since the page scrolls as one sheet; and diff_view, since moved pairs are better sorted by how far they moved than shown as changed lines. The map is drawn by hand, as there's no part for charts. A groups.plist is read by hand, as this copy of Stet has no guide to its XML reader.

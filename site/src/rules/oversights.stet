@@ -5,6 +5,8 @@ import ./approval { Fix, Verdict, Verdicts }
 import ./pairs { Pair, Pairs, Side, Units, value_in }
 import ./suspicion { Suspicion, is_slip, judge, judge_unkerned, needs_room }
 
+part proofs/oversights
+
 // What seems to be wrong with one side of one letter.
 pub data Subject { letter: Text, side: Side, suspicion: Suspicion }
 
@@ -128,7 +130,7 @@ pub fn find(pairs: Pairs, alphabet: Alphabet, verdicts: Verdicts) -> List<Oversi
 
   kerned = Set.of(pairs.keys().flat_map(pair => Side.all.map(side => (side, Text(pair.on(side))))))
   listed = pairs.keys().group_by(pair => plain_pair(alphabet, pair))
-  survey = Survey { pairs, alphabet, kerned, rivals: rivals_in(pairs, alphabet, listed) }
+  survey = Survey { pairs, alphabet, verdicts, kerned, rivals: rivals_in(pairs, alphabet, listed) }
   var found = Map<Subject, List<Fix>>()
   for pair in related_pairs(listed.keys(), alphabet) {
     invariant every subject, fixes in found {
@@ -147,10 +149,8 @@ pub fn find(pairs: Pairs, alphabet: Alphabet, verdicts: Verdicts) -> List<Oversi
   sorted = oversights.sorted_by(
     it => (Int(it.subject.suspicion), -it.fixes.size, alphabet.rank(it.subject.letter))
   )
-  prove every oversight in sorted {
-    every fix in oversight.fixes { survey.examine(fix.pair) == some((oversight.subject, fix)) }
-  }
-
+  prove are_examined(survey, sorted)
+  proof each_fix_has_a_source(survey, sorted)
   sorted
 }
 
@@ -166,9 +166,11 @@ fn rivals_in(pairs: Pairs, alphabet: Alphabet, listed: Map<Pair, List<Pair>>) ->
   }
 
   claim every plain: Pair { result.has(plain) or not is_in_doubt(pairs, alphabet, plain) }
+  claim every plain, rival in result { is_listed_rival(pairs, alphabet, plain, rival) }
 
   var rivals = Map<Pair, Rival>()
   for plain, family in listed {
+    invariant every done, rival in rivals { is_listed_rival(pairs, alphabet, done, rival) }
     invariant every done, _ in listed {
       _rest.has(done) or rivals.has(done) or not is_in_doubt(pairs, alphabet, done)
     }
@@ -186,6 +188,7 @@ fn rivals_in(pairs: Pairs, alphabet: Alphabet, listed: Map<Pair, List<Pair>>) ->
 }
 
 fn rival_of(usual: Units, values: [Units]) -> Rival? {
+  claim if result is some(rival) { values.has(rival.value) }
   claim if result is none {
     every value in values {
       not is_slip(value, usual) or values.count(it => it == value) < values.count(it => it == usual)
@@ -218,19 +221,30 @@ fn plain_pair(alphabet: Alphabet, pair: Pair) -> Pair {
 data Survey {
   pairs: read Pairs,
   alphabet: read Alphabet,
+  verdicts: read Verdicts,
   kerned: Set<(Side, Text)>,
   rivals: Map<Pair, Rival>,
 }
 
-// How one letter of a pair is spaced against the other's plain form, if that isn't as usual.
-data Habit { value: Units, suspicion: Suspicion }
+// How one letter of a pair is spaced against the other's plain form, if that isn't as usual. The
+// verdict is on making it so.
+data Habit { value: Units, suspicion: Suspicion, verdict: Verdict? }
+
+fn Habit.is_kept(self) -> Bool { not @suspicion.is_likely and @verdict != some(:accepted) }
 
 fn Survey.habit(self, pair: Pair, side: Side, usual: Units) -> Habit? {
   if not @alphabet.is_accented(pair.on(side)) { return none }
 
   sample = pair.with_letter(side.other(), @alphabet.plain(pair.on(side.other())))
   value = value_in(@pairs, sample)
-  if value == usual { none } else { Habit { value, suspicion: @suspect(sample, side, usual) } }
+  if value == usual { return none }
+
+  verdict = @verdicts.get(@fix(sample, usual))
+  Habit { value, suspicion: @suspect(sample, side, usual), verdict }
+}
+
+fn Survey.fix(self, pair: Pair, to: Units) -> Fix {
+  Fix { pair, from: value_in(@pairs, pair), to, is_written_zero: @pairs.get(pair) == some(0) }
 }
 
 fn Survey.suspect(self, pair: Pair, side: Side, usual: Units) -> Suspicion {
@@ -268,7 +282,7 @@ fn Survey.examine(self, pair: Pair) -> (Subject, Fix)? {
   (subject, fix) = try @compare(pair, if rival.is_ahead { rival.value } else { usual })
   suspicion: Suspicion = if pair == plain {
     :outnumbered
-  } else if subject.suspicion.is_likely {
+  } else if subject.suspicion.is_likely or subject.suspicion == :dependent {
     :disputed
   } else {
     :disputed_room
@@ -278,7 +292,8 @@ fn Survey.examine(self, pair: Pair) -> (Subject, Fix)? {
 }
 
 // Where both letters are accented, the pair goes with the one whose habit it follows. The other's
-// habit is kept if it looks deliberate, so Ťä gets the room that Tä was given.
+// habit is kept if it looks deliberate, so Ťä gets the room that Tä was given, until Tä is
+// corrected.
 fn Survey.compare(self, pair: Pair, usual: Units) -> (Subject, Fix)? {
   from = value_in(@pairs, pair)
   if from == usual { return none }
@@ -286,28 +301,32 @@ fn Survey.compare(self, pair: Pair, usual: Units) -> (Subject, Fix)? {
   (left, right) = (@habit(pair, :left, usual), @habit(pair, :right, usual))
   side: Side = if blame(right, from) > blame(left, from) { :right } else { :left }
   (own, other) = if side == :left { (left, right) } else { (right, left) }
-  to = if other is some(habit) and not habit.suspicion.is_likely and habit.value != from {
-    habit.value
+  copied: Habit? = if other is some(habit) and habit.is_kept() and habit.value != from {
+    habit
   } else {
-    usual
+    none
   }
 
+  to = copied?.value else usual
   suspicion = if own is some(habit) and habit.value == from {
     habit.suspicion
   } else {
     @suspect(pair, side, to)
   }
 
-  fix = Fix { pair, from, to, is_written_zero: @pairs.get(pair) == some(0) }
-  (Subject { letter: pair.on(side), side, suspicion: @with_caution(suspicion, fix) }, fix)
+  fix = @fix(pair, to)
+  (Subject { letter: pair.on(side), side, suspicion: @with_caution(suspicion, fix, copied) }, fix)
 }
 
 // Whatever its letter's habit, a zero that's written out is left to the designer, and so is a pair
-// that would lose its adjustment.
-fn Survey.with_caution(self, suspicion: Suspicion, fix: Fix) -> Suspicion {
+// that would lose its adjustment, or lose its listed value to one that she has yet to decide on.
+fn Survey.with_caution(self, suspicion: Suspicion, fix: Fix, copied: Habit?) -> Suspicion {
   if not suspicion.is_likely { return suspicion }
   if fix.is_written_zero { return :deliberate }
-  if fix.to == 0 { :stray } else { suspicion }
+  if fix.to == 0 { return :stray }
+
+  is_undecided = copied is some(habit) and habit.verdict is none
+  if is_undecided and @pairs.has(fix.pair) { :dependent } else { suspicion }
 }
 
 // A habit that looks deliberate comes first, so that accepting the likely fixes never undoes it.

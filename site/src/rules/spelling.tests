@@ -90,3 +90,12 @@ test "so is that of each plain letter with each accent, and of each name in the 
 
   for name, _ in text_by_name { expect_sound_name(name) }
 }
+
+// The claim on where a suggested value comes from takes this for granted.
+test "no plain letter is built on another" {
+  for code in 0..0x1_0000 {
+    letter = Char.of(u32(code)) else continue
+    plain = base_of(standard_name("{letter}") else continue) else continue
+    expect base_of(plain) is none
+  }
+}

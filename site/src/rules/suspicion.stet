@@ -15,6 +15,7 @@ pub table Suspicion | label: Str                    | is_likely: Bool {
   reshaped          | "Unkerned, but another shape" | false
   stray             | "Only with the accent"        | false
   deliberate        | "Perhaps deliberate"          | false
+  dependent         | "Depends on another pair"     | false
 }
 
 // Less than this makes no room for an accent, and is more likely left over from an older value.

@@ -328,3 +328,20 @@ test "a listed pair isn't likely to need a value that's undecided, and follows i
   expect_exports(tab, far_out.replace("75", "-80").replace("-85", "-80"))
   expect figures(tab)[3] == "none to review"
 }
+
+test "its card says to decide the other pair first, and it's likely once that value is kept" {
+  tab = open_with(far_out)
+  go_to(tab, "Oversights")
+  expect tab.texts(css(".oversight .badge")) == ["Perhaps deliberate", "Depends on another pair"]
+  expect tab.has_text(
+    css(".oversight"),
+    "But T has an oversight there too, so decide that one first.",
+  )
+  tab.click("Reject Á on the left: Perhaps deliberate")
+  tab.click("Accept 1 likely oversight")
+  expect_pairs(tab, far_out.replace("-85", "75"))
+
+  go_to(tab, "Oversights")
+  tab.click("Accept Á on the left: Perhaps deliberate")
+  expect_pairs(tab, far_out.replace("75", "-80"))
+}
