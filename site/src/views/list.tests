@@ -1,5 +1,8 @@
+import json
+import random
 import test_tabs { BrowserTab, css, role }
 import ../helpers { expect_exports, figures, go_to, open_with }
+import ../rules/project { Project }
 
 with test_tabs
 
@@ -92,4 +95,79 @@ test "so does Ctrl+Z" {
   tab.press("ctrl+z")
   expect tab.value(field) == typed_in
   expect_exports(tab, "{typed_in}\nAacute V -80")
+}
+
+// Each of these takes the place of the whole list, without leaving the field.
+type Overwrite = paste | delete | cut | type_over | enter | delete_and_paste
+
+fn overwrite(tab: BrowserTab, way: Overwrite) {
+  tab.press_in(field, "ctrl+a")
+  match way {
+    :paste => tab.paste(field, "B X -5")
+    :delete => tab.press("delete")
+    :cut => tab.press("ctrl+x")
+    :type_over => press_keys(tab, "BX -5")
+    :enter => tab.press("enter")
+    :delete_and_paste => for list in ["", "B X -5"] { replace_all(tab, list) }
+  }
+}
+
+// The list, and what there is to review in it, which shows whether her verdict stands.
+fn state_of(tab: BrowserTab) -> (Text, Text) { (tab.value(field), figures(tab)[3]) }
+
+test "however the whole list is overwritten, either way to undo gives it back with its decisions" {
+  set_time_limit(3m)
+  tab = open_typed_in()
+  for way in Overwrite.all {
+    for is_by_button in [false, true] {
+      type_at_end(tab, "\n#")
+      before = state_of(tab)
+      overwrite(tab, way)
+      expect tab.value(field) != before.0
+      if is_by_button { tab.click(role(:button, "Undo")) } else { tab.press("ctrl+z") }
+      if not is_by_button and way == :delete_and_paste { tab.press("ctrl+z") }
+      expect state_of(tab) == before
+    }
+  }
+}
+
+type Step =
+  | key(Text)
+  | paste
+  | overwrite(Overwrite)
+  | file
+  | other_tab
+  | clear
+  | leave
+  | undo_key(Text)
+  | undo_button(Text)
+
+const steps: List<Step> = ["L", "enter", "tab", "backspace", "up", "ctrl+a"].map(it => Step.key(it))
+  + [:paste, :file, :other_tab, :clear, :leave, :overwrite(:paste), :overwrite(:enter)]
+  + ["ctrl+z", "ctrl+z", "ctrl+z", "ctrl+shift+z", "ctrl+y"].map(it => Step.undo_key(it))
+  + [:undo_button("Undo"), :undo_button("Redo")]
+
+test "whatever was done to the list, undoing or redoing gives one that she had" {
+  set_time_limit(5m)
+  var choices = random.new(u8(each(0..3)))
+  tab = open_with(pasted)
+  var had = Set.of([example.list, "", pasted].map(it => Text(it)))
+  for at in 0..100 {
+    step = steps[choices.below(steps.size)]
+    match step {
+      :key(key) | :undo_key(key) => tab.press_in(field, key)
+      :paste => tab.paste(field, "P A {at}\n")
+      :overwrite(way) => overwrite(tab, way)
+      :file => drop_file(tab, "F A {at}\n{filed}")
+      :other_tab => tab.store(:local, "kerning", json.encode(Project { list: "K O {at}\n" }))
+      :clear => if tab.is_enabled("Clear") { tab.click("Clear") }
+      :leave => tab.click(css("h1"))
+      :undo_button(name) => if tab.is_enabled(role(:button, name)) {
+        tab.click(role(:button, name))
+      }
+    }
+
+    if step is :undo_key(_) | :undo_button(_) { expect had.has(tab.value(field)) }
+    had.add(tab.value(field))
+  }
 }
