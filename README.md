@@ -9,7 +9,7 @@ A web page for type designers. It condenses thousands of kerning pairs into clas
 
 ## Using it
 
-It opens on a made-up example. Press **Paste your own list**, and go through the stages. Undo takes back the last hundred changes, until the page is reloaded.
+It opens on a made-up example. Press **Paste your own list**, and go through the stages. Undo takes back the last hundred changes, until the page is reloaded. In the list, Ctrl+Z and Ctrl+Shift+Z take smaller steps: a paste, a typed line or a slip at a time, with the decisions that the list then had. They go back up to a hundred of those, and stop at any other change, such as a verdict, a file, **Clear** or the Undo button.
 
 1. **List.** Paste or open pairs such as `A V -80`, `ÁV -80`, `Aacute,V,-80`, `KPX A V -80` or `pos A V -80;`. You can also set the units per em, and choose a font file to see the pairs in.
 2. **Names.** `Á`, `Aacute` and `uni00C1` become one letter, unless you keep two glyph names apart. `Tcommaaccent` and `uni021A` start apart, unless you join them.

@@ -2,9 +2,11 @@
 import icons { Icon }
 import uploads
 import extra/code_view
+import widgets/shortcuts
 import widgets/toasts
 import ../pipeline
 import ../rules/example
+import ../rules/typing { Keystroke, before_caret }
 import ../session
 import ../stage
 import ./font_settings { FontSettings }
@@ -77,8 +79,20 @@ pub view ListStage() {
   </div>
 }
 
+// The browser's own undo is never let at the list. It knows nothing of the decisions, and it mixes
+// up lists once the page has replaced one.
+type Rewind = undo | redo
+
+table rewind_of(keys_or_kind: Str) -> Rewind? {
+  "mod+z" or "historyUndo"                  => some(:undo)
+  "mod+shift+z" or "mod+y" or "historyRedo" => some(:redo)
+  else                                      => none
+}
+
 view ListField() {
   var typed = session.project.list
+  var coming = Keystroke {}
+  var last = Keystroke {}
   live marks = pipeline.reading.skipped.map(it => code_view.Mark {
     line: it.line,
     start: 0,
@@ -91,13 +105,48 @@ view ListField() {
     @typed = session.project.list
   }
 
+  fn rewind(way: Rewind) {
+    earlier = session.project.list
+    match way {
+      :undo => session.undo_typing()
+      :redo => session.redo_typing()
+    }
+
+    @typed = session.project.list
+    if @typed != earlier { Window.place_caret("list", before_caret(earlier, @typed)) }
+  }
+
+  fn take_input(list: Str, event: TextEvent) {
+    if rewind_of(event.input_type) is not none {
+      @typed = session.project.list
+      return
+    }
+
+    before = if @coming.kind == event.input_type { @coming.before } else { none }
+    keystroke = Keystroke { kind: event.input_type, before, after: event.selection }
+    if not keystroke.continues(@last) { session.end_burst() }
+    (@coming, @last) = (Keystroke {}, keystroke)
+    set_list(list, gesture: :typing)
+  }
+
   <code_view.CodeField
     id="list"
     aria-label="Kerning pairs"
     placeholder="A V -80"
     value={edit @typed}
     marks={@marks}
-    on.input={set_list(value, gesture: :typing)}
+    on.keydown={
+      way = rewind_of(shortcuts.keys_of(event) else return) else return
+      event.prevent_default()
+      rewind(way)
+    }
+    on.beforeinput={
+      @coming = Keystroke { kind: event.input_type, before: event.selection }
+      way = rewind_of(event.input_type) else return
+      event.prevent_default()
+      rewind(way)
+    }
+    on.input={take_input(value, event)}
     on.blur={session.end_gesture()}
   />
 }

@@ -67,6 +67,44 @@ test "nor does it double a list that the Undo button brought back, and it still 
   expect tab.value(field) == filed
 }
 
+test "Ctrl+Z takes back a paste, a line or a slip at a time, and leaves the caret there" {
+  tab = open_with(pasted)
+  tab.paste(field, "P A -40")
+  press_keys(tab, "\nL V -70\nL W")
+  for key in ["ctrl+home", "x", "y", "backspace"] { tab.press(key) }
+  lists = [
+    "xy{pasted}P A -40\nL V -70\nL W",
+    "{pasted}P A -40\nL V -70\nL W",
+    "{pasted}P A -40\nL V -70",
+    "{pasted}P A -40",
+    "{pasted}",
+  ]
+  for list in lists {
+    tab.press("ctrl+z")
+    expect tab.value(field) == list
+  }
+
+  for key in ["ctrl+shift+z", "ctrl+y"] { tab.press(key) }
+  expect tab.value(field) == lists[2]
+
+  for key in ["ctrl+home", "x", "ctrl+z", "y"] { tab.press(key) }
+  expect tab.value(field) == "y{lists[2]}"
+}
+
+test "Ctrl+Z in the list takes back no verdict, and nothing that another tab did" {
+  tab = open_with("A V -80\nÁ V -60")
+  go_to(tab, "Oversights")
+  tab.click("Accept 1 likely oversight")
+  go_to(tab, "List")
+  tab.press_in(field, "ctrl+z")
+  expect state_of(tab) == ("A V -80\nÁ V -60", "none to review")
+
+  type_at_end(tab, "0")
+  tab.store(:local, "kerning", json.encode(Project { list: filed }))
+  tab.press_in(field, "ctrl+z")
+  expect tab.value(field) == filed
+}
+
 const typed_in = "A V -80\nA T -50\nAacute T -50\nL T -60\nL V -70"
 
 // Accepts Á V, and then types the last two lines.
