@@ -9,7 +9,7 @@ A web page for type designers. It condenses thousands of kerning pairs into clas
 
 ## Using it
 
-It opens on a made-up example. Press **Paste your own list**, and go through the stages. Undo takes back the last hundred changes, until the page is reloaded. In the list, Ctrl+Z and Ctrl+Shift+Z take smaller steps: a paste, a typed line or a slip at a time, with the decisions that the list then had. They go back up to a hundred of those, and stop at any other change, such as a verdict, a file, **Clear** or the Undo button.
+It opens on a made-up example. Press **Paste your own list**, and go through the stages. Undo takes back the last hundred changes, until the page is reloaded. What you type without leaving the list is one change, but replacing or deleting the whole list starts another. In the list, Ctrl+Z and Ctrl+Shift+Z take smaller steps: a paste, a typed line or a slip at a time, with the decisions that the list then had. They go back up to a hundred of those, and stop at any other change, such as a verdict, a file, **Clear** or the Undo button.
 
 1. **List.** Paste or open pairs such as `A V -80`, `ÁV -80`, `Aacute,V,-80`, `KPX A V -80` or `pos A V -80;`. You can also set the units per em, and choose a font file to see the pairs in.
 2. **Names.** `Á`, `Aacute` and `uni00C1` become one letter, unless you keep two glyph names apart. `Tcommaaccent` and `uni021A` start apart, unless you join them.
@@ -167,6 +167,6 @@ A list of 2,700 pairs is condensed in about a tenth of a second. With 48,000, an
 ## The code
 
 - site/src/rules has the rules, with no state or views. In the order that a list goes through them, the main ones are reading, names, duplicates, oversights (with review and renaming), own_classes (with repertoire, pasting and class_file), ladder (with grouping, drafting and places), approval (with tolerance, rounding and kerning) and writing. The lemmas for names and oversights are in its proofs/.
-- session.stet keeps the project, pipeline.stet and outcome.stet chain the stages, and views/ draws them.
+- session.stet keeps the project and its undo (with rules/typing), pipeline.stet and outcome.stet chain the stages, and views/ draws them.
 
 It uses Stet's look, data_table, code_view, zoomable, undo, uploads, icons, tabs, toasts, tooltips, combobox (with its MultiSelect for a class's letters), dialog and shortcuts. Dialogs are only for editing, since Undo takes the place of asking. It leaves out sortable, since a class's letters have no order to drag them into; menus, since the few choices fit in plain fields; panes, since the page scrolls as one sheet; and diff_view, since moved pairs are better sorted by how far they moved than shown as changed lines. The map is drawn by hand, as there's no part for charts. A groups.plist is read by hand, as this copy of Stet has no guide to its XML reader.

@@ -79,8 +79,8 @@ pub view ListStage() {
   </div>
 }
 
-// The browser's own undo is never let at the list. It knows nothing of the decisions, and it mixes
-// up lists once the page has replaced one.
+// The browser's own undo is kept away from the list. It knows nothing of the decisions, and it
+// mixes up lists once the page has replaced one.
 type Rewind = undo | redo
 
 table rewind_of(keys_or_kind: Str) -> Rewind? {
@@ -122,9 +122,15 @@ view ListField() {
       return
     }
 
-    before = if @coming.kind == event.input_type { @coming.before } else { none }
-    keystroke = Keystroke { kind: event.input_type, before, after: event.selection }
-    if not keystroke.continues(@last) { session.end_burst() }
+    keystroke = Keystroke { ..@coming, after: event.selection }
+    if not keystroke.continues(@last) {
+      if keystroke.overwrites(session.project.list) {
+        session.end_gesture()
+      } else {
+        session.end_burst()
+      }
+    }
+
     (@coming, @last) = (Keystroke {}, keystroke)
     set_list(list, gesture: :typing)
   }
@@ -136,6 +142,8 @@ view ListField() {
     value={edit @typed}
     marks={@marks}
     on.keydown={
+      // The field makes the edits for Enter and Tab itself, and those have no beforeinput.
+      @coming = Keystroke { kind: event.key, before: event.selection }
       way = rewind_of(shortcuts.keys_of(event) else return) else return
       event.prevent_default()
       rewind(way)
@@ -146,6 +154,8 @@ view ListField() {
       event.prevent_default()
       rewind(way)
     }
+    on.paste={@coming = Keystroke { kind: "insertFromPaste", before: event.selection }}
+    on.compositionstart={@last = Keystroke {}}
     on.input={take_input(value, event)}
     on.blur={session.end_gesture()}
   />

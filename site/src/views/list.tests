@@ -70,12 +70,12 @@ test "nor does it double a list that the Undo button brought back, and it still 
 test "Ctrl+Z takes back a paste, a line or a slip at a time, and leaves the caret there" {
   tab = open_with(pasted)
   tab.paste(field, "P A -40")
-  press_keys(tab, "\nL V -70\nL W")
+  press_keys(tab, "\nL V -70")
   for key in ["ctrl+home", "x", "y", "backspace"] { tab.press(key) }
   lists = [
-    "xy{pasted}P A -40\nL V -70\nL W",
-    "{pasted}P A -40\nL V -70\nL W",
+    "xy{pasted}P A -40\nL V -70",
     "{pasted}P A -40\nL V -70",
+    "{pasted}P A -40\n",
     "{pasted}P A -40",
     "{pasted}",
   ]
