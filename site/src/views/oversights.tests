@@ -345,3 +345,33 @@ test "its card says to decide the other pair first, and it's likely once that va
   tab.click("Accept Á on the left: Perhaps deliberate")
   expect_pairs(tab, far_out.replace("75", "-80"))
 }
+
+// What the stage says of the accented letters that it didn't check, up to its advice.
+fn without_plain(tab: BrowserTab) -> List<Text> {
+  go_to(tab, "Oversights")
+  tab.texts(css(".without-plain")).map(it => Text(it.cut_text(". ").0))
+}
+
+test "the stage names the accented letters whose plain one isn't listed, if there are any" {
+  polish = "O V -40\nOacute V -40\nOacute.loclPLK V 40\n"
+  tab = open_with(polish)
+  expect without_plain(tab) == ["1 accented letter wasn't checked: Oacute.loclPLK"]
+  expect tab.count(css(".oversight")) == 0 and unchecked(tab) == []
+
+  edit_to(tab, "{polish}O.loclPLK V -40\n")
+  expect without_plain(tab) == [] and tab.count(css(".oversight")) == 1
+
+  edit_to(tab, "Aacute V -80\nAgrave V -80\nAdieresis V 80\n")
+  expect without_plain(tab) == ["3 accented letters weren't checked: Aacute, Agrave, Adieresis"]
+
+  edit_to(tab, "Alpha V -80\nuni1F08 V 80\nuni1F09 V -80\n")
+  expect without_plain(tab) == ["2 accented letters weren't checked: uni1F08, uni1F09"]
+  expect unchecked(tab) == ["1 name wasn't checked"]
+}
+
+test "it names the first five in the list's order, and counts a letter once however it's spelled" {
+  tab = open_with("ü Ý -10\nV udieresis -10\nÉ V -10\nV Ç -10\nuni00DD ñ -10\nÁ à -10\nṼ V -10")
+  expect without_plain(tab) == [
+    "7 accented letters weren't checked: udieresis, uni00DD, Eacute, Ccedilla, ntilde and 2 more",
+  ]
+}
