@@ -1,3 +1,4 @@
+import random
 import test_tabs { BrowserTab, css, role, wait }
 import ../helpers { edit_to, expect_exports, expect_pairs, figures, go_to, open_with, paste_over }
 
@@ -374,4 +375,25 @@ test "it names the first five in the list's order, and counts a letter once howe
   expect without_plain(tab) == [
     "7 accented letters weren't checked: udieresis, uni00DD, Eacute, Ccedilla, ntilde and 2 more",
   ]
+}
+
+const plain_letters = "O O.loclPLK a.sc Alpha uni0391 afii10022 uni0415 L T ae"
+
+const accented_letters =
+  "Oacute Oacute.loclPLK aacute.sc uni1F08 uni0401 Lslash Tcommaaccent uni021A uni01FD"
+
+test "in any list, an accented letter that's spaced like no other has a card, or is counted as unchecked" {
+  set_time_limit(2m)
+  tab = open_with("")
+  var choices = random.new(1)
+  for _ in 0..20 {
+    plain = plain_letters.words().list().filter(_ => choices.below(2) == 0)
+    accented = accented_letters.words().list().filter(_ => choices.below(2) == 0)
+    var lines = ""
+    for at, name in plain + accented { lines.add("{name} V {-21 - at}\n") }
+    edit_to(tab, lines)
+    counted =
+      without_plain(tab).sum(note => note.cut(' ').0.to_int() else panic("it starts with a count"))
+    expect tab.count(css(".oversight")) + counted == accented.size
+  }
 }
