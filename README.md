@@ -14,7 +14,7 @@ It opens on a made-up example. Press **Paste your own list**, and go through the
 1. **List.** Paste or open pairs such as `A V -80`, `ÁV -80`, `Aacute,V,-80`, `KPX A V -80` or `pos A V -80;`. You can also set the units per em, and choose a font file to see the pairs in.
 2. **Names.** `Á`, `Aacute` and `uni00C1` become one letter, unless you keep two glyph names apart. `Tcommaaccent` and `uni021A` start apart, unless you join them.
 3. **Duplicates.** The last, the first or the most common value wins, or the one that you click.
-4. **Oversights.** Each accented letter is compared with its plain one, unless the plain pair looks like the slip. Accept or reject a suggestion whole, or pair by pair. The stage says how many names weren't checked.
+4. **Oversights.** Each accented letter is compared with its plain one, unless the plain pair looks like the slip. Accept or reject a suggestion whole, or pair by pair. The stage says how many unknown names weren't checked, and how many accented letters weren't for lack of a plain one.
 5. **Classes.** Slide the tolerance, and see the result on a map, in a line of proof text and in tables. Round the adjustments, make classes of your own there, or paste another weight's.
 6. **Export.** Take an OpenType feature file, a UFO's `groups.plist` and `kerning.plist`, or the flat pairs. The stage warns of glyph names that were merged, since such a glyph gets no kerning in your font.
 
@@ -134,7 +134,8 @@ It isn't proved that the code always finishes, or never panics. Indexes, and ran
 - Fonts disagree about what `Tcommaaccent` means, so this rule is a guess. In a list that has both it and `uni021A`, they start as two letters, each exported under its own name and compared with T. `Ț`, `U+021A` and the letter's other spellings then go with `uni021A`, and the page calls the other by its name. Joined, they take the name that's used most. The same goes, separately, for `tcommaaccent` and `uni021B`. A list with only one of the two is unified as usual.
 - Alternates such as `uni021A.sc` are unified as usual.
 - The Export stage counts the glyph names that are exported under another, joined twins among them, and names the first five in the list's order. A name counts once, with or without its slash. Typed letters and `U+` codes don't count.
-- Greek and `afii` names, such as `Alphatonos` and `afii10023`, aren't known, and nor is `AEacute`. They're grouped and exported, but aren't checked for oversights. Their `uniXXXX` names are.
+- Greek and `afii` names, such as `Alphatonos` and `afii10023`, aren't known, and nor is `AEacute`. They're grouped and exported, but aren't checked for oversights.
+- **An accented letter is only checked if the list has its plain one, under a name that the page knows.** The page doesn't guess, so `Oacute.loclPLK` needs `O.loclPLK`, and `O` won't do. That goes for Greek too: `uni1F08` is checked beside `uni0391`, but not beside `Alpha`. The Oversights stage counts such letters, and names the first five in the list's order.
 - Of duplicates that are equally common, the last wins. If an edit gives a letter another name, a click on its duplicates follows it.
 - The most specific rule wins, as in a UFO. An exception can be for one pair, or for one letter against a class. A letter that's like no other has no class, unless you give it one.
 - The tolerance runs from 0 to 40 units. It may give a small adjustment to a pair that had none, and the page says how many. It also applies to accepted values.

@@ -264,7 +264,7 @@ h3 { font-size: 1.1rem }
 
 .class-list { align-content: start }
 .class-lists { --gap: 2.5rem; --column-width: 24rem }
-.class-list code, .refusal, .waiting { overflow-wrap: anywhere }
+.class-list code, .refusal, .waiting, .without-plain { overflow-wrap: anywhere }
 .class-list .own { display: block; color: var(--muted-foreground) }
 .class-list:focus { outline: none }
 .edit-class { display: inline-flex; gap: .4rem; align-items: center; min-height: 2rem }

@@ -54,6 +54,12 @@ pub fn Alphabet.name_of(self, written: Str) -> Text {
 
 pub fn Alphabet.is_accented(self, name: Str) -> Bool { @plain(name) != name }
 
+// The accented letters in these pairs that have no plain one to be compared with, in their order.
+pub fn Alphabet.without_plain(self, pairs: [Pair]) -> List<Text> {
+  names = Set.of(pairs.flat_map(pair => [pair.left, pair.right])).keys()
+  names.filter(name => spelling.base_of(name) is not none and not @is_accented(name))
+}
+
 // The shortest way to show a letter: Á for Aacute, á.sc for aacute.sc, and f_i for f_i.
 pub fn Alphabet.label(self, name: Str) -> Text {
   // Typing a label finds its glyph, so no two glyphs have the same one.

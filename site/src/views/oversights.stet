@@ -6,6 +6,7 @@ import ../session
 import ./oversight_card { OversightCard }
 
 const cards_at_a_time = 30
+const max_letters_named = 5
 
 pub view OversightsStage() {
   var shown = cards_at_a_time
@@ -24,6 +25,7 @@ pub view OversightsStage() {
           "{unchecked.with_noun("name wasn't", "names weren't")} checked, since the page doesn't know which letter such a name stands for."
         </p>
       }
+      <WithoutPlain/>
       if found.is_empty() {
         <p class="empty">"Nothing looks forgotten or inconsistent."</p>
       }
@@ -39,6 +41,20 @@ pub view OversightsStage() {
       <CoverageCard/>
     </aside>
   </div>
+}
+
+view WithoutPlain() {
+  live letters = pipeline.alphabet.without_plain(pipeline.naming.entries.map(entry => entry.pair))
+
+  if @letters.is_empty() { return }
+
+  count = @letters.size.with_noun("accented letter wasn't", "accented letters weren't")
+  named = @letters[..min(@letters.size, max_letters_named)]
+  more = if @letters.size > named.size { " and {@letters.size - named.size} more" } else { "" }
+
+  <p class="card without-plain">
+    "{count} checked: {named.join(", ")}{more}. The plain letter isn't in your list, or has a name that the page doesn't know."
+  </p>
 }
 
 view Progress() {
