@@ -1,5 +1,5 @@
 import test_tabs { css }
-import ../helpers { go_to, open_with, paste_over }
+import ../helpers { edit_to, expect_exports, go_to, open_with, paste_over }
 
 with test_tabs
 
@@ -34,4 +34,24 @@ test "a click outlasts an edit that gives its letter another name, and the lates
   paste_over(tab, "{longer}\nAacute a -5\nAacute e -6")
   go_to(tab, "Duplicates")
   expect tab.texts(kept) == ["−70"]
+}
+
+test "a click on one twin doesn't decide the other, once its own lines are deleted" {
+  coded = "uni021A A -60\nuni021A A -80\nuni021A o -50\n"
+  tab = open_with("{coded}Tcommaaccent A -60\nTcommaaccent A -90\n")
+  go_to(tab, "Duplicates")
+  tab.click("Keep −60 for Tcommaaccent A")
+  edit_to(tab, coded)
+  expect_exports(tab, "uni021A A -80\nuni021A o -50")
+}
+
+test "nor does a click on a glyph that's kept apart" {
+  named = "Scedilla V -10\nScedilla V -20\nScedilla T -30\n"
+  tab = open_with("{named}uni015E V -10\nuni015E V -40\n")
+  go_to(tab, "Names")
+  tab.click("Keep uni015E apart")
+  go_to(tab, "Duplicates")
+  tab.click("Keep −10 for uni015E V")
+  edit_to(tab, named)
+  expect_exports(tab, "Scedilla V -20\nScedilla T -30")
 }
