@@ -5,7 +5,7 @@ import ./rules/duplicates
 import ./rules/names { unify }
 import ./rules/oversights { find }
 import ./rules/own_classes { Edit, Refusal }
-import ./rules/pairs { Side }
+import ./rules/pairs { Pair, Side, Units }
 import ./rules/places { Places }
 import ./rules/reading { read_list }
 import ./rules/renaming { Renaming }
@@ -30,7 +30,13 @@ pub live naming = unify(@reading.entries, @kept_apart, @joined)
 pub live unknown_names = @naming.names.filter(name => spelling.text_of(name) is none)
 pub live alphabet = Alphabet.of(@naming.names + @coverage.unlisted(@naming.names))
 pub live conflicts = duplicates.conflicts(@naming.entries)
-live clicked = duplicates.carried_over(@choices, @alphabet)
+
+live clicked = duplicates.carried_over(@choices, Renaming {
+  alphabet: @alphabet,
+  kept_apart: @kept_apart,
+  joined: @joined,
+})
+
 pub live settled = duplicates.settle(@naming.entries, @policy, @clicked)
 
 pub live verdicts = Renaming {
@@ -42,6 +48,13 @@ pub live verdicts = Renaming {
 pub live oversights = find(@settled, @alphabet, @verdicts)
 pub live open_oversights = @oversights.filter(it => review.standing(it, @verdicts) == :open)
 pub live fixes = @oversights.flat_map(it => it.fixes)
+
+pub fn choose(pair: Pair, value: Units) {
+  var changed = copy @choices
+  renaming = Renaming { alphabet: @alphabet, kept_apart: @kept_apart, joined: @joined }
+  duplicates.choose(edit changed, pair, value, renaming)
+  session.change((edit it) => it.choices = changed)
+}
 
 pub fn change_verdicts(make_change: fn(edit Verdicts)) {
   var changed = copy @saved_verdicts

@@ -3,6 +3,7 @@ import json { Json }
 import ./alphabet { Alphabet }
 import ./pairs { Pair, Pairs, Units }
 import ./reading { Entry }
+import ./renaming { Renaming, is_same_pair }
 
 pub table Policy | label: Str {
   latest         | "The last one"
@@ -112,19 +113,32 @@ fn commonest(listings: [Entry]) -> Entry {
 
 // The clicks under the names that the list now gives their letters, since an edit can change which
 // name is used most.
-pub fn carried_over(choices: Pairs, alphabet: Alphabet) -> Pairs {
+pub fn carried_over(choices: Pairs, renaming: Renaming) -> Pairs {
   claim every pair, value in choices { result.get(pair) == value }
 
+  // Each one was made on the same two glyphs, and never on one that's apart from them.
+  claim every pair, value in result {
+    any clicked, it in choices { it == value and is_same_pair(renaming, clicked, pair) }
+  }
+
   var carried = choices
-  for pair, value in choices { _ = carried.get_or_insert(renamed(pair, alphabet), value) }
+  for pair, value in choices {
+    _ = carried.get_or_insert(renamed(pair, renaming.alphabet), value)
+  }
+
   carried
 }
 
 // A click replaces any that was made on this pair under another name.
-pub fn choose(edit choices: Pairs, pair: Pair, value: Units, alphabet: Alphabet) {
+pub fn choose(edit choices: Pairs, pair: Pair, value: Units, renaming: Renaming) {
   claim choices.get(pair) == value
 
-  choices.retain((other, _) => renamed(other, alphabet) != pair)
+  // It leaves every other glyph's clicks as they were, and makes none for it.
+  claim every other: Pair {
+    is_same_pair(renaming, other, pair) or choices.get(other) == (old choices).get(other)
+  }
+
+  choices.retain((other, _) => renamed(other, renaming.alphabet) != pair)
   choices[pair] = value
 }
 

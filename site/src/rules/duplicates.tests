@@ -1,3 +1,4 @@
+import ./glyph_list { Twins }
 import ./reading { read_list }
 
 const av = Pair { left: "A", right: "V" }
@@ -26,7 +27,10 @@ test "a pair that's repeated with the same value isn't a conflict" {
 
 test "a click follows its letter to a new name, but not to a glyph that's kept apart" {
   (named, coded) = (Pair { left: "Aacute", right: "V" }, Pair { left: "uni00C1", right: "V" })
-  (together, apart) = (Alphabet.of(["uni00C1", "V"]), Alphabet.of(["uni00C1", "Aacute", "V"]))
+  (one_name, both) = (Alphabet.of(["uni00C1", "V"]), Alphabet.of(["uni00C1", "Aacute", "V"]))
+  (no_names, kept_apart, joined) = (Set<Text>(), Set.of([named.left]), Set<Twins>())
+  together = Renaming { alphabet: one_name, kept_apart: no_names, joined }
+  apart = Renaming { alphabet: both, kept_apart, joined }
   var choices = Pairs()
   choose(edit choices, av, -10, apart)
   choose(edit choices, named, -60, apart)

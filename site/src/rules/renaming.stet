@@ -29,6 +29,11 @@ spec fn is_same_glyph(renaming: Renaming, earlier: Text, later: Text) -> Bool {
       and not renaming.is_apart(later))
 }
 
+pub spec fn is_same_pair(renaming: Renaming, earlier: Pair, later: Pair) -> Bool {
+  is_same_glyph(renaming, earlier.left, later.left)
+    and is_same_glyph(renaming, earlier.right, later.right)
+}
+
 // The verdicts that count, given those that are saved.
 pub fn Renaming.carry_over(self, saved: Verdicts) -> Verdicts {
   claim every fix, verdict in saved { result.get(fix) == verdict }
@@ -38,8 +43,7 @@ pub fn Renaming.carry_over(self, saved: Verdicts) -> Verdicts {
     any given, it in saved {
       it == verdict
         and Fix { ..given, pair: fix.pair } == fix
-        and is_same_glyph(self, given.pair.left, fix.pair.left)
-        and is_same_glyph(self, given.pair.right, fix.pair.right)
+        and is_same_pair(self, given.pair, fix.pair)
     }
   }
 

@@ -24,7 +24,8 @@ import ./writing { Format, write }
 fn settled(project: Project) -> (Pairs, Alphabet) {
   naming = unify(read_list(project.list).entries, project.kept_apart, project.joined)
   alphabet = Alphabet.of(naming.names + project.coverage.unlisted(naming.names))
-  (settle(naming.entries, project.policy, carried_over(project.choices, alphabet)), alphabet)
+  renaming = Renaming { alphabet, kept_apart: project.kept_apart, joined: project.joined }
+  (settle(naming.entries, project.policy, carried_over(project.choices, renaming)), alphabet)
 }
 
 // What the later stages make of it, chained as in outcome.stet.

@@ -3,7 +3,7 @@ import fields
 import extra/data_table
 import ../pipeline
 import ../rules/duplicates { Conflict, Policy }
-import ../rules/pairs { Pair, Units, value_in }
+import ../rules/pairs { value_in }
 import ../session
 import ./specimen { Specimen, pair_label, signed }
 
@@ -63,7 +63,7 @@ view Choices(conflict: Conflict) {
         class="plain tile"
         aria-label="Keep {signed(value)} for {pair_label(conflict.pair)}"
         aria-pressed={value == kept}
-        on.click={choose(conflict.pair, value)}
+        on.click={pipeline.choose(conflict.pair, value)}
       >
         <Specimen pair={conflict.pair} value={value}/>
         <b>{signed(value)}</b>
@@ -74,10 +74,6 @@ view Choices(conflict: Conflict) {
       </button>
     }
   </div>
-}
-
-fn choose(pair: Pair, value: Units) {
-  session.change((edit it) => duplicates.choose(edit it.choices, pair, value, pipeline.alphabet))
 }
 
 view PolicyCard() {
