@@ -90,7 +90,7 @@ These are about the names in your list. A name that's only in a class of yours c
 
 - No pair is lost, and each gets a value that it was listed with.
 - **A value that you clicked wins,** for as long as the pair is listed with it under the same names. A pair with no click gets the last, the first or a most common value, as you chose.
-- It isn't proved that a click stays with its own glyph. If you delete a glyph that's kept apart, its clicks can pass to the one that it was kept apart from, which is a bug.
+- **A click never passes to or from a glyph that's kept apart, or between twins that you haven't joined.** Nor does it take back such a glyph's click. (`carried_over` and `choose`)
 - Every pair whose lines disagree is reported as a conflict, with all of those lines.
 
 **Oversights** (`find`, review.stet and renaming.stet)
@@ -136,7 +136,7 @@ It isn't proved that the code always finishes, or never panics. Indexes, and ran
 - The Export stage counts the glyph names that are exported under another, joined twins among them, and names the first five in the list's order. A name counts once, with or without its slash. Typed letters and `U+` codes don't count.
 - Greek and `afii` names, such as `Alphatonos` and `afii10023`, aren't known, and nor is `AEacute`. They're grouped and exported, but aren't checked for oversights.
 - **An accented letter is only checked if the list has its plain one, under a name that the page knows.** The page doesn't guess, so `Oacute.loclPLK` needs `O.loclPLK`, and `O` won't do. That goes for Greek too: `uni1F08` is checked beside `uni0391`, but not beside `Alpha`. The Oversights stage counts such letters, and names the first five in the list's order.
-- Of duplicates that are equally common, the last wins. If an edit gives a letter another name, a click on its duplicates follows it.
+- Of duplicates that are equally common, the last wins. If an edit gives a letter another name, a click on its duplicates follows it just when a verdict would.
 - The most specific rule wins, as in a UFO. An exception can be for one pair, or for one letter against a class. A letter that's like no other has no class, unless you give it one.
 - The tolerance runs from 0 to 40 units. It may give a small adjustment to a pair that had none, and the page says how many. It also applies to accepted values.
 - A verdict is on an exact change, and lapses if either value changes, or a pair that was missing is written out as zero. If an edit gives a letter another name, its verdicts follow it, unless either name is kept apart, or is one of the `Tcommaaccent` twins and they aren't joined.

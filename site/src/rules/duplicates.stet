@@ -1,6 +1,5 @@
 // Stage 3 settles each pair that's listed more than once.
 import json { Json }
-import ./alphabet { Alphabet }
 import ./pairs { Pair, Pairs, Units }
 import ./reading { Entry }
 import ./renaming { Renaming, is_same_pair }
@@ -122,9 +121,7 @@ pub fn carried_over(choices: Pairs, renaming: Renaming) -> Pairs {
   }
 
   var carried = choices
-  for pair, value in choices {
-    _ = carried.get_or_insert(renamed(pair, renaming.alphabet), value)
-  }
+  for pair, value in choices { _ = carried.get_or_insert(renaming.pair_now(pair), value) }
 
   carried
 }
@@ -138,12 +135,8 @@ pub fn choose(edit choices: Pairs, pair: Pair, value: Units, renaming: Renaming)
     is_same_pair(renaming, other, pair) or choices.get(other) == (old choices).get(other)
   }
 
-  choices.retain((other, _) => renamed(other, renaming.alphabet) != pair)
+  choices.retain((other, _) => renaming.pair_now(other) != pair)
   choices[pair] = value
-}
-
-fn renamed(pair: Pair, alphabet: Alphabet) -> Pair {
-  Pair { left: alphabet.name_of(pair.left), right: alphabet.name_of(pair.right) }
 }
 
 pub fn conflicts(entries: [Entry]) -> List<Conflict> {

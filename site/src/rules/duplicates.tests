@@ -1,3 +1,4 @@
+import ./alphabet { Alphabet }
 import ./glyph_list { Twins }
 import ./reading { read_list }
 
@@ -41,4 +42,18 @@ test "a click follows its letter to a new name, but not to a glyph that's kept a
   expect choices.values() == [-10, -60, -70]
   choose(edit choices, coded, -80, together)
   expect choices.values() == [-10, -80]
+}
+
+test "a click follows twins only once they're joined, and doesn't erase the other's" (
+  is_joined: Bool,
+) {
+  (named, coded) = (Pair { left: "Tcommaaccent", right: "A" }, Pair { left: "uni021A", right: "A" })
+  (alphabet, kept_apart) = (Alphabet.of(["uni021A", "A"]), Set<Text>())
+  joined = Set.of(Twins.all.filter(_ => is_joined))
+  renaming = Renaming { alphabet, kept_apart, joined }
+  var choices: Pairs = Map.of_pairs([(named, -60)])
+  expect carried_over(choices, renaming).has(coded) == is_joined
+
+  choose(edit choices, coded, -80, renaming)
+  expect choices.has(named) != is_joined
 }

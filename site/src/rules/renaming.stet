@@ -1,5 +1,5 @@
-// An edit can change which name a letter takes, and its verdicts then follow it. They stay saved
-// under the name that they were given for, until they're changed.
+// An edit can change which name a letter takes, and its verdicts and clicks then follow it. They
+// stay saved under the name that they were given for, until they're changed.
 import ./alphabet { Alphabet }
 import ./approval { Fix, Verdicts }
 import ./glyph_list { Twins }
@@ -18,9 +18,11 @@ pub fn Renaming.name_now(self, name: Text) -> Text {
   if now == name or @is_apart(name) or @is_apart(now) { name } else { now }
 }
 
-fn Renaming.fix_now(self, fix: Fix) -> Fix {
-  Fix { ..fix, pair: Pair { left: @name_now(fix.pair.left), right: @name_now(fix.pair.right) } }
+pub fn Renaming.pair_now(self, pair: Pair) -> Pair {
+  Pair { left: @name_now(pair.left), right: @name_now(pair.right) }
 }
+
+fn Renaming.fix_now(self, fix: Fix) -> Fix { Fix { ..fix, pair: @pair_now(fix.pair) } }
 
 spec fn is_same_glyph(renaming: Renaming, earlier: Text, later: Text) -> Bool {
   earlier == later
