@@ -209,3 +209,11 @@ test "whatever was done to the list, undoing or redoing gives one that she had" 
     had.add(tab.value(field))
   }
 }
+
+test "a comment can come straight after the adjustment or its semicolon" {
+  tab = open_with(
+    "pos T a -70;#x\npos T u -60 ;#x\nT e -50#x\nT,y,-40#x\nA # -20\nB# -30\n#4 -20\n"
+  )
+  expect tab.texts(css(".skipped code")) == ["#4 -20"]
+  expect_exports(tab, "T a -70\nT u -60\nT e -50\nT y -40\nA numbersign -20\nB numbersign -30")
+}
