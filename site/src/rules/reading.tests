@@ -151,4 +151,36 @@ test "in every layout, a pair is either read as it was written or listed" {
   expect lost == []
 }
 
+test "in every layout, a comment straight after the adjustment changes nothing about its line" {
+  layouts = [
+    "@1 @2 @3", "@1\t@2\t@3;", "@1@2 @3", "@1,@2,@3", "@1;@2;@3", "@1, @2, @3", `"@1","@2","@3"`,
+    "KPX @1 @2 @3", "pos @1 @2 @3;", "pos @1 @2 @3 ;", "position @1 @2 @3;",
+  ]
+  (letters, comment) =
+    (["A", "7", "#", "/#", "Weight"], each("#", "#x", "# a b", "#1,2;3;4", "##5#", "#see @L_A"))
+  var changed = List<Text>()
+  for layout in layouts {
+    for left in letters {
+      for right in letters {
+        for number in ["-20", "−20", "7", "1.5", "99999"] {
+          line = layout.replace("@1", left).replace("@2", right).replace("@3", number)
+
+          // A line in no layout has no adjustment. It's still listed, perhaps with other advice.
+          is_same = read_pairs(line + comment) == read_pairs(line)
+            and faults(line + comment).size == faults(line).size
+            and (faults(line) is [:shape | :heading] or faults(line + comment) == faults(line))
+          if not is_same { changed.push(line) }
+        }
+      }
+    }
+  }
+
+  expect changed == []
+}
+
+test "a # anywhere else in a word starts no comment" {
+  line = each("A V#x -20", "A 7# -20", "A V x#5", "A V -#5", "A,V,#5", "A # -20 #x")
+  expect read_pairs(line) == [] and faults(line).size == 1
+}
+
 test "no text makes the reader panic" (list: Text) { _ = read_list(list) }
