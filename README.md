@@ -129,7 +129,7 @@ It isn't proved that the code always finishes, or never panics. Indexes, and ran
 
 ## What was decided, where the brief is silent
 
-- A line that can't be read is listed and left out, and never guessed at. That includes fractions, class rules, rules for a single glyph, numbered glyphs such as `\7` and any name that starts with `public.kern`. A `#` starts a comment. A comment or an AFM heading that could also be a pair with a known letter, such as `#4 -20`, is listed too.
+- A line that can't be read is listed and left out, and never guessed at. That includes fractions, class rules, rules for a single glyph, numbered glyphs such as `\7` and any name that starts with `public.kern`. A `#` starts a comment at the start of a word, or straight after the adjustment or its semicolon. In `A # -20` and `B# -30` it's a glyph. A comment or an AFM heading that could also be a pair with a known letter, such as `#4 -20`, is listed too.
 - A letter takes the glyph name that the list uses most, since that's likely the font's, and on a tie the one that comes first. Names that are kept apart don't count, unless it has no other. One that's only ever typed gets its usual name, or `uniXXXX`.
 - Fonts disagree about what `Tcommaaccent` means, so this rule is a guess. In a list that has both it and `uni021A`, they start as two letters, each exported under its own name and compared with T. `Ț`, `U+021A` and the letter's other spellings then go with `uni021A`, and the page calls the other by its name. Joined, they take the name that's used most. The same goes, separately, for `tcommaaccent` and `uni021B`. A list with only one of the two is unified as usual.
 - Alternates such as `uni021A.sc` are unified as usual.

@@ -64,11 +64,9 @@ fn is_filler(text: Str) -> Bool {
 fn could_end_pair(rest: Str) -> Bool {
   line = "A{rest}"  // The A stands in for that glyph, in whichever layout the line has.
   (left, right, number) = fields_of(line) catch _ { return false }
-  _ = read_units(number) catch fault {
-    if fault == :number { return false }
-  }
-
-  left == "A" and spelling.text_of(spelling.standard_name(right) else "") is not none
+  is_number(number)
+    and left == "A"
+    and spelling.text_of(spelling.standard_name(right) else "") is not none
 }
 
 // `letters` has the spellings that are known to be good, since a list repeats each one often.
@@ -93,7 +91,23 @@ fn fault_in_letter(word: Str) -> Fault? {
   if is_class(standard) { :class } else { none }
 }
 
+// A # that comes straight after the adjustment or its semicolon starts a comment. Each letter may
+// be a # too, so that's one of the first three.
 fn fields_of(text: Str) -> (Str, Str, Str) fails Fault {
+  var from = 0
+  for _ in 0..3 {
+    at = from + (text[from..].find('#') else break)
+    from = at + 1
+    if at == 0 or text[at - 1].is_space() { continue }
+
+    fields = split_fields(text[..at]) catch _ { continue }
+    if is_number(fields.2) { return fields }
+  }
+
+  split_fields(text)
+}
+
+fn split_fields(text: Str) -> (Str, Str, Str) fails Fault {
   words = without_comment(text.words().list())
   if words.size > 2 and words.any(word => is_class(bare(word))) { fail Fault.class }
 
@@ -145,6 +159,12 @@ pub fn bare(field: Str) -> Str {
   cell = if field.size > 1 { field.strip_suffix(",") else field } else { field }
   is_quoted = cell.size > 2 and cell.starts_with("\"") and cell.ends_with("\"")
   if is_quoted { cell[1..cell.size - 1] } else { cell }
+}
+
+// It may still be one that a font can't hold.
+fn is_number(word: Str) -> Bool {
+  _ = read_units(word) catch fault { return fault != :number }
+  true
 }
 
 fn read_units(word: Str) -> Units fails Fault {
