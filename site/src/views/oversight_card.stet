@@ -116,6 +116,9 @@ pub fn explanation(oversight: Oversight) -> Text {
     :drift => "{letter} is spaced differently from {plain} in {pairs}."
     :stray => "{letter} is adjusted in {pairs} where {plain} isn't. The plain pair may be the one that's missing."
     :deliberate => "{letter} differs from {plain} in {pairs}, perhaps to leave room for its accent."
-    :dependent => "{letter} is spaced differently from {plain} in {pairs}. But {plain} has an oversight there too, so decide that one first."
+    :dependent => {
+      copied = oversight.fixes[0].pair.with_letter(subject.side, pipeline.alphabet.plain(subject.letter))
+      "{letter} is spaced differently from {plain} in {pairs}. But {plain} is in question there too, so decide {pair_label(copied)} first."
+    }
   }
 }

@@ -82,7 +82,7 @@ view Progress() {
       }
     </button>
     <p class="muted">
-      "That leaves alone any that may be deliberate, any where the plain pair may be the slip, and any that you've rejected."
+      "That leaves alone any that may be deliberate, any where the plain pair may be the slip, any that depend on an undecided pair, and any that you've rejected."
     </p>
   </section>
 }

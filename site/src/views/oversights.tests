@@ -334,10 +334,7 @@ test "its card says to decide the other pair first, and it's likely once that va
   tab = open_with(far_out)
   go_to(tab, "Oversights")
   expect tab.texts(css(".oversight .badge")) == ["Perhaps deliberate", "Depends on another pair"]
-  expect tab.has_text(
-    css(".oversight"),
-    "But T has an oversight there too, so decide that one first.",
-  )
+  expect tab.has_text(css(".oversight"), "But T is in question there too, so decide Á T first.")
   tab.click("Reject Á on the left: Perhaps deliberate")
   tab.click("Accept 1 likely oversight")
   expect_pairs(tab, far_out.replace("-85", "75"))
