@@ -22,7 +22,7 @@ It opens on a made-up example. Press **Paste your own list**, and go through the
 
 **Round to**, beside the slider, is Off, 5 or 10. It takes each adjustment and exception in the result to the nearest multiple, and halfway goes away from zero. Your list, the oversights and your verdicts stay as they are.
 
-- **Rounding never takes a pair beyond the tolerance,** since the brief says that no pair moves further without approval. If the nearest multiple would, the rule takes the one on its other side. If that would too, the rule stays as it is, and the page says how many did. So at ±0 nothing is rounded. At ±10, the example has 2 such rules with 5, and 9 with 10.
+- **Rounding never takes a pair beyond the tolerance,** since no pair moves further without approval, and choosing 5 or 10 isn't approval. If the nearest multiple would, the rule takes the one on its other side. If that would too, the rule stays as it is, and the page says how many did. So at ±0 nothing is rounded. At ±10, the example has 2 such rules with 5, and 9 with 10.
 - A pair is measured from its value in your list, or from the fix that you accepted, so grouping and rounding share the one tolerance.
 - Rounding changes no class, and adds or removes no rule. It never adds exceptions to make a class round, and a multiple that doesn't fit in a font's 16 bits isn't used.
 - The choice is one step of Undo, and is saved. It isn't a decision, so another font's list keeps it. **Clear** and "Load the example" put it back to Off.
@@ -45,7 +45,7 @@ The search for classes only proposes. A small proved step then expands the propo
 
 In these rules, *the pairs* are those left once the names are unified and the duplicates settled. A *fix* is a suggested change to one pair, and a *verdict* is your accepting or rejecting it. A *written zero* is a pair that's listed with 0, as opposed to a missing one.
 
-Each rule is proved, except where it says otherwise. A proof covers one stage, given what the stage before hands it. What the proofs take on trust is under "Only tested" below, and [REVIEWS.md](REVIEWS.md) has the bugs that a review found there.
+Each rule is proved, except where it says otherwise. A proof covers one stage, given what the stage before hands it. What the proofs take on trust is under "Only tested" below.
 
 **The result** (`condense`, in approval.stet)
 
@@ -117,13 +117,14 @@ These are about the names in your list. A name that's only in a class of yours c
 - Reading the list, and reading or refusing pasted classes.
 - Which letter a spelling means, which of its names a letter takes, which names are apart, and which letters your list and character set have.
 - Which of two equally common duplicates wins, and that a click or a verdict does follow its letter to a new name.
-- Finding oversights. The rules above would hold if nothing were ever suggested. So it's only tested which ones are found and which are likely, the suggested values, which spots are tight, and which family a pair is in. The two rules on copied values assume that no plain letter is itself built on another, which is tested too.
+- Finding oversights. The rules above would hold if nothing were ever suggested. So it's only tested which ones are found and which are likely, which letters go unchecked, the suggested values, which spots are tight, and which family a pair is in. The two rules on copied values assume that no plain letter is itself built on another, which is tested too.
 - What each edit of a class does, and which number a renamed class gets.
 - What counts as another font's list, what counts as a decision, and that the list is noted at each one.
 - That the classes are sensible and the rules few. They aren't always the fewest possible.
 - The exported text. The proofs stop at the rules and what they expand to (`Kerning.value`). The tests read each format back with a small reader of their own, and no real font compiler has been run on any.
 - The stages together. Generated lists go from their text to every export, and are compared with a plain model (round_trip.tests). That the page chains the stages in the same way is tested on examples.
-- All that the page shows, counts, saves and undoes, and that each button calls the rule that it should. Loading a real font for the previews was only tried by hand.
+- Undo. Drawn sessions in Chromium test that the button and the keyboard give only a list that you had, and that either brings back a replaced list with its decisions.
+- All that the page shows, counts and saves, and that each button calls the rule that it should. Loading a real font for the previews was only tried by hand.
 
 It isn't proved that the code always finishes, or never panics. Indexes, and ranges such as the tolerance's 0 to 40, are checked at run time wherever the compiler can't prove them.
 
@@ -163,7 +164,21 @@ It isn't proved that the code always finishes, or never panics. Indexes, and ran
 - Clear, "Load the example" and opening a file replace the list without asking. Undo brings it back, but a replaced list doesn't outlast a reload.
 - Pairs are drawn from left to right.
 
-A list of 2,700 pairs is condensed in about a tenth of a second. With 48,000, an edit takes about a second. The browser keeps about 5 MB, and the page says so if it can't save. A list that's been edited since the latest decision takes up twice the room, as both versions are kept.
+A list of 2,700 pairs is condensed in about a tenth of a second. With 48,000, an edit takes about a second, and undoing one takes two or three. The browser keeps about 5 MB, and the page says so if it can't save. A list that's been edited since the latest decision takes up twice the room, as both versions are kept.
+
+## Other limits
+
+[REVIEWS.md](REVIEWS.md) asked about each of these, and the owner chose to leave them.
+
+- **Room for accents.** "Accept the likely ones" adds Greek `Τ Ά` at the full value of `Τ Α`, and `Ť ö` at that of `Ť o` if the list has no plain T. It leaves room for the horn of Ư and Ơ, but not for that of Ứ, Ừ, Ớ and the like.
+- **Notes that look like pairs** are read as pairs, with no warning. `Last updated 2019` kerns the glyphs `Last` and `updated`, `AV = -80` kerns `AV` and `equal`, and `LT - 60` kerns `LT` and `hyphen`.
+- **A pasted feature file's duplicates** go by your choice on Duplicates, which starts as the last, though a font takes the first. "Before you go" doesn't mention conflicts.
+- **A typed letter may get a name that your font doesn't use.** The page doesn't know `onehalf`, `mu`, `Zdot` or `Oslashacute`, so a typed ½, µ, Ż or Ǿ is exported as another glyph, with no warning.
+- **"Before you go" doesn't cover your classes:** neither waiting letters, nor a name that's exported under another, as `uni0218` may be under `Scommaaccent`. A pasted `uni021A` that the list lacks stays waiting, even with a character set that has Ț.
+- **A groups.plist that's cut short** after a group isn't refused, and the groups so far replace all your classes.
+- **Clear is disabled once the list is empty,** though your decisions are still kept. For a fresh start, press it before you delete the list.
+- **"Couldn't be saved" is said only once.** After you dismiss it, later changes go unsaved with no warning. Verdicts take room too, and about 50,000 can fill the storage.
+- **Selecting a long export by hand** copies only about its first 10,000 lines. The Copy and Download buttons give it all.
 
 ## The code
 

@@ -1,5 +1,7 @@
 # Reviews
 
+The bugs below have been mended, and the owner has answered the questions. README.md says what holds today.
+
 ## 2027-01-09, at 36de3e8
 
 I read the code and drove the built page in Chromium, with readers of my own for the four exports. Below, `|` separates a list's lines, and the tolerance is 0 unless it's given.
