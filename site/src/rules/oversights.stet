@@ -180,7 +180,6 @@ fn rivals_in(pairs: Pairs, alphabet: Alphabet, listed: Map<Pair, List<Pair>>) ->
       values.count(it => it == value) == support(pairs, alphabet, plain, value)
     }
 
-    prove every value: Units { values.has(value) or values.count(it => it == value) == 0 }
     if rival_of(value_in(pairs, plain), values) is some(rival) { rivals[plain] = rival }
   }
 

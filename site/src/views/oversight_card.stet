@@ -117,7 +117,8 @@ pub fn explanation(oversight: Oversight) -> Text {
     :stray => "{letter} is adjusted in {pairs} where {plain} isn't. The plain pair may be the one that's missing."
     :deliberate => "{letter} differs from {plain} in {pairs}, perhaps to leave room for its accent."
     :dependent => {
-      copied = oversight.fixes[0].pair.with_letter(subject.side, pipeline.alphabet.plain(subject.letter))
+      copied =
+        oversight.fixes[0].pair.with_letter(subject.side, pipeline.alphabet.plain(subject.letter))
       "{letter} is spaced differently from {plain} in {pairs}. But {plain} is in question there too, so decide {pair_label(copied)} first."
     }
   }

@@ -89,8 +89,10 @@ proof fn has_a_source(survey: Survey, found: [Oversight], subject: Subject, fix:
   } else if survey.pairs.keys().first_where(
     it => plain_pair(survey.alphabet, it) == plain and value_in(survey.pairs, it) == fix.to
   ) is some(source) {
+    // A listed pair has the usual value, as one always does if that's a rival's.
     is_a_source(survey, found, source, subject, fix)
   } else {
+    // The plain pair is missing, so the usual value is its zero.
     is_a_source(survey, found, plain, subject, fix)
   }
 }
