@@ -1,13 +1,17 @@
 import json
 import test_tabs { css, open_blank_tab, open_tab, role }
-import ./helpers { edit_to, expect_exports, figures, go_to, open_classes, open_with, paste_over }
+import ./helpers {
+  drop_file, drop_list, edit_to, expect_exports, figure_for, figures_for, go_to, open_classes,
+  open_with, paste_over,
+}
 import ./rules/reading { Fault }
 
 with test_tabs
 
 test "a pasted list is read, and its bad lines are named" {
   tab = open_with("A V -80\n# a note\nT o\nAV -12.5\nTo -70")
-  expect figures(tab)[..3] == ["2 lines not read", "4 letters", "2 pairs"]
+  expect figures_for(tab, ["List", "Names", "Duplicates"])
+    == ["2 lines not read", "4 letters", "2 pairs"]
   expect tab.texts(css(".skipped small")) == [
     "Line 3. Write two letters and then a number.",
     "Line 4. The adjustment isn't a whole number.",
@@ -27,7 +31,7 @@ test "the list is still there after a reload" {
   tab = open_with("A V -80")
   tab.reload()
   go_to(tab, "List")
-  expect tab.value("Kerning pairs") == "A V -80" and figures(tab)[0] == "1 line read"
+  expect tab.value("Kerning pairs") == "A V -80" and figure_for(tab, "List") == "1 line read"
 }
 
 test "clearing the list or loading the example can be undone" {
@@ -42,13 +46,12 @@ test "clearing the list or loading the example can be undone" {
 
 test "a dropped file replaces the list, unless it isn't text" {
   tab = open_with("A V -80")
-  tab.add_file("font.otf", "font/otf", [0xff, 0xfe, 0xff])
-  tab.drop_files("Kerning pairs", ["font.otf"])
+  drop_file(tab, "font.otf", "font/otf", [0xff, 0xfe, 0xff])
   expect tab.is_visible("font.otf isn't a list of pairs in UTF-8 text.")
   expect tab.value("Kerning pairs") == "A V -80"
-  tab.add_file("kern.csv", "text/csv", "T,o,-70\rP,A,-40\r\n".bytes)
-  tab.drop_files("Kerning pairs", ["kern.csv"])
-  expect tab.value("Kerning pairs") == "T,o,-70\nP,A,-40\n" and figures(tab)[0] == "2 lines read"
+  drop_file(tab, "kern.csv", "text/csv", "T,o,-70\rP,A,-40\r\n".bytes)
+  expect tab.value("Kerning pairs") == "T,o,-70\nP,A,-40\n"
+    and figure_for(tab, "List") == "2 lines read"
 }
 
 test "a second tab's edit shows in the first, whose Undo can't erase it" {
@@ -66,9 +69,9 @@ test "opening a newer copy of the list keeps the em and the verdicts" {
   go_to(tab, "Oversights")
   tab.click("Accept 1 likely oversight")
   go_to(tab, "List")
-  tab.add_file("newer.txt", "text/plain", "A V -80\nÁ V -60\nT o -70".bytes)
-  tab.drop_files("Kerning pairs", ["newer.txt"])
-  expect figures(tab)[0] == "3 lines read" and figures(tab)[3] == "none to review"
+  drop_list(tab, "A V -80\nÁ V -60\nT o -70")
+  expect figure_for(tab, "List") == "3 lines read"
+    and figure_for(tab, "Oversights") == "none to review"
   expect tab.value("Units per em") == "2048"
 }
 
@@ -80,7 +83,7 @@ test "a key that replaces the whole list loses no verdict once the list is back"
   go_to(tab, "List")
   tab.focus("Kerning pairs")
   for key in ["ctrl+a", "x", "ctrl+z"] { tab.press(key) }
-  expect tab.value("Kerning pairs") == list and figures(tab)[3] == "none to review"
+  expect tab.value("Kerning pairs") == list and figure_for(tab, "Oversights") == "none to review"
 }
 
 const notice = "This looks like another font's list"
@@ -92,9 +95,10 @@ test "the page says when another font's list drops the decisions, and Undo bring
   tab.click("Accept 1 likely oversight")
   expect not tab.screen().contains(notice)
   paste_over(tab, "A V -80\nÁ V -60")
-  expect tab.screen().contains(notice) and figures(tab)[3] == "1 to review"
+  expect tab.screen().contains(notice) and figure_for(tab, "Oversights") == "1 to review"
   tab.click(role(:button, "Undo"))
-  expect figures(tab)[0] == "2 lines read" and figures(tab)[3] == "none to review"
+  expect figure_for(tab, "List") == "2 lines read"
+    and figure_for(tab, "Oversights") == "none to review"
 }
 
 const mine = "A V -80\nAacute W -60\nA W -60\nL T -60\nP A -40\nT o -70\nF A -30"
@@ -127,7 +131,7 @@ test "a list that was edited since the review can still be cut and pasted back" 
   tab.click("Accept 2 likely oversights")
   longer = "{mine}\nL Y -70"
   for list in [longer[..], each("", "T o -70"), longer] { edit_to(tab, list) }
-  expect not tab.screen().contains(notice) and figures(tab)[3] == "none to review"
+  expect not tab.screen().contains(notice) and figure_for(tab, "Oversights") == "none to review"
 }
 
 test "a list is compared with the one at the latest decision, and not at the first" {
@@ -161,7 +165,7 @@ test "a project that was saved without the list at its latest decision goes by i
   go_to(tab, "Oversights")
   expect tab.is_visible("You've approved changes to 1 pair.")
   edit_to(tab, theirs)
-  expect tab.screen().contains(notice) and figures(tab)[3] == "1 to review"
+  expect tab.screen().contains(notice) and figure_for(tab, "Oversights") == "1 to review"
 }
 
 test "the page opens on the example, and every stage fits a phone" {
@@ -173,14 +177,15 @@ test "the page opens on the example, and every stage fits a phone" {
     expect not tab.overflows_horizontally(css("html"))
   }
 
-  expect figures(tab)[..4] == ["2,294 lines read", "127 letters", "2,285 pairs", "20 to review"]
+  expect figures_for(tab, ["List", "Names", "Duplicates", "Oversights"])
+    == ["2,294 lines read", "127 letters", "2,285 pairs", "20 to review"]
 }
 
 test "the page goes on working when the browser can't save" {
   tab = open_with("A V -80")
   tab.set_storage_full(true)
   paste_over(tab, "A V -80\nT o -70")
-  expect figures(tab)[0] == "2 lines read"
+  expect figure_for(tab, "List") == "2 lines read"
   expect tab.has_text(role(:alert), "Your changes couldn't be saved on this device.")
 }
 

@@ -18,11 +18,27 @@ pub fn paste_over(tab: BrowserTab, list: Str) {
   tab.paste("Kerning pairs", list)
 }
 
-// Turns the list into another in one edit, so that it's never empty.
-pub fn edit_to(tab: BrowserTab, list: Str) {
-  go_to(tab, "List")
+// Turns the list into another in one edit, so that it's never empty. The focus stays in the list.
+pub fn replace_list(tab: BrowserTab, list: Str) {
   tab.press_in("Kerning pairs", "ctrl+a")
   if list.is_empty() { tab.press("backspace") } else { tab.paste("Kerning pairs", list) }
+  expect tab.value("Kerning pairs") == list
+}
+
+// The same from any stage. Going to List leaves the field, so this starts a step of Undo.
+pub fn edit_to(tab: BrowserTab, list: Str) {
+  go_to(tab, "List")
+  replace_list(tab, list)
+}
+
+pub fn drop_file(tab: BrowserTab, name: Str, media_type: Str, contents: [u8]) {
+  tab.add_file(name, media_type, contents)
+  tab.drop_files("Kerning pairs", [name])
+}
+
+// Drops a text file, and expects it to become the list.
+pub fn drop_list(tab: BrowserTab, list: Str) {
+  drop_file(tab, "kern.txt", "text/plain", list.bytes)
   expect tab.value("Kerning pairs") == list
 }
 
@@ -32,7 +48,15 @@ pub fn go_to(tab: BrowserTab, stage: Str) {
   wait(1s)
 }
 
-pub fn figures(tab: BrowserTab) -> List<Text> { tab.texts(css(".stage-figure")) }
+// What a stage's tab says under its title, such as "2 to review".
+pub fn figure_for(tab: BrowserTab, stage: Str) -> Text {
+  at = tab.texts(css(".stage-title")).find(stage) else panic("there's no such stage")
+  tab.texts(css(".stage-figure"))[at]
+}
+
+pub fn figures_for(tab: BrowserTab, stages: [Str]) -> List<Text> {
+  stages.map(stage => figure_for(tab, stage))
+}
 
 // A and Á agree but for Y, where Á is 20 tighter. After them, V and W are 6 apart.
 pub const small_font = """

@@ -1,7 +1,7 @@
 import test_tabs { css, role, wait }
 import ../helpers {
-  download, edit_to, expect_exports, exported_classes, figures, go_to, listed_classes, make_class,
-  open_with, rows,
+  download, edit_to, expect_exports, exported_classes, figure_for, go_to, listed_classes,
+  make_class, open_with, rows,
 }
 
 with test_tabs
@@ -13,7 +13,7 @@ test "a class of mine gets rules and exceptions, and is exported even with none"
   tab = open_with(round_list)
   make_class(tab, "left", "round", "D O Q")
   expect listed_classes(tab) == "@L_round | Mine · 1 exception | D | O | Q"
-  expect figures(tab)[4] == "3 rules"
+  expect figure_for(tab, "Classes") == "3 rules"
   tab.click("Adjustments")
   expect rows(tab) == ["@L_round V −30 3", "@L_round Y −40 3"]
   expect tab.texts(css("td .specimen")) == ["D V", "D Y"]
@@ -24,7 +24,7 @@ test "a class of mine gets rules and exceptions, and is exported even with none"
 
   for (tolerance, count) in [("5", "2 rules"), ("40", "0 rules")] {
     tab.type("Tolerance", tolerance)
-    expect figures(tab)[4] == count and exported_classes(tab) == ["@L_round D O Q"]
+    expect figure_for(tab, "Classes") == count and exported_classes(tab) == ["@L_round D O Q"]
     expect tab.attribute(css(".rule-counts .chosen"), "data-tip") == "± {tolerance}: {count}"
   }
 }
@@ -51,9 +51,9 @@ test "a class counts the exceptions that name its letters on its own side" {
 test "my class is in the tables and the exports before the letters are regrouped" {
   tab = open_with(round_list)
   make_class(tab, "left", "L", "O")
-  expect figures(tab)[4] == "grouping…" and tab.is_visible("@L_L")
+  expect figure_for(tab, "Classes") == "grouping…" and tab.is_visible("@L_L")
   tab.click(css(".stage-title", text: "Export"))
-  expect figures(tab)[4] == "grouping…" and tab.has_text(css(".export"), "@L_L = [O];")
+  expect figure_for(tab, "Classes") == "grouping…" and tab.has_text(css(".export"), "@L_L = [O];")
 }
 
 test "a letter waits until the list or the character set has it" {
@@ -64,7 +64,8 @@ test "a letter waits until the list or the character set has it" {
   expect listed_classes(tab)
     == "@L_round | Mine · 0 exceptions | O | Q waiting | Oacute waiting | "
       + "@R_e | Mine · 0 exceptions | eacute waiting"
-  expect exported_classes(tab) == ["@L_round O"] and figures(tab)[3] == "none to review"
+  expect exported_classes(tab) == ["@L_round O"]
+    and figure_for(tab, "Oversights") == "none to review"
 
   go_to(tab, "Oversights")
   tab.type("Accented letters in my font", "western")

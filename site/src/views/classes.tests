@@ -1,5 +1,5 @@
 import test_tabs { BrowserTab, css, wait }
-import ../helpers { figures, go_to, open_classes, open_with, paste_over, rows }
+import ../helpers { figure_for, go_to, open_classes, open_with, paste_over, rows }
 
 with test_tabs
 
@@ -12,7 +12,7 @@ test "at zero tolerance the page lists the classes, their adjustments and the ex
     "1 class, 6 adjustments and 1 exception",
     "Every pair comes back exactly.",
   ]
-  expect figures(tab)[4] == "7 rules"
+  expect figure_for(tab, "Classes") == "7 rules"
   expect tab.texts(css("[data-side=left] code, [data-side=left] .inventory span"))
     == ["@L_A", "A", "Á"]
   expect tab.is_visible("No two letters behave alike on this side.")

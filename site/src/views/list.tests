@@ -1,7 +1,7 @@
 import json
 import random
 import test_tabs { BrowserTab, css, role }
-import ../helpers { expect_exports, figures, go_to, open_with }
+import ../helpers { drop_list, expect_exports, figure_for, go_to, open_with, replace_list }
 import ../rules/project { Project }
 
 with test_tabs
@@ -9,19 +9,6 @@ with test_tabs
 const field = "Kerning pairs"
 const pasted = "A V -80\nT o -70\nL T -60\n"
 const filed = "A V -60\nT o -40\nL T -30\n"
-
-fn drop_file(tab: BrowserTab, list: Str) {
-  tab.add_file("kern.txt", "text/plain", list.bytes)
-  tab.drop_files(field, ["kern.txt"])
-  expect tab.value(field) == list
-}
-
-// The focus stays in the list.
-fn replace_all(tab: BrowserTab, list: Str) {
-  tab.press_in(field, "ctrl+a")
-  if list.is_empty() { tab.press("backspace") } else { tab.paste(field, list) }
-  expect tab.value(field) == list
-}
 
 fn press_keys(tab: BrowserTab, text: Str) {
   for key in text.chars {
@@ -42,8 +29,8 @@ fn type_at_end(tab: BrowserTab, text: Str) {
 
 test "Ctrl+Z doesn't add a deleted list to a file's" {
   tab = open_with(pasted)
-  replace_all(tab, "")
-  drop_file(tab, filed)
+  replace_list(tab, "")
+  drop_list(tab, filed)
   tab.click(field)
   for key in ["ctrl+z", "ctrl+shift+z"] {
     for _ in 0..3 {
@@ -56,12 +43,12 @@ test "Ctrl+Z doesn't add a deleted list to a file's" {
 test "nor does it double a list that the Undo button brought back, and it still takes back typing" {
   tab = open_with(pasted)
   tab.click(css("h1"))
-  replace_all(tab, filed)
+  replace_list(tab, filed)
   tab.click(role(:button, "Undo"))
   tab.press_in(field, "ctrl+z")
   expect tab.value(field) == pasted
 
-  drop_file(tab, filed)
+  drop_list(tab, filed)
   type_at_end(tab, "L V -70")
   tab.press("ctrl+z")
   expect tab.value(field) == filed
@@ -120,8 +107,8 @@ fn open_typed_in() -> BrowserTab {
 test "one press of Undo gives back all that was typed and decided before the list was replaced" {
   set_time_limit(2m)
   tab = open_typed_in()
-  if each(false, true) { replace_all(tab, "") }
-  replace_all(tab, "B X -5")
+  if each(false, true) { replace_list(tab, "") }
+  replace_list(tab, "B X -5")
   tab.click(role(:button, "Undo"))
   expect tab.value(field) == typed_in
   expect_exports(tab, "{typed_in}\nAacute V -80")
@@ -129,7 +116,7 @@ test "one press of Undo gives back all that was typed and decided before the lis
 
 test "so does Ctrl+Z" {
   tab = open_typed_in()
-  replace_all(tab, "B X -5")
+  replace_list(tab, "B X -5")
   tab.press("ctrl+z")
   expect tab.value(field) == typed_in
   expect_exports(tab, "{typed_in}\nAacute V -80")
@@ -146,12 +133,12 @@ fn overwrite(tab: BrowserTab, way: Overwrite) {
     :cut => tab.press("ctrl+x")
     :type_over => press_keys(tab, "BX -5")
     :enter => tab.press("enter")
-    :delete_and_paste => for list in ["", "B X -5"] { replace_all(tab, list) }
+    :delete_and_paste => for list in ["", "B X -5"] { replace_list(tab, list) }
   }
 }
 
 // The list, and what there is to review in it, which shows whether her verdict stands.
-fn state_of(tab: BrowserTab) -> (Text, Text) { (tab.value(field), figures(tab)[3]) }
+fn state_of(tab: BrowserTab) -> (Text, Text) { (tab.value(field), figure_for(tab, "Oversights")) }
 
 test "however the whole list is overwritten, either way to undo gives it back with its decisions" {
   set_time_limit(3m)
@@ -196,7 +183,7 @@ test "whatever was done to the list, undoing or redoing gives one that she had" 
       :key(key) | :undo_key(key) => tab.press_in(field, key)
       :paste => tab.paste(field, "P A {at}\n")
       :overwrite(way) => overwrite(tab, way)
-      :file => drop_file(tab, "F A {at}\n{filed}")
+      :file => drop_list(tab, "F A {at}\n{filed}")
       :other_tab => tab.store(:local, "kerning", json.encode(Project { list: "K O {at}\n" }))
       :clear => if tab.is_enabled("Clear") { tab.click("Clear") }
       :leave => tab.click(css("h1"))

@@ -1,5 +1,5 @@
 import test_tabs { css, open_blank_tab, role }
-import ../helpers { expect_exports, figures, go_to, open_with, paste_over }
+import ../helpers { expect_exports, figures_for, go_to, open_with, paste_over }
 
 with test_tabs
 
@@ -10,13 +10,13 @@ test "spellings are unified, and a glyph name can be kept apart" {
   expect tab.texts(css(".inventory span")) == ["S", "Ş", "V", "W", "Y", "f_i"]
   expect tab.texts(css(".inventory .accented")) == ["Ş"]
   expect tab.has_text(css("aside"), "1 name isn't known.")
-  expect figures(tab)[1..3] == ["6 letters", "4 pairs"]
+  expect figures_for(tab, ["Names", "Duplicates"]) == ["6 letters", "4 pairs"]
 
   tab.click("Keep uni015E apart")
   expect tab.texts(css("td code")) == ["uni015E", "uni015E", "Ş", "Scedilla"]
-  expect figures(tab)[1..3] == ["7 letters", "5 pairs"]
+  expect figures_for(tab, ["Names", "Duplicates"]) == ["7 letters", "5 pairs"]
   tab.click("Keep uni015E apart")
-  expect figures(tab)[1..3] == ["6 letters", "4 pairs"]
+  expect figures_for(tab, ["Names", "Duplicates"]) == ["6 letters", "4 pairs"]
 }
 
 test "two names stay apart when an edit makes the rarer one the commoner" {
@@ -36,7 +36,7 @@ const dejavu = "A T -159\nA Tcommaaccent -159\nA uni021A -159"
 test "Tcommaaccent and uni021A each keep their pairs" {
   tab = open_with(dejavu)
   go_to(tab, "Names")
-  expect figures(tab)[1..3] == ["4 letters", "3 pairs"]
+  expect figures_for(tab, ["Names", "Duplicates"]) == ["4 letters", "3 pairs"]
   expect tab.texts(css("td code")) == ["Tcommaaccent", "Tcommaaccent", "uni021A", "uni021A"]
   expect tab.is_checked("Keep Tcommaaccent apart") and tab.is_checked("Keep uni021A apart")
   expect tab.has_text(css(".twins"), "They're kept apart.")
@@ -47,11 +47,11 @@ test "twins can be joined, and that's undone like any other change" {
   tab = open_with(dejavu)
   go_to(tab, "Names")
   tab.click(each("Join Tcommaaccent and uni021A", "Keep Tcommaaccent apart", "Keep uni021A apart"))
-  expect figures(tab)[1..3] == ["3 letters", "2 pairs"]
+  expect figures_for(tab, ["Names", "Duplicates"]) == ["3 letters", "2 pairs"]
   expect tab.has_text(css(".twins"), "You've joined them, so only Tcommaaccent is exported.")
   expect_exports(tab, "A T -159\nA Tcommaaccent -159")
   tab.click(role(:button, "Undo"))
-  expect figures(tab)[1..3] == ["4 letters", "3 pairs"]
+  expect figures_for(tab, ["Names", "Duplicates"]) == ["4 letters", "3 pairs"]
   expect_exports(tab, dejavu)
 }
 
@@ -61,16 +61,17 @@ test "joined twins stay joined after a reload, until they're kept apart again" {
   tab.click("Keep uni021A apart")
   tab.reload()
   go_to(tab, "Names")
-  expect figures(tab)[1..3] == ["3 letters", "2 pairs"] and not tab.is_checked("Keep uni021A apart")
+  expect figures_for(tab, ["Names", "Duplicates"]) == ["3 letters", "2 pairs"]
+    and not tab.is_checked("Keep uni021A apart")
   tab.click(each("Separate Tcommaaccent and uni021A", "Keep uni021A apart"))
-  expect figures(tab)[1..3] == ["4 letters", "3 pairs"]
+  expect figures_for(tab, ["Names", "Duplicates"]) == ["4 letters", "3 pairs"]
 }
 
 test "twins with different values aren't duplicates, and Ț goes with uni021A" {
   list = "A Tcommaaccent -100\nA uni021A -159\nV Ț -20\nA tcommaaccent -30\nA uni021B -36"
   tab = open_with(list)
   go_to(tab, "Duplicates")
-  expect figures(tab)[1..3] == ["6 letters", "5 pairs"]
+  expect figures_for(tab, ["Names", "Duplicates"]) == ["6 letters", "5 pairs"]
   expect tab.is_visible("No pair is listed with two different values.")
   expect_exports(tab, list.replace("Ț", "uni021A"))
 }

@@ -1,6 +1,8 @@
 import random
 import test_tabs { BrowserTab, css, role, wait }
-import ../helpers { edit_to, expect_exports, expect_pairs, figures, go_to, open_with, paste_over }
+import ../helpers {
+  edit_to, expect_exports, expect_pairs, figure_for, go_to, open_with, paste_over,
+}
 
 with test_tabs
 
@@ -35,7 +37,7 @@ test "each oversight says what's wrong, and how its pairs would change" {
   expect tab.is_visible("Á has no kerning on this side, so it lacks 2 pairs that A has.")
   expect tab.texts(css(".fix small")) == ["+90", "0", "0", "−40"]
   expect tab.texts(css(".fix b")) == ["→ −90", "→ −60", "→ −80", "→ −85"]
-  expect figures(tab)[3] == "3 to review"
+  expect figure_for(tab, "Oversights") == "3 to review"
 }
 
 test "a verdict is taken back by pressing it again" {
@@ -52,7 +54,7 @@ test "one pair can be accepted by itself" {
   tab = open_oversights()
   tab.click("Change Á V from 0 to −80")
   expect tab.texts(css(".fix[aria-pressed=true] b")) == ["→ −80"]
-  expect tab.is_visible("1 of 2 accepted") and figures(tab)[3] == "2 to review"
+  expect tab.is_visible("1 of 2 accepted") and figure_for(tab, "Oversights") == "2 to review"
 }
 
 test "accepting the likely ones leaves the rejected and the deliberate ones alone" {
@@ -60,7 +62,8 @@ test "accepting the likely ones leaves the rejected and the deliberate ones alon
   tab.click("Reject Ý on the left: Typing slip")
   tab.click("Accept 1 likely oversight")
   expect tab.texts(css(".fix[aria-pressed=true] b")) == ["→ −60", "→ −80"]
-  expect tab.is_disabled("No likely ones are left") and figures(tab)[3] == "1 to review"
+  expect tab.is_disabled("No likely ones are left")
+    and figure_for(tab, "Oversights") == "1 to review"
   tab.press("ctrl+z")
   expect progress(tab) == ["1 of 3 reviewed", "You've approved changes to 0 pairs."]
 }
@@ -80,7 +83,7 @@ test "a zero that's written after a missing pair was accepted isn't overwritten"
   tab.click("Accept 1 likely oversight")
   paste_over(tab, "{pairs}\nAacute V 0")
   expect_exports(tab, "{pairs}\nAacute T -60")
-  expect figures(tab)[3] == "1 to review"
+  expect figure_for(tab, "Oversights") == "1 to review"
 }
 
 test "a written zero is changed once that's accepted, and stays so after a reload" {
@@ -301,7 +304,7 @@ test "a missing pair that copied a value loses it once that's corrected, and is 
   go_to(tab, "Oversights")
   tab.click("Change T ö from −50 to −90")
   expect_exports(tab, "T o -90\nT odieresis -90\nTcaron o -90")
-  expect figures(tab)[3] == "1 to review" and offered(tab) == ["→ −90"]
+  expect figure_for(tab, "Oversights") == "1 to review" and offered(tab) == ["→ −90"]
 
   tab.click(role(:button, "Undo"))
   expect_pairs(tab, copied)
@@ -327,7 +330,7 @@ test "a listed pair isn't likely to need a value that's undecided, and follows i
   expect offered(tab) == ["→ −80"]
   tab.click("Change Á Ť from −85 to −80")
   expect_exports(tab, far_out.replace("75", "-80").replace("-85", "-80"))
-  expect figures(tab)[3] == "none to review"
+  expect figure_for(tab, "Oversights") == "none to review"
 }
 
 test "its card says to decide the other pair first, and it's likely once that value is kept" {

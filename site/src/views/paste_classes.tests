@@ -1,6 +1,6 @@
 import test_tabs { BrowserTab, css, open_tab, role }
 import ../helpers {
-  download, edit_to, expect_exports, exported_classes, figures, go_to, listed_classes, open_with,
+  download, edit_to, expect_exports, exported_classes, figure_for, go_to, listed_classes, open_with,
 }
 
 with test_tabs
@@ -48,7 +48,7 @@ test "the example's classes at one tolerance can be made mine at another, in one
   expect listed_classes(tab).count("Mine") == classes.size
 
   tab.click(role(:button, "Undo"))
-  expect listed_classes(tab).count("Mine") == 0 and figures(tab)[4] == "407 rules"
+  expect listed_classes(tab).count("Mine") == 0 and figure_for(tab, "Classes") == "407 rules"
 }
 
 test "an opened file replaces my classes and left-out letters on both sides, unless it isn't text" {

@@ -1,6 +1,6 @@
 import test_tabs { BrowserTab, css, open_blank_tab, role }
 import ../helpers {
-  download, expect_exports, figures, go_to, make_class, open_with, paste_over, rows,
+  download, expect_exports, figure_for, go_to, make_class, open_with, paste_over, rows,
 }
 
 with test_tabs
@@ -57,7 +57,7 @@ test "a class's adjustment is rounded, and each of its pairs is listed as moved"
   tab = open_at_ten("A V -78\nAacute V -78\nAgrave V -78")
   tab.type("Round to", "fives")
   tab.click("Adjustments")
-  expect figures(tab)[4] == "1 rule" and rows(tab) == ["@L_A V −80 3"]
+  expect figure_for(tab, "Classes") == "1 rule" and rows(tab) == ["@L_A V −80 3"]
   tab.click("Moved pairs")
   expect rows(tab).sorted() == ["A V −78 −80 2", "Aacute V −78 −80 2", "Agrave V −78 −80 2"]
   go_to(tab, "Export")
@@ -70,7 +70,7 @@ test "a class of mine is rounded, and so is its exception" {
   tab.type("Round to", "tens")
   go_to(tab, "Classes")
   tab.click("Adjustments")
-  expect figures(tab)[4] == "2 rules" and rows(tab) == ["@L_round V −30 3"]
+  expect figure_for(tab, "Classes") == "2 rules" and rows(tab) == ["@L_round V −30 3"]
   tab.click("Exceptions")
   expect rows(tab) == ["D V −70 −30 1"]
   expect_exports(tab, "O V -30\nQ V -30\nD V -70")
