@@ -1,199 +1,31 @@
+// Reading the list, opening a file, and what an edit does to the decisions. Undoing an edit is in
+// ../undo.tests.
 import json
-import random
-import test_tabs { BrowserTab, css, role }
-import ../helpers { drop_list, expect_exports, figure_for, go_to, open_with, replace_list }
-import ../rules/project { Project }
+import test_tabs { css, open_blank_tab, role }
+import ../helpers {
+  drop_file, drop_list, edit_to, expect_exports, figure_for, figures_for, go_to, open_with,
+  paste_over,
+}
+import ../rules/reading { Fault }
 
 with test_tabs
 
-const field = "Kerning pairs"
-const pasted = "A V -80\nT o -70\nL T -60\n"
-const filed = "A V -60\nT o -40\nL T -30\n"
-
-fn press_keys(tab: BrowserTab, text: Str) {
-  for key in text.chars {
-    tab.press(match key {
-      '\n' => "enter"
-      ' ' => "space"
-      else => "{key}"
-    })
-  }
-}
-
-fn type_at_end(tab: BrowserTab, text: Str) {
-  before = tab.value(field)
-  tab.press_in(field, "ctrl+end")
-  press_keys(tab, text)
-  expect tab.value(field) == before + text
-}
-
-test "Ctrl+Z doesn't add a deleted list to a file's" {
-  tab = open_with(pasted)
-  replace_list(tab, "")
-  drop_list(tab, filed)
-  tab.click(field)
-  for key in ["ctrl+z", "ctrl+shift+z"] {
-    for _ in 0..3 {
-      tab.press(key)
-      expect tab.value(field) == filed or tab.value(field) == pasted or tab.value(field) == ""
-    }
-  }
-}
-
-test "nor does it double a list that the Undo button brought back, and it still takes back typing" {
-  tab = open_with(pasted)
-  tab.click(css("h1"))
-  replace_list(tab, filed)
-  tab.click(role(:button, "Undo"))
-  tab.press_in(field, "ctrl+z")
-  expect tab.value(field) == pasted
-
-  drop_list(tab, filed)
-  type_at_end(tab, "L V -70")
-  tab.press("ctrl+z")
-  expect tab.value(field) == filed
-}
-
-test "Ctrl+Z takes back a paste, a line or a slip at a time, and leaves the caret there" {
-  tab = open_with(pasted)
-  tab.paste(field, "P A -40")
-  press_keys(tab, "\nL V -70")
-  for key in ["ctrl+home", "x", "y", "backspace"] { tab.press(key) }
-  lists = [
-    "xy{pasted}P A -40\nL V -70",
-    "{pasted}P A -40\nL V -70",
-    "{pasted}P A -40\n",
-    "{pasted}P A -40",
-    "{pasted}",
+test "a pasted list is read, and its bad lines are named" {
+  tab = open_with("A V -80\n# a note\nT o\nAV -12.5\nTo -70")
+  expect figures_for(tab, ["List", "Names", "Duplicates"])
+    == ["2 lines not read", "4 letters", "2 pairs"]
+  expect tab.texts(css(".skipped small")) == [
+    "Line 3. Write two letters and then a number.",
+    "Line 4. The adjustment isn't a whole number.",
   ]
-  for list in lists {
-    tab.press("ctrl+z")
-    expect tab.value(field) == list
-  }
-
-  for key in ["ctrl+shift+z", "ctrl+y"] { tab.press(key) }
-  expect tab.value(field) == lists[2]
-
-  for key in ["ctrl+home", "x", "ctrl+z", "y"] { tab.press(key) }
-  expect tab.value(field) == "y{lists[2]}"
 }
 
-test "Ctrl+Z in the list takes back no verdict, and nothing that another tab did" {
-  tab = open_with("A V -80\nÁ V -60")
-  go_to(tab, "Oversights")
-  tab.click("Accept 1 likely oversight")
-  go_to(tab, "List")
-  tab.press_in(field, "ctrl+z")
-  expect state_of(tab) == ("A V -80\nÁ V -60", "none to review")
-
-  type_at_end(tab, "0")
-  tab.store(:local, "kerning", json.encode(Project { list: filed }))
-  tab.press_in(field, "ctrl+z")
-  expect tab.value(field) == filed
-}
-
-const typed_in = "A V -80\nA T -50\nAacute T -50\nL T -60\nL V -70"
-
-// Accepts Á V, and then types the last two lines.
-fn open_typed_in() -> BrowserTab {
-  tab = open_with("A V -80\nA T -50\nAacute T -50\n")
-  go_to(tab, "Oversights")
-  tab.click("Accept 1 likely oversight")
-  go_to(tab, "List")
-  type_at_end(tab, "L T -60\nL V -70")
-  tab
-}
-
-test "one press of Undo gives back all that was typed and decided before the list was replaced" {
-  set_time_limit(2m)
-  tab = open_typed_in()
-  if each(false, true) { replace_list(tab, "") }
-  replace_list(tab, "B X -5")
-  tab.click(role(:button, "Undo"))
-  expect tab.value(field) == typed_in
-  expect_exports(tab, "{typed_in}\nAacute V -80")
-}
-
-test "so does Ctrl+Z" {
-  tab = open_typed_in()
-  replace_list(tab, "B X -5")
-  tab.press("ctrl+z")
-  expect tab.value(field) == typed_in
-  expect_exports(tab, "{typed_in}\nAacute V -80")
-}
-
-// Each of these takes the place of the whole list, without leaving the field.
-type Overwrite = paste | delete | cut | type_over | enter | delete_and_paste
-
-fn overwrite(tab: BrowserTab, way: Overwrite) {
-  tab.press_in(field, "ctrl+a")
-  match way {
-    :paste => tab.paste(field, "B X -5")
-    :delete => tab.press("delete")
-    :cut => tab.press("ctrl+x")
-    :type_over => press_keys(tab, "BX -5")
-    :enter => tab.press("enter")
-    :delete_and_paste => for list in ["", "B X -5"] { replace_list(tab, list) }
-  }
-}
-
-// The list, and what there is to review in it, which shows whether her verdict stands.
-fn state_of(tab: BrowserTab) -> (Text, Text) { (tab.value(field), figure_for(tab, "Oversights")) }
-
-test "however the whole list is overwritten, either way to undo gives it back with its decisions" {
-  set_time_limit(3m)
-  tab = open_typed_in()
-  for way in Overwrite.all {
-    for is_by_button in [false, true] {
-      type_at_end(tab, "\n#")
-      before = state_of(tab)
-      overwrite(tab, way)
-      expect tab.value(field) != before.0
-      if is_by_button { tab.click(role(:button, "Undo")) } else { tab.press("ctrl+z") }
-      if not is_by_button and way == :delete_and_paste { tab.press("ctrl+z") }
-      expect state_of(tab) == before
-    }
-  }
-}
-
-type Step =
-  | key(Text)
-  | paste
-  | overwrite(Overwrite)
-  | file
-  | other_tab
-  | clear
-  | leave
-  | undo_key(Text)
-  | undo_button(Text)
-
-const steps: List<Step> = ["L", "enter", "tab", "backspace", "up", "ctrl+a"].map(it => Step.key(it))
-  + [:paste, :file, :other_tab, :clear, :leave, :overwrite(:paste), :overwrite(:enter)]
-  + ["ctrl+z", "ctrl+z", "ctrl+z", "ctrl+shift+z", "ctrl+y"].map(it => Step.undo_key(it))
-  + [:undo_button("Undo"), :undo_button("Redo")]
-
-test "whatever was done to the list, undoing or redoing gives one that she had" {
-  set_time_limit(5m)
-  var choices = random.new(u8(each(0..3)))
-  tab = open_with(pasted)
-  var had = Set.of([example.list, "", pasted].map(it => Text(it)))
-  for at in 0..100 {
-    step = steps[choices.below(steps.size)]
-    match step {
-      :key(key) | :undo_key(key) => tab.press_in(field, key)
-      :paste => tab.paste(field, "P A {at}\n")
-      :overwrite(way) => overwrite(tab, way)
-      :file => drop_list(tab, "F A {at}\n{filed}")
-      :other_tab => tab.store(:local, "kerning", json.encode(Project { list: "K O {at}\n" }))
-      :clear => if tab.is_enabled("Clear") { tab.click("Clear") }
-      :leave => tab.click(css("h1"))
-      :undo_button(name) => if tab.is_enabled(role(:button, name)) {
-        tab.click(role(:button, name))
-      }
-    }
-
-    if step is :undo_key(_) | :undo_button(_) { expect had.has(tab.value(field)) }
-    had.add(tab.value(field))
+test "each kind of advice for a line that can't be read shows in full" {
+  tab = open_with("A V\nA V x\nA V 1.5\nA V 99999\nÁV o 5\n@L_A V 5\n#4 -20\nWeight A -20")
+  tab.resize(each(390, 1280), 800)
+  for at, fault in Fault.all {
+    advice = css(".skipped small", text: "Line {at + 1}. {fault.advice}")
+    expect not tab.overflows_horizontally(advice)
   }
 }
 
@@ -203,4 +35,108 @@ test "a comment can come straight after the adjustment or its semicolon" {
   )
   expect tab.texts(css(".skipped code")) == ["#4 -20"]
   expect_exports(tab, "T a -70\nT u -60\nT e -50\nT y -40\nA numbersign -20\nB numbersign -30")
+}
+
+test "a dropped file replaces the list, unless it isn't text" {
+  tab = open_with("A V -80")
+  drop_file(tab, "font.otf", "font/otf", [0xff, 0xfe, 0xff])
+  expect tab.is_visible("font.otf isn't a list of pairs in UTF-8 text.")
+  expect tab.value("Kerning pairs") == "A V -80"
+  drop_file(tab, "kern.csv", "text/csv", "T,o,-70\rP,A,-40\r\n".bytes)
+  expect tab.value("Kerning pairs") == "T,o,-70\nP,A,-40\n"
+    and figure_for(tab, "List") == "2 lines read"
+}
+
+test "opening a newer copy of the list keeps the em and the verdicts" {
+  tab = open_with("A V -80\nÁ V -60")
+  tab.type("Units per em", "2048")
+  go_to(tab, "Oversights")
+  tab.click("Accept 1 likely oversight")
+  go_to(tab, "List")
+  drop_list(tab, "A V -80\nÁ V -60\nT o -70")
+  expect figure_for(tab, "List") == "3 lines read"
+    and figure_for(tab, "Oversights") == "none to review"
+  expect tab.value("Units per em") == "2048"
+}
+
+const notice = "This looks like another font's list"
+
+test "the page says when another font's list drops the decisions, and Undo brings them back" {
+  tab = open_with("A V -80\nÁ V -60")
+  paste_over(tab, "A V -90\nÁ V -70")
+  go_to(tab, "Oversights")
+  tab.click("Accept 1 likely oversight")
+  expect not tab.screen().contains(notice)
+  paste_over(tab, "A V -80\nÁ V -60")
+  expect tab.screen().contains(notice) and figure_for(tab, "Oversights") == "1 to review"
+  tab.click(role(:button, "Undo"))
+  expect figure_for(tab, "List") == "2 lines read"
+    and figure_for(tab, "Oversights") == "none to review"
+}
+
+const mine = "A V -80\nAacute W -60\nA W -60\nL T -60\nP A -40\nT o -70\nF A -30"
+const approved = "Aacute V -80\nF Aacute -30\nP Aacute -40"
+const theirs = "A V -80\nAacute Y -50\nA Y -50"
+
+test "approvals don't reach a font that's pasted below mine, once mine is deleted" {
+  set_time_limit(2m)
+  tab = open_with(mine)
+  go_to(tab, "Oversights")
+  tab.click("Accept 2 likely oversights")
+  edit_to(tab, "{mine}\n{theirs}")
+  both = "{mine}\nAacute Y -50\nA Y -50\n{approved}"
+  expect_exports(tab, both)
+
+  tab.reload()
+  edit_to(tab, theirs)
+  expect tab.screen().contains(notice)
+  expect_exports(tab, theirs)
+
+  tab.click(role(:button, "Undo"))
+  expect_exports(tab, both)
+  go_to(tab, "List")
+  expect tab.value("Kerning pairs") == "{mine}\n{theirs}"
+}
+
+test "a list that was edited since the review can still be cut and pasted back" {
+  tab = open_with(mine)
+  go_to(tab, "Oversights")
+  tab.click("Accept 2 likely oversights")
+  longer = "{mine}\nL Y -70"
+  for list in [longer[..], each("", "T o -70"), longer] { edit_to(tab, list) }
+  expect not tab.screen().contains(notice) and figure_for(tab, "Oversights") == "none to review"
+}
+
+test "a list is compared with the one at the latest decision, and not at the first" {
+  tab = open_with(mine)
+  go_to(tab, "Oversights")
+  tab.click("Accept Á on the right: Forgotten")
+  edit_to(tab, "{mine}\n{theirs}")
+  go_to(tab, "Oversights")
+  tab.click("Accept 1 likely oversight")
+  edit_to(tab, theirs)
+  expect not tab.screen().contains(notice)
+  expect_exports(tab, "{theirs}\nAacute V -80")
+}
+
+test "a project that was saved without the list at its latest decision goes by its saved list" {
+  (list, emptied) = each((mine, ""), ("", mine), ("A V -80", mine))
+  tab = open_blank_tab()
+  tab.store(
+    :local,
+    "kerning",
+    `{"list":`
+      + json.encode(list)
+      + `,"emptied_list":`
+      + json.encode(emptied)
+      + `,"kept_apart":[],"joined":[],"policy":"latest","choices":[],"coverage":"listed",`
+      + `"verdicts":[[{"pair":{"left":"Aacute","right":"V"},"from":0,"to":-80,`
+      + `"is_written_zero":false},"accepted"]],"tolerance":0,"units_per_em":1000}`,
+  )
+  tab.visit("/")
+  edit_to(tab, "{mine}\n{theirs}")
+  go_to(tab, "Oversights")
+  expect tab.is_visible("You've approved changes to 1 pair.")
+  edit_to(tab, theirs)
+  expect tab.screen().contains(notice) and figure_for(tab, "Oversights") == "1 to review"
 }
