@@ -68,7 +68,7 @@ test "Ctrl+Z doesn't add a deleted list to a file's" {
   }
 }
 
-test "nor does it double a list that the Undo button brought back, and it still takes back typing" {
+test "Ctrl+Z doesn't double a list that the Undo button brought back, and still takes back typing" {
   tab = open_with(pasted)
   tab.click(css("h1"))
   replace_list(tab, filed)
@@ -153,7 +153,7 @@ test "one press of Undo gives back all that was typed and decided before the lis
   expect_exports(tab, "{typed_in}\nAacute V -80")
 }
 
-test "so does Ctrl+Z" {
+test "one Ctrl+Z gives back all that was typed and decided before the list was replaced" {
   tab = open_typed_in()
   replace_list(tab, "B X -5")
   tab.press("ctrl+z")

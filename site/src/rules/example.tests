@@ -53,7 +53,7 @@ test "each of the example's exports keeps every pair within the tolerance" {
   }
 }
 
-test "so does each once every oversight in it is accepted" {
+test "each of the example's exports keeps the tolerance once every oversight is accepted" {
   set_time_limit(2m)
   (pairs, alphabet) = example()
   verdicts = all_accepted(pairs, alphabet, 0)

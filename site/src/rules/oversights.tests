@@ -187,7 +187,7 @@ test "a pair that only the accented letter has isn't likely, even if it's slight
     == ["stray, Aacute on the left: Aacute V 10 to 0"]
 }
 
-test "nor is it likely where that letter's other pairs have drifted" {
+test "a pair that only the accented letter has isn't likely, even where its others have drifted" {
   expect found(["T: a -90", "Tcaron: a adieresis -70"]) == [
     "drift, Tcaron on the left: Tcaron a -70 to -90",
     "stray, Tcaron on the left: Tcaron adieresis -70 to 0",

@@ -109,7 +109,7 @@ test "however a list is cut down and written out again, it keeps its decisions" 
   expect project == Project { ..decided(), list, decided_list: project.decided_list }
 }
 
-test "however it's written, a list with other values has none of them" (
+test "however it's written, a list with other values has none of the decisions" (
   first: Style,
   cuts: List<Cut>,
   last: Style,
@@ -178,7 +178,7 @@ fn outlasts_the_first_font(make_change: fn(edit Project)) -> Bool {
   project.has_decisions()
 }
 
-test "each kind of decision ties them all to the list as it is then" {
+test "each kind of decision ties all the decisions to the list as it is then" {
   (pair, fix) = (decided().choices.keys()[0], decided().verdicts.keys()[0])
   expect outlasts_the_first_font((edit it) => it.kept_apart.add("uni015E"))
   expect outlasts_the_first_font((edit it) => it.joined.add(:lowercase))

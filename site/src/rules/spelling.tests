@@ -42,7 +42,7 @@ test "every character has a name that a font can use, and that reads back" (c: C
   expect text_of(name) == "{c}"
 }
 
-test "so does every Latin letter" {
+test "every Latin letter has a standard name that reads back" {
   c = Char.of(u32(each(0x21..0x250))) else panic("these are all characters")
   expect text_of(standard_name("{c}") else "") == "{c}"
 }
@@ -73,11 +73,13 @@ fn expect_sound_name(spelling: Str) {
   expect standard_name(name) == name and as_glyph_name(name) == name
 }
 
-test "so is that of a letter with any accents, however it's written" (built: Built) {
+test "an accented letter's standard name is its own standard name, however it's written" (
+  built: Built,
+) {
   expect_sound_name(built.text())
 }
 
-test "so is that of each plain letter with each accent, and of each name in the glyph list" {
+test "each letter with one accent, and each in the glyph list, has a standard name that's its own" {
   for base in "ABCDEFGHIJKLMNOPQRSTUVWXYZabcdefghijklmnopqrstuvwxyz".chars {
     for accent in Accent.all {
       (typed, named) = ("{base}{accent.mark}", "{base}{accent.name}")

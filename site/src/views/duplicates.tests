@@ -45,7 +45,7 @@ test "a click on one twin doesn't decide the other, once its own lines are delet
   expect_exports(tab, "uni021A A -80\nuni021A o -50")
 }
 
-test "nor does a click on a glyph that's kept apart" {
+test "a click on a glyph that's kept apart doesn't decide another, once its own lines are deleted" {
   named = "Scedilla V -10\nScedilla V -20\nScedilla T -30\n"
   tab = open_with("{named}uni015E V -10\nuni015E V -40\n")
   go_to(tab, "Names")

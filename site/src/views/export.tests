@@ -119,7 +119,7 @@ test "the export warns of a glyph name that was merged, until it's kept apart" {
   expect merged(tab) == [] and not tab.screen().contains("merged")
 }
 
-test "it counts each merged name once, and names the first five, with nothing else to warn of" {
+test "the export counts each merged name once, and names the first five, with no other warning" {
   tab = open_with("""
     Aacute Eacute 1
     Aacute Eacute 1

@@ -260,7 +260,7 @@ test "an accent with no pairs on one side isn't tucked under the T until that ca
   expect_exports(tab, "{pairs}\nk adieresis -20\nT adieresis -80\nTcaron adieresis -80")
 }
 
-test "nor are a character set's accents, though its capitals and its loosened pairs are likely" {
+test "a character set's accents aren't tucked under the T, but its capitals and loose pairs are likely" {
   tab = open_with("T a -80\nT A -60\nf a 10")
   go_to(tab, "Oversights")
   tab.type("Accented letters in my font", "western")
@@ -283,7 +283,7 @@ test "the stage says how many names it didn't check, if there are any" {
   expect unchecked(tab) == [] and not tab.screen().contains("checked")
 }
 
-test "it says so beside oversights too" {
+test "the stage says how many names it didn't check even when it has oversights" {
   tab = open_with("A V -80\nÁ V -60\nafii10023 V -10\n/afii10023 A -10")
   expect unchecked(tab) == ["1 name wasn't checked"] and tab.count(css(".oversight")) == 2
 }
@@ -333,7 +333,7 @@ test "a listed pair isn't likely to need a value that's undecided, and follows i
   expect figure_for(tab, "Oversights") == "none to review"
 }
 
-test "its card says to decide the other pair first, and it's likely once that value is kept" {
+test "a card that depends on another pair names it, and is likely once that pair's value is kept" {
   tab = open_with(far_out)
   go_to(tab, "Oversights")
   expect tab.texts(css(".oversight .badge")) == ["Perhaps deliberate", "Depends on another pair"]
@@ -370,7 +370,7 @@ test "the stage names the accented letters whose plain one isn't listed, if ther
   expect unchecked(tab) == ["1 name wasn't checked"]
 }
 
-test "it names the first five in the list's order, and counts a letter once however it's spelled" {
+test "the stage names the first five unchecked letters in order, each once however it's spelled" {
   tab = open_with("ü Ý -10\nV udieresis -10\nÉ V -10\nV Ç -10\nuni00DD ñ -10\nÁ à -10\nṼ V -10")
   expect without_plain(tab) == [
     "7 accented letters weren't checked: udieresis, uni00DD, Eacute, Ccedilla, ntilde and 2 more",

@@ -35,7 +35,7 @@ test "every export is rounded, and the list isn't rewritten" {
   expect tab.value("Kerning pairs") == three_pairs
 }
 
-test "it starts at Off, and going back to that gives the same exports" {
+test "Round to starts at Off, and going back to that gives the same exports" {
   tab = open_at_ten("{three_pairs}\nAacute V -66")
   go_to(tab, "Export")
   expect tab.value("Round to") == "off"
@@ -88,7 +88,7 @@ test "a fix is suggested and accepted unrounded, and is rounded in the result" {
   expect tab.is_visible("That's after your 1 approved change.")
 }
 
-test "the choice is a step of Undo, and outlasts a reload and another font, but not Clear" {
+test "Round to is a step of Undo, and outlasts a reload and another font, but not Clear" {
   set_time_limit(2m)
   tab = open_at_ten(three_pairs)
   tab.type("Round to", "tens")
@@ -148,7 +148,7 @@ test "no pair is rounded beyond the tolerance, and the page says how many rules 
   expect tab.count(css(".unrounded")) == 0
 }
 
-test "the choice is beside the slider, even on a phone, and works by keyboard" {
+test "Round to is beside the slider, even on a phone, and works by keyboard" {
   set_time_limit(2m)
   tab = open_at_ten(three_pairs)
   tab.resize(each(390, 1280), 800)
