@@ -1,22 +1,18 @@
 import random
 import ./alphabet { Alphabet }
 import ./approval { Verdicts, amend, condense }
-import ./duplicates { settle }
 import ./grid { Grid }
-import ./helpers { exported, pairs_of }
+import ./helpers { exported, pairs_and_alphabet, pairs_of }
 import ./ladder { climb }
-import ./names { unify }
 import ./oversights
 import ./pairs { Pairs }
+import ./project { Project }
 import ./reading { read_list }
 import ./review
 import ./rounding { Rounding }
 import ./tolerance { moves }
 
-fn example() -> (Pairs, Alphabet) {
-  naming = unify(read_list(list).entries, Set(), Set())
-  (settle(naming.entries, :latest, Pairs()), Alphabet.of(naming.names))
-}
+fn example() -> (Pairs, Alphabet) { pairs_and_alphabet(Project { list }) }
 
 expect read_list(list).skipped == []
 

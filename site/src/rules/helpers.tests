@@ -1,15 +1,19 @@
 // What the tests of several stages share.
 import ./alphabet { Alphabet }
-import ./approval { Condensed }
+import ./approval { Condensed, Verdict, Verdicts }
 import ./classes { Classes, Party }
 import ./compiler { compiled, compiled_flat, compiled_ufo }
+import ./duplicates { carried_over, settle }
 import ./kerning { Kerning }
 import ./names as naming_rules { unify }
+import ./oversights { Oversight }
 import ./pairs { Pair, Pairs, Units }
 import ./places { Place, Places }
 import ./project { Project }
 import ./reading { read_list }
+import ./renaming { Renaming }
 import ./repertoire { Repertoire }
+import ./review
 import ./writing { write }
 
 // Reads rows such as "A Aacute: V W -80", which kerns each of the first letters with each of the
@@ -33,10 +37,43 @@ pub fn alphabet_of(pairs: Pairs) -> Alphabet {
   Alphabet.of(pairs.keys().flat_map(pair => [pair.left, pair.right]))
 }
 
-pub fn font_of(project: Project) -> Repertoire {
+// What the first three stages make of a project. `verdicts` has those that count.
+pub data FirstStages { settled: Pairs, alphabet: Alphabet, verdicts: Verdicts, font: Repertoire }
+
+// They're chained as in pipeline.stet, whose live values only a page can read.
+pub fn first_stages(project: Project) -> FirstStages {
   naming = unify(read_list(project.list).entries, project.kept_apart, project.joined)
   alphabet = Alphabet.of(naming.names + project.coverage.unlisted(naming.names))
-  Repertoire(naming, alphabet, project.coverage, project.kept_apart, project.joined)
+  renaming = Renaming { alphabet, kept_apart: project.kept_apart, joined: project.joined }
+  FirstStages {
+    settled: settle(naming.entries, project.policy, carried_over(project.choices, renaming)),
+    alphabet,
+    verdicts: renaming.carry_over(project.verdicts),
+    font: Repertoire(naming, alphabet, project.coverage, project.kept_apart, project.joined),
+  }
+}
+
+pub fn pairs_and_alphabet(project: Project) -> (Pairs, Alphabet) {
+  stages = first_stages(project)
+  (stages.settled, stages.alphabet)
+}
+
+pub fn font_of(project: Project) -> Repertoire { first_stages(project).font }
+
+// A press on the Oversights stage is on some card, and some fix of it.
+pub type Press = accept_likely | decide(card: u8, verdict: Verdict?) | toggle(card: u8, fix: u8)
+
+pub fn Press.make(self, cards: [Oversight], edit verdicts: Verdicts) {
+  require cards.size > 0
+
+  match self {
+    :accept_likely => review.accept_likely(edit verdicts, cards)
+    :decide(at, verdict) => review.decide(edit verdicts, cards[at % cards.size], verdict)
+    :toggle(at, within) => {
+      card = cards[at % cards.size]
+      review.toggle(edit verdicts, card, card.fixes[within % card.fixes.size])
+    }
+  }
 }
 
 // Each class is written as its letters, as in "A Aacute".

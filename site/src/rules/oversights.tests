@@ -1,6 +1,6 @@
-import ./approval { Verdict, Verdicts, amend }
-import ./helpers { Stroke, alphabet_of, painted, pairs_of }
-import ./review { accept_likely, decide, toggle }
+import ./approval { Verdicts, amend }
+import ./helpers { Press, Stroke, alphabet_of, painted, pairs_of }
+import ./review { accept_likely }
 
 fn found(rows: [Str]) -> List<Text> {
   pairs = pairs_of(rows)
@@ -240,8 +240,6 @@ const family_lefts: List<Text> = ["T", "Tcaron", "Tcedilla"]
 const family_rights: List<Text> = ["o", "odieresis", "oacute"]
 const family_values: List<Units> = [-90, -85, -50, -45, -20, 0, 75, 90]
 
-type Press = likely | whole(card: u8, verdict: Verdict?) | one(card: u8, fix: u8)
-
 test "however a family is reviewed, no pair gets a corrected value, or is likely to lose its own to an undecided one" (
   cells: List<Cell>,
   presses: List<Press>,
@@ -259,14 +257,7 @@ test "however a family is reviewed, no pair gets a corrected value, or is likely
     fixes = cards.flat_map(it => it.fixes)
     before = amend(pairs, fixes, verdicts)
     undecided = fixes.filter(fix => not verdicts.has(fix)).map(fix => fix.pair)
-    match press {
-      :likely => accept_likely(edit verdicts, cards)
-      :whole(at, verdict) => decide(edit verdicts, cards[at % cards.size], verdict)
-      :one(at, within) => {
-        card = cards[at % cards.size]
-        toggle(edit verdicts, card, card.fixes[within % card.fixes.size])
-      }
-    }
+    press.make(cards, edit verdicts)
 
     after = amend(pairs, find(pairs, alphabet, verdicts).flat_map(it => it.fixes), verdicts)
     for pair, value in after {
@@ -274,7 +265,7 @@ test "however a family is reviewed, no pair gets a corrected value, or is likely
       if value == 0 { continue }
       keepers = pairs.keys().filter(it => pairs[it] == value and after[it] == value)
       expect not keepers.is_empty()
-      if press is :likely and pairs.has(pair) and value != before[pair] {
+      if press is :accept_likely and pairs.has(pair) and value != before[pair] {
         expect keepers.any(it => not undecided.has(it))
       }
     }

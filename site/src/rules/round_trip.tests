@@ -1,49 +1,36 @@
 // Follows a list from its text to each export, through the stages that no proof joins up.
-import ./alphabet { Alphabet }
-import ./approval { Condensed, Fix, Verdict, Verdicts, amend, condense }
+import ./approval { Condensed, Fix, amend, condense }
 import ./coverage { Coverage }
-import ./duplicates { Policy, carried_over, settle }
+import ./duplicates { Policy }
 import ./glyph_list { Twins }
 import ./grid { Grid }
-import ./helpers { Nudge, Stroke, exported, font_of, painted }
+import ./helpers {
+  FirstStages, Nudge, Press, Stroke, exported, first_stages, font_of, painted, pairs_and_alphabet,
+}
 import ./ladder { climb }
 import ./model { Spelled }
-import ./names { unify }
 import ./oversights { Oversight, find }
 import ./pairs { Pair, Pairs, Side, Units, value_in }
 import ./project { Project }
-import ./reading { read_list }
-import ./renaming { Renaming }
 import ./review
 import ./rounding { Rounding }
 import ./spelling { standard_name, text_of }
 import ./tolerance { Tolerance, moves }
 import ./writing { Format, write }
 
-// What the first three stages make of a project, chained as in pipeline.stet.
-fn settled(project: Project) -> (Pairs, Alphabet) {
-  naming = unify(read_list(project.list).entries, project.kept_apart, project.joined)
-  alphabet = Alphabet.of(naming.names + project.coverage.unlisted(naming.names))
-  renaming = Renaming { alphabet, kept_apart: project.kept_apart, joined: project.joined }
-  (settle(naming.entries, project.policy, carried_over(project.choices, renaming)), alphabet)
-}
-
-// What the later stages make of it, chained as in outcome.stet.
+// What the later stages make of a project, chained as in outcome.stet.
 fn outcome(project: Project) -> Condensed {
-  (pairs, alphabet) = settled(project)
-  renaming = Renaming { alphabet, kept_apart: project.kept_apart, joined: project.joined }
-  verdicts = renaming.carry_over(project.verdicts)
-  fixes = find(pairs, alphabet, verdicts).flat_map(it => it.fixes)
-  font = font_of(project)
+  FirstStages { settled, alphabet, verdicts, font } = first_stages(project)
+  fixes = find(settled, alphabet, verdicts).flat_map(it => it.fixes)
   (left, right) = (project.left_classes.places(font), project.right_classes.places(font))
-  grid = Grid(amend(pairs, fixes, verdicts), alphabet, left: left, right: right)
+  grid = Grid(amend(settled, fixes, verdicts), alphabet, left: left, right: right)
   draft = climb(grid)[project.tolerance].draft(grid)
-  condense(pairs, fixes, verdicts, draft, project.tolerance, rounding: project.rounding)
+  condense(settled, fixes, verdicts, draft, project.tolerance, rounding: project.rounding)
 }
 
 // The pairs that a font would get from each export.
 fn rebuilt(project: Project) -> List<Pairs> {
-  (pairs, alphabet) = settled(project)
+  (pairs, alphabet) = pairs_and_alphabet(project)
   exported(outcome(project), pairs, alphabet)
 }
 
@@ -130,7 +117,7 @@ test "at zero tolerance every export has the model's pairs, however they're spel
 ) {
   (project, listed) = drawn.project()
   wanted = model.values_for(listed, project.policy, project.choices)
-  expect settled(project).0 == wanted
+  expect first_stages(project).settled == wanted
   exports = rebuilt(project)
   for pairs in exports { expect moves(wanted, pairs) == [] }
 
@@ -146,7 +133,7 @@ test "any export's classes can be pasted back at another tolerance, and move no 
 ) {
   set_time_limit(2m)
   (started, listed) = drawn.project()
-  (pairs, alphabet) = settled(started)
+  (pairs, alphabet) = pairs_and_alphabet(started)
   before = outcome(Project { ..started, tolerance: first })
   if Side.all.all(side => before.kerning.classes(side).class_of.is_empty()) { return }
 
@@ -168,24 +155,16 @@ test "any export's classes can be pasted back at another tolerance, and move no 
   }
 }
 
-// A press is on some card, and some fix of it.
-type Press = accept_likely | decide(card: u8, verdict: Verdict?) | toggle(card: u8, fix: u8)
-
-// Makes a press on the project, and notes in `accepted` what it should do to each fix.
-fn make(press: Press, cards: [Oversight], edit verdicts: Verdicts, edit accepted: Map<Fix, Bool>) {
-  if cards.is_empty() { return }
-
+// A plain model of what a press should do to each fix. `accepted` has those that are decided.
+fn model_press(press: Press, cards: [Oversight], edit accepted: Map<Fix, Bool>) {
   match press {
     :accept_likely => {
-      review.accept_likely(edit verdicts, cards)
       for card in cards.filter(it => it.subject.suspicion.is_likely) {
         for fix in card.fixes { _ = accepted.get_or_insert(fix, true) }
       }
     }
     :decide(at, verdict) => {
-      card = cards[at % cards.size]
-      review.decide(edit verdicts, card, verdict)
-      for fix in card.fixes {
+      for fix in cards[at % cards.size].fixes {
         if verdict is none {
           accepted.swap_remove(fix)
         } else {
@@ -196,7 +175,6 @@ fn make(press: Press, cards: [Oversight], edit verdicts: Verdicts, edit accepted
     :toggle(at, within) => {
       card = cards[at % cards.size]
       clicked = card.fixes[within % card.fixes.size]
-      review.toggle(edit verdicts, card, clicked)
       for fix in card.fixes {
         accepted[fix] = (accepted.get(fix) else false) != (fix == clicked)
       }
@@ -214,10 +192,12 @@ test "every export stays within the tolerance of the list and its accepted fixes
   set_time_limit(2m)
   (started, listed) = drawn.project()
   var project = Project { ..started, coverage, tolerance, rounding }, accepted = Map<Fix, Bool>()
-  (pairs, alphabet) = settled(project)
+  (pairs, alphabet) = pairs_and_alphabet(project)
   for press in presses {
     cards = find(pairs, alphabet, project.verdicts)
-    make(press, cards, edit project.verdicts, edit accepted)
+    if cards.is_empty() { break }
+    press.make(cards, edit project.verdicts)
+    model_press(press, cards, edit accepted)
   }
 
   var wanted = model.values_for(listed, project.policy, project.choices)
@@ -238,7 +218,7 @@ test "a pair that's written in after the review is exported as it's written" (
 ) {
   set_time_limit(2m)
   var project = Project { ..drawn.project().0, coverage, policy: :latest, choices: Map() }
-  (pairs, alphabet) = settled(project)
+  (pairs, alphabet) = pairs_and_alphabet(project)
   cards = find(pairs, alphabet, project.verdicts)
   for card in cards { review.decide(edit project.verdicts, card, :accepted) }
 
@@ -282,11 +262,12 @@ test "spelling a reviewed list's letters another way changes no pair in an expor
 ) {
   set_time_limit(2m)
   listed = painted(strokes)
-  var project = Project { list: respelled(listed, before) }, accepted = Map<Fix, Bool>()
-  (pairs, alphabet) = settled(project)
+  var project = Project { list: respelled(listed, before) }
+  (pairs, alphabet) = pairs_and_alphabet(project)
   for press in presses {
     cards = find(pairs, alphabet, project.verdicts)
-    make(press, cards, edit project.verdicts, edit accepted)
+    if cards.is_empty() { break }
+    press.make(cards, edit project.verdicts)
   }
 
   wanted = by_letter(rebuilt(project)[0])
