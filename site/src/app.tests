@@ -1,6 +1,6 @@
 // The page as a whole.
 import test_tabs { css, open_tab, role }
-import ./helpers { figure_for, figures_for, go_to, open_classes, open_with, paste_over }
+import ./helpers { download, figure_for, figures_for, go_to, open_classes, open_with, paste_over }
 
 with test_tabs
 
@@ -35,4 +35,27 @@ test "the page goes on working when the browser can't save" {
 test "no run of clicks and keys breaks the page" {
   set_time_limit(5m)
   open_classes().run_random_steps(150)
+}
+
+test "the README's example goes from its pasted list to its feature file" {
+  tab = open_with("A V -80\nA W -60\nA T -70\nÁ V -80\nÁ W -60\nÁ T -70\nÀ V 80\nÀ T -70\n")
+  go_to(tab, "Oversights")
+  expect figure_for(tab, "Classes") == "5 rules"
+  expect tab.texts(css(".oversight h3")) == ["À on the left", "À on the left"]
+  expect tab.texts(css(".oversight .badge")) == ["Typing slip", "Missing pairs"]
+
+  tab.click("Accept 2 likely oversights")
+  go_to(tab, "Export")
+  expect figure_for(tab, "Classes") == "3 rules"
+  expect download(tab, "kern.fea") == """
+    @L_A = [A Aacute Agrave];
+
+    feature kern \{
+      # Class pairs
+      pos @L_A [T] -70;
+      pos @L_A [V] -80;
+      pos @L_A [W] -60;
+    } kern;
+
+    """
 }

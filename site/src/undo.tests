@@ -2,7 +2,9 @@
 import json
 import random
 import test_tabs { BrowserTab, css, open_tab, role }
-import ./helpers { drop_list, expect_exports, figure_for, go_to, open_with, replace_list }
+import ./helpers {
+  download, drop_list, expect_exports, figure_for, go_to, make_class, open_with, replace_list,
+}
 import ./rules/example
 import ./rules/project { Project }
 
@@ -129,6 +131,68 @@ test "a key that replaces the whole list loses no verdict once the list is back"
   tab.focus(field)
   for key in ["ctrl+a", "x", "ctrl+z"] { tab.press(key) }
   expect tab.value(field) == list and figure_for(tab, "Oversights") == "none to review"
+}
+
+test "Ctrl+Z in the list stops at a change to the em, which the Undo button takes back by itself" {
+  tab = open_with("A V -80\n")
+  type_at_end(tab, "T o -70\n")
+  tab.type("Units per em", "2048")
+  tab.press_in(field, "ctrl+z")
+  expect tab.value(field) == "A V -80\nT o -70\n" and tab.value("Units per em") == "2048"
+  tab.click(role(:button, "Undo"))
+  expect tab.value(field) == "A V -80\nT o -70\n" and tab.value("Units per em") == "1000"
+}
+
+test "Ctrl+Z goes back a hundred pastes, and the Undo button takes back the rest at once" {
+  set_time_limit(3m)
+  tab = open_with("A V -80\n")
+  tab.click(css("h1"))
+  tab.press_in(field, "ctrl+end")
+  for value in 1..=105 { tab.paste(field, "T o {value}\n") }
+  for _ in 0..105 { tab.press("ctrl+z") }
+  expect tab.value(field) == "A V -80\nT o 1\nT o 2\nT o 3\nT o 4\nT o 5\n"
+  tab.click(role(:button, "Undo"))
+  expect tab.value(field) == "A V -80\n"
+}
+
+const with_duplicate = "A V -80\nA V -60\nA T -50\nAacute T -50\n"
+
+// Makes a click, a verdict and a class, rounds to 5, and then pastes another font's list.
+fn open_replaced() -> BrowserTab {
+  tab = open_with(with_duplicate)
+  go_to(tab, "Duplicates")
+  tab.click("Keep −80 for A V")
+  go_to(tab, "Oversights")
+  tab.click("Accept 1 likely oversight")
+  make_class(tab, "right", "flat", "T")
+  tab.type("Round to", "fives")
+  go_to(tab, "List")
+  replace_list(tab, "B X -5\n")
+  tab
+}
+
+fn classes_and_rules(tab: BrowserTab) -> List<Text> {
+  go_to(tab, "Export")
+  download(tab, "kern.fea")
+    .lines()
+    .map(it => Text(it.trim()))
+    .filter(it => it.starts_with("@") or it.starts_with("pos "))
+}
+
+test "Ctrl+Z gives back a replaced list's click, verdict and class" {
+  set_time_limit(2m)
+  tab = open_replaced()
+  tab.press("ctrl+z")
+  expect tab.value(field) == with_duplicate
+  expect classes_and_rules(tab)
+    == ["@L_A = [A Aacute];", "@R_flat = [T];", "pos @L_A @R_flat -50;", "pos @L_A [V] -80;"]
+}
+
+test "Ctrl+Shift+Z drops a replaced list's decisions again, and keeps Round to" {
+  set_time_limit(2m)
+  tab = open_replaced()
+  for key in ["ctrl+z", "ctrl+shift+z"] { tab.press(key) }
+  expect classes_and_rules(tab) == ["pos B X -5;"] and tab.value("Round to") == "fives"
 }
 
 const typed_in = "A V -80\nA T -50\nAacute T -50\nL T -60\nL V -70"

@@ -20,6 +20,14 @@ test "a pasted list is read, and its bad lines are named" {
   ]
 }
 
+test "only the first 50 lines that can't be read are listed, and all are counted" {
+  tab = open_with("A V -80\n" + "x\n".repeat(51))
+  expect tab.texts(css(".skipped h3")) == ["51 lines couldn't be read"]
+  listed = tab.texts(css(".skipped small"))
+  expect listed.size == 50 and listed[49].starts_with("Line 51. ")
+  expect tab.is_visible("These are the first 50.")
+}
+
 test "each kind of advice for a line that can't be read shows in full" {
   tab = open_with("A V\nA V x\nA V 1.5\nA V 99999\nÁV o 5\n@L_A V 5\n#4 -20\nWeight A -20")
   tab.resize(each(390, 1280), 800)

@@ -315,6 +315,33 @@ test "a missing pair that copied a value loses it once that's corrected, and is 
   expect_exports(tab, copied.replace("-50", "-90"))
 }
 
+test "a corrected value isn't offered to another pair after its letter is respelled" {
+  pairs = "T o -90\nT ö -50\nŤ o -90\n"
+  tab = open_with(pairs)
+  go_to(tab, "Oversights")
+  tab.click("Change T ö from −50 to −90")
+  edit_to(tab, pairs.replace("ö", "uni00F6"))
+  expect offered(tab) == ["→ −90"] and tab.is_visible("Change Ť ö from 0 to −90")
+  expect tab.attribute("Change T ö from −50 to −90", "aria-pressed") == "true"
+  tab.click("Accept 1 likely oversight")
+  expect_exports(tab, "T o -90\nT uni00F6 -90\nTcaron o -90\nTcaron uni00F6 -90")
+}
+
+test "taking a correction back restores the pair that copied the old value, with its verdict" {
+  set_time_limit(2m)
+  tab = open_with("T o -90\nT ö -50\nŤ o -90\n")
+  go_to(tab, "Oversights")
+  tab.click("Accept 1 likely oversight")
+  tab.click("Accept ö on the right: Perhaps deliberate")
+  expect_exports(tab, "T o -90\nT odieresis -90\nTcaron o -90")
+
+  go_to(tab, "Oversights")
+  tab.click("Accept ö on the right: Perhaps deliberate")
+  expect tab.texts(css(".oversight[data-standing=accepted] h3")) == ["Ť on the left"]
+  expect figure_for(tab, "Oversights") == "1 to review"
+  expect_exports(tab, "T o -90\nT odieresis -50\nTcaron o -90\nTcaron odieresis -50")
+}
+
 const far_out = "A T -80\nAacute T 75\nA Tcaron -80\nAacute Tcaron -85\n"
 
 test "a listed pair isn't likely to need a value that's undecided, and follows its correction" {
@@ -345,6 +372,17 @@ test "a card that depends on another pair names it, and is likely once that pair
   go_to(tab, "Oversights")
   tab.click("Accept Á on the left: Perhaps deliberate")
   expect_pairs(tab, far_out.replace("75", "-80"))
+}
+
+test "a card for a left letter names the pair that it depends on too" {
+  tab = open_with("A T -80\nA Ť 75\nÁ T -80\nÁ Ť -85\n")
+  go_to(tab, "Oversights")
+  expect tab.is_disabled("No likely ones are left")
+  expect tab.is_visible("Accept Á on the left: Depends on another pair")
+  expect tab.is_visible("Change Á Ť from −85 to +75")
+  expect tab.is_visible(
+    "Á is spaced differently from A in 1 pair. But A is in question there too, so decide A Ť first."
+  )
 }
 
 // What the stage says of the accented letters that it didn't check, up to its advice.
