@@ -5,6 +5,7 @@ import widgets/tabs
 import widgets/toasts
 import widgets/tooltips
 import ./pipeline
+import ./rules/undoing { Direction }
 import ./session
 import ./stage { Stage }
 import ./views/duplicates { DuplicatesStage }
@@ -15,22 +16,15 @@ import ./views/classes { ClassesStage }
 import ./views/export { ExportStage }
 import ./views/list { ListStage, start_blank }
 
-type Command = undo | redo
-
 const commands = [
-  shortcuts.Command { id: Command.undo, label: "Undo", keys: "mod+z" },
-  shortcuts.Command { id: Command.redo, label: "Redo", keys: "mod+shift+z" },
+  shortcuts.Command { id: Direction.undo, label: "Undo", keys: "mod+z" },
+  shortcuts.Command { id: Direction.redo, label: "Redo", keys: "mod+shift+z" },
 ]
 
 view Page() {
   var listener = shortcuts.Listener()
 
-  <main
-    on.keydown={match @listener.press(event, commands) else return {
-      :undo => session.undo()
-      :redo => session.redo()
-    }}
-  >
+  <main on.keydown={session.rewind(:step, @listener.press(event, commands) else return)}>
     <Masthead/>
     <tabs.Tabs
       id="stages"
@@ -74,7 +68,7 @@ view Masthead() {
         aria-label="Undo"
         data-tip="Undo"
         disabled={not session.can_undo}
-        on.click={session.undo()}
+        on.click={session.rewind(:step, :undo)}
       >
         <Icon name={icons.undo_2}/>
       </button>
@@ -83,7 +77,7 @@ view Masthead() {
         aria-label="Redo"
         data-tip="Redo"
         disabled={not session.can_redo}
-        on.click={session.redo()}
+        on.click={session.rewind(:step, :redo)}
       >
         <Icon name={icons.redo_2}/>
       </button>

@@ -6,7 +6,7 @@ import widgets/shortcuts
 import widgets/toasts
 import ../pipeline
 import ../rules/example
-import ../rules/typing { Keystroke, before_caret }
+import ../rules/undoing { Direction, Gesture, Typist, before_caret }
 import ../session
 import ../stage
 import ./font_settings { FontSettings }
@@ -21,7 +21,7 @@ pub fn start_blank() {
   Window.focus("list")
 }
 
-fn set_list(list: Str, gesture: session.Gesture? = none) {
+fn set_list(list: Str, gesture: Gesture? = none) {
   had_decisions = session.project.has_decisions()
   session.change((edit it) => it.set_list(list), gesture: gesture)
   if had_decisions and not session.project.has_decisions() {
@@ -81,9 +81,7 @@ pub view ListStage() {
 
 // The browser's own undo is kept away from the list. It knows nothing of the decisions, and it
 // mixes up lists once the page has replaced one.
-type Rewind = undo | redo
-
-table rewind_of(keys_or_kind: Str) -> Rewind? {
+table direction_of(keys_or_kind: Str) -> Direction? {
   "mod+z" or "historyUndo"                  => some(:undo)
   "mod+shift+z" or "mod+y" or "historyRedo" => some(:redo)
   else                                      => none
@@ -91,8 +89,7 @@ table rewind_of(keys_or_kind: Str) -> Rewind? {
 
 view ListField() {
   var typed = session.project.list
-  var coming = Keystroke {}
-  var last = Keystroke {}
+  var typist = Typist()
   live marks = pipeline.reading.skipped.map(it => code_view.Mark {
     line: it.line,
     start: 0,
@@ -105,33 +102,23 @@ view ListField() {
     @typed = session.project.list
   }
 
-  fn rewind(way: Rewind) {
+  fn rewind(direction: Direction) {
     earlier = session.project.list
-    match way {
-      :undo => session.undo_typing()
-      :redo => session.redo_typing()
-    }
-
+    session.rewind(:burst, direction)
     @typed = session.project.list
     if @typed != earlier { Window.place_caret("list", before_caret(earlier, @typed)) }
   }
 
   fn take_input(list: Str, event: TextEvent) {
-    if rewind_of(event.input_type) is not none {
+    if direction_of(event.input_type) is not none {
       @typed = session.project.list
       return
     }
 
-    keystroke = Keystroke { ..@coming, after: event.selection }
-    if not keystroke.continues(@last) {
-      if keystroke.overwrites(session.project.list) {
-        session.end_gesture()
-      } else {
-        session.end_burst()
-      }
+    if @typist.complete(session.project.list, event.selection) is some(stride) {
+      session.end(stride)
     }
 
-    (@coming, @last) = (Keystroke {}, keystroke)
     set_list(list, gesture: :typing)
   }
 
@@ -143,21 +130,21 @@ view ListField() {
     marks={@marks}
     on.keydown={
       // The field makes the edits for Enter and Tab itself, and those have no beforeinput.
-      @coming = Keystroke { kind: event.key, before: event.selection }
-      way = rewind_of(shortcuts.keys_of(event) else return) else return
+      @typist.announce(event.key, event.selection)
+      direction = direction_of(shortcuts.keys_of(event) else return) else return
       event.prevent_default()
-      rewind(way)
+      rewind(direction)
     }
     on.beforeinput={
-      @coming = Keystroke { kind: event.input_type, before: event.selection }
-      way = rewind_of(event.input_type) else return
+      @typist.announce(event.input_type, event.selection)
+      direction = direction_of(event.input_type) else return
       event.prevent_default()
-      rewind(way)
+      rewind(direction)
     }
-    on.paste={@coming = Keystroke { kind: "insertFromPaste", before: event.selection }}
-    on.compositionstart={@last = Keystroke {}}
+    on.paste={@typist.announce("insertFromPaste", event.selection)}
+    on.compositionstart={@typist.start_composing()}
     on.input={take_input(value, event)}
-    on.blur={session.end_gesture()}
+    on.blur={session.end(:step)}
   />
 }
 

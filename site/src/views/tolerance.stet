@@ -23,7 +23,7 @@ pub view TolerancePanel() {
         max={max_tolerance}
         value={outcome.tolerance}
         on.input={slide(value)}
-        on.change={session.end_gesture()}
+        on.change={session.end(:step)}
       />
       <RoundTo/>
     </div>
