@@ -19,7 +19,7 @@ live list = session.project.list
 live kept_apart = session.project.kept_apart
 live joined = session.project.joined
 live policy = session.project.policy
-live choices = session.project.choices
+live saved_clicks = session.project.choices
 live coverage = session.project.coverage
 live saved_verdicts = session.project.verdicts
 live left_classes = session.project.left_classes
@@ -31,41 +31,28 @@ pub live unknown_names = @naming.names.filter(name => spelling.text_of(name) is 
 pub live alphabet = Alphabet.of(@naming.names + @coverage.unlisted(@naming.names))
 pub live conflicts = duplicates.conflicts(@naming.entries)
 
-live clicked = duplicates.carried_over(@choices, Renaming {
-  alphabet: @alphabet,
-  kept_apart: @kept_apart,
-  joined: @joined,
-})
+live renaming = Renaming { alphabet: @alphabet, kept_apart: @kept_apart, joined: @joined }
+live clicks = @renaming.clicks_now(@saved_clicks)
+pub live verdicts = @renaming.verdicts_now(@saved_verdicts)
 
-pub live settled = duplicates.settle(@naming.entries, @policy, @clicked)
-
-pub live verdicts = Renaming {
-  alphabet: @alphabet,
-  kept_apart: @kept_apart,
-  joined: @joined,
-}.carry_over(@saved_verdicts)
-
+pub live settled = duplicates.settle(@naming.entries, @policy, @clicks)
 pub live oversights = find(@settled, @alphabet, @verdicts)
 pub live open_oversights = @oversights.filter(it => review.standing(it, @verdicts) == :open)
 pub live fixes = @oversights.flat_map(it => it.fixes)
 
 pub fn choose(pair: Pair, value: Units) {
-  var changed = copy @choices
-  renaming = Renaming { alphabet: @alphabet, kept_apart: @kept_apart, joined: @joined }
-  duplicates.choose(edit changed, pair, value, renaming)
+  var changed = copy @saved_clicks
+  @renaming.click(edit changed, pair, value)
   session.change((edit it) => it.choices = changed)
 }
 
 pub fn change_verdicts(make_change: fn(edit Verdicts)) {
   var changed = copy @saved_verdicts
-  Renaming { alphabet: @alphabet, kept_apart: @kept_apart, joined: @joined }.change(
-    edit changed,
-    make_change,
-  )
+  @renaming.change_verdicts(edit changed, make_change)
   session.change((edit it) => it.verdicts = changed)
 }
 
-live font = Repertoire(@naming, @alphabet, @coverage, @kept_apart, @joined)
+live font = Repertoire(@naming, @renaming, @coverage)
 pub live left_places = @left_classes.places(@font)
 pub live right_places = @right_classes.places(@font)
 

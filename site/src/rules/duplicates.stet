@@ -2,7 +2,6 @@
 import json { Json }
 import ./pairs { Pair, Pairs, Units }
 import ./reading { Entry }
-import ./renaming { Renaming, is_same_pair }
 
 pub table Policy | label: Str {
   latest         | "The last one"
@@ -108,35 +107,6 @@ fn commonest(listings: [Entry]) -> Entry {
   }
 
   best
-}
-
-// The clicks under the names that the list now gives their letters, since an edit can change which
-// name is used most.
-pub fn carried_over(choices: Pairs, renaming: Renaming) -> Pairs {
-  claim every pair, value in choices { result.get(pair) == value }
-
-  // Each one was made on the same two glyphs, and never on one that's apart from them.
-  claim every pair, value in result {
-    any clicked, it in choices { it == value and is_same_pair(renaming, clicked, pair) }
-  }
-
-  var carried = choices
-  for pair, value in choices { _ = carried.get_or_insert(renaming.pair_now(pair), value) }
-
-  carried
-}
-
-// A click replaces any that was made on this pair under another name.
-pub fn choose(edit choices: Pairs, pair: Pair, value: Units, renaming: Renaming) {
-  claim choices.get(pair) == value
-
-  // It leaves every other glyph's clicks as they were, and makes none for it.
-  claim every other: Pair {
-    is_same_pair(renaming, other, pair) or choices.get(other) == (old choices).get(other)
-  }
-
-  choices.retain((other, _) => renaming.pair_now(other) != pair)
-  choices[pair] = value
 }
 
 pub fn conflicts(entries: [Entry]) -> List<Conflict> {

@@ -3,7 +3,7 @@ import ./alphabet { Alphabet }
 import ./approval { Condensed, Verdict, Verdicts }
 import ./classes { Classes, Party }
 import ./compiler { compiled, compiled_flat, compiled_ufo }
-import ./duplicates { carried_over, settle }
+import ./duplicates { settle }
 import ./kerning { Kerning }
 import ./names as naming_rules { unify }
 import ./oversights { Oversight }
@@ -46,10 +46,10 @@ pub fn first_stages(project: Project) -> FirstStages {
   alphabet = Alphabet.of(naming.names + project.coverage.unlisted(naming.names))
   renaming = Renaming { alphabet, kept_apart: project.kept_apart, joined: project.joined }
   FirstStages {
-    settled: settle(naming.entries, project.policy, carried_over(project.choices, renaming)),
+    settled: settle(naming.entries, project.policy, renaming.clicks_now(project.choices)),
     alphabet,
-    verdicts: renaming.carry_over(project.verdicts),
-    font: Repertoire(naming, alphabet, project.coverage, project.kept_apart, project.joined),
+    verdicts: renaming.verdicts_now(project.verdicts),
+    font: Repertoire(naming, renaming, project.coverage),
   }
 }
 

@@ -66,7 +66,7 @@ pub fn OwnClasses.places(self, font: Repertoire) -> Places {
   }
 
   var places = Places {}
-  in_order = counted.keys().sorted_by(it => font.alphabet.rank(it))
+  in_order = counted.keys().sorted_by(it => font.renaming.alphabet.rank(it))
   prove every letter: Text { in_order.has(letter) == counted.has(letter) }
   for at, letter in in_order {
     invariant every done in in_order[..at] { places.of.has(done) }

@@ -146,7 +146,9 @@ test "any run of edits and respellings leaves each letter where a plain model ha
 
 fn named(name: Text) -> Class { Class { name, letters: [] } }
 
-fn name_in(letter: Int, font: Repertoire) -> Text { font.alphabet.name_of(spellings[letter][0]) }
+fn name_in(letter: Int, font: Repertoire) -> Text {
+  font.renaming.alphabet.name_of(spellings[letter][0])
+}
 
 fn font_with(ways: [Way?]) -> Repertoire {
   var lines = ""

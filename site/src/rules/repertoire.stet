@@ -1,6 +1,5 @@
 // The letters that the font has, by the list and the character set, and which of them a class's
 // spelling means.
-import ./alphabet { Alphabet }
 import ./coverage { Coverage }
 import ./glyph_list { Twins }
 import ./names { Naming }
@@ -8,34 +7,20 @@ import ./renaming { Renaming }
 import ./spelling { as_glyph_name }
 
 pub type Repertoire {
-  pub readonly alphabet: Alphabet,
-  kept_apart: Set<Text>,
-  joined: Set<Twins>,
+  pub readonly renaming: Renaming,
   // Each name that the list has or gives, with the one that it's exported under.
   listed: Map<Text, Text>,
   // The character set's other letters. The alphabet has only those that can be checked.
   unlisted: Set<Text>,
 }
 
-pub fn Repertoire.new(
-  naming: Naming,
-  alphabet: Alphabet,
-  coverage: Coverage,
-  kept_apart: Set<Text>,
-  joined: Set<Twins>,
-) -> Repertoire {
+pub fn Repertoire.new(naming: Naming, renaming: Renaming, coverage: Coverage) -> Repertoire {
   var listed = Map.of(naming.names, name => (name, name))
   for written, name in naming.name_of {
     if as_glyph_name(written) is some(glyph) { listed[glyph] = name }
   }
 
-  Repertoire {
-    alphabet,
-    kept_apart,
-    joined,
-    listed,
-    unlisted: Set.of(coverage.missing(naming.names)),
-  }
+  Repertoire { renaming, listed, unlisted: Set.of(coverage.missing(naming.names)) }
 }
 
 pub fn Repertoire.has(self, letter: Str) -> Bool { @listed.has(letter) or @unlisted.has(letter) }
@@ -43,15 +28,12 @@ pub fn Repertoire.has(self, letter: Str) -> Bool { @listed.has(letter) or @unlis
 // The present name of the letter whose place was saved under this spelling.
 pub fn Repertoire.letter_of(self, saved: Text) -> Text {
   if @listed.get(saved) is some(name) { return name }
-  if as_glyph_name(saved) is not none {
-    return Renaming { alphabet: @alphabet, kept_apart: @kept_apart, joined: @joined }.name_now(
-      saved
-    )
-  }
+  if as_glyph_name(saved) is not none { return @renaming.name_now(saved) }
 
   // A typed Ț that's waiting goes with uni021A, as it does in a list.
-  name = @alphabet.name_of(saved)
-  twins = Twins.all.first_where(it => it.named == name and not @joined.has(it)) else return name
+  name = @renaming.alphabet.name_of(saved)
+  twins =
+    Twins.all.first_where(it => it.named == name and not @renaming.joined.has(it)) else return name
   if @has(name) { name } else { twins.coded }
 }
 
@@ -65,9 +47,9 @@ pub fn Repertoire.to_save(self, spellings: [Text]) -> List<Text> {
     if @listed.has(letter) { return letter }
 
     // One twin stands for the other, as in a list, unless she gives both.
-    usual = @alphabet.name_of(written)
-    is_apart = @kept_apart.has(written)
-      or @kept_apart.has(usual)
+    usual = @renaming.alphabet.name_of(written)
+    is_apart = @renaming.kept_apart.has(written)
+      or @renaming.kept_apart.has(usual)
       or twins.any(it => written == it.named or written == it.coded)
     if @listed.has(usual) and not is_apart { usual } else { written }
   })
