@@ -1,5 +1,6 @@
 // Stage 2 gives each letter one name, however many ways the list spells it.
 import fields
+import ./apart { is_apart_in_list, twins_among }
 import ./glyph_list { Twins }
 import ./pairs { Pair }
 import ./reading { Entry }
@@ -250,11 +251,7 @@ fn letter_of(written: Text) -> Text { spelling.standard_name(written) else writt
 data Namer { uses: Map<Text, Int>, kept_apart: read Set<Text>, joined: read Set<Twins> }
 
 // The twins that this glyph name is one of, if the list has them both.
-fn Namer.twins_of(self, glyph: Str) -> Twins? {
-  Twins.all.first_where(
-    it => (glyph == it.named or glyph == it.coded) and @lists(it.named) and @lists(it.coded)
-  )
-}
+fn Namer.twins_of(self, glyph: Str) -> Twins? { twins_among(glyph, name => @lists(name)) }
 
 fn Namer.lists(self, glyph: Str) -> Bool {
   @uses.any((written, _) => as_glyph_name(written) == glyph)
@@ -262,7 +259,7 @@ fn Namer.lists(self, glyph: Str) -> Bool {
 
 fn Namer.is_apart(self, written: Str) -> Bool {
   glyph = as_glyph_name(written) else return false
-  if @twins_of(glyph) is some(twins) { not @joined.has(twins) } else { @kept_apart.has(glyph) }
+  is_apart_in_list(glyph, @twins_of(glyph), @kept_apart, @joined)
 }
 
 // A letter's spellings, and the name that they take unless they're apart.

@@ -2,17 +2,14 @@
 // class then follow it. They stay saved under the name that they were given for, until they're
 // changed.
 import ./alphabet { Alphabet }
+import ./apart { is_apart_across_edits }
 import ./approval { Fix, Verdicts }
 import ./glyph_list { Twins }
 import ./pairs { Pair, Pairs, Units }
 
 pub data Renaming { alphabet: Alphabet, kept_apart: Set<Text>, joined: Set<Twins> }
 
-// Such a name may be a glyph of its own, so what's approved for it isn't approved for another.
-fn Renaming.is_apart(self, name: Str) -> Bool {
-  @kept_apart.has(name)
-    or Twins.all.any(it => (name == it.named or name == it.coded) and not @joined.has(it))
-}
+fn Renaming.is_apart(self, name: Str) -> Bool { is_apart_across_edits(name, @kept_apart, @joined) }
 
 pub fn Renaming.name_now(self, name: Text) -> Text {
   now = @alphabet.name_of(name)

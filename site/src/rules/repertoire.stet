@@ -1,5 +1,6 @@
 // The letters that the font has, by the list and the character set, and which of them a class's
 // spelling means.
+import ./apart { is_apart_as_given }
 import ./coverage { Coverage }
 import ./glyph_list { Twins }
 import ./names { Naming }
@@ -41,16 +42,13 @@ pub fn Repertoire.letter_of(self, saved: Text) -> Text {
 // that isn't listed keeps her spelling, since it may turn up as a glyph that's apart.
 pub fn Repertoire.to_save(self, spellings: [Text]) -> List<Text> {
   given = spellings.map(written => Text(as_glyph_name(written) else written))
-  twins = Twins.all.filter(it => given.has(it.named) and given.has(it.coded))
   given.map(written => {
     letter = @letter_of(written)
     if @listed.has(letter) { return letter }
 
-    // One twin stands for the other, as in a list, unless she gives both.
     usual = @renaming.alphabet.name_of(written)
-    is_apart = @renaming.kept_apart.has(written)
-      or @renaming.kept_apart.has(usual)
-      or twins.any(it => written == it.named or written == it.coded)
+    kept_apart = @renaming.kept_apart
+    is_apart = is_apart_as_given(written, given, kept_apart) or kept_apart.has(usual)
     if @listed.has(usual) and not is_apart { usual } else { written }
   })
 }
