@@ -11,7 +11,12 @@ part proofs/oversights
 pub data Subject { letter: Text, side: Side, suspicion: Suspicion }
 
 // No pair is in two oversights, so each can be decided by itself.
-pub data Oversight { key subject: Subject, fixes: List<Fix> }
+pub data Oversight {
+  key subject: Subject,
+  fixes: List<Fix>,
+  // Only a :dependent one has this. It's the undecided pair whose value the first fix copies.
+  depends_on: Pair?,
+}
 
 // How many of a family's listed pairs have this value. A family is a plain pair, and those that
 // differ from it only by accents.
@@ -131,19 +136,20 @@ pub fn find(pairs: Pairs, alphabet: Alphabet, verdicts: Verdicts) -> List<Oversi
   kerned = Set.of(pairs.keys().flat_map(pair => Side.all.map(side => (side, Text(pair.on(side))))))
   listed = pairs.keys().group_by(pair => plain_pair(alphabet, pair))
   survey = Survey { pairs, alphabet, verdicts, kerned, rivals: rivals_in(pairs, alphabet, listed) }
-  var found = Map<Subject, List<Fix>>()
+  var found = Map<Subject, List<Fix>>(), depends_on = Map<Pair, Pair>()
   for pair in related_pairs(listed.keys(), alphabet) {
     invariant every subject, fixes in found {
-      every fix in fixes { survey.examine(fix.pair) == some((subject, fix)) }
+      every fix in fixes { suggests(survey, subject, fix) }
     }
 
-    (subject, fix) = survey.examine(pair) else continue
-    found.get_or_insert(subject, []).push(fix)
+    finding = survey.examine(pair) else continue
+    found.get_or_insert(finding.subject, []).push(finding.fix)
+    if finding.depends_on is some(source) { depends_on[pair] = source }
   }
 
-  oversights = found.map((subject, fixes) => Oversight {
-    subject,
-    fixes: fixes.sorted_by(fix => alphabet.rank_pair(fix.pair)),
+  oversights = found.map((subject, unsorted) => {
+    fixes = unsorted.sorted_by(fix => alphabet.rank_pair(fix.pair))
+    Oversight { subject, depends_on: depends_on.get(fixes[0].pair), fixes }
   })
 
   sorted = oversights.sorted_by(
@@ -225,11 +231,131 @@ data Survey {
   rivals: Map<Pair, Rival>,
 }
 
-// How one letter of a pair is spaced against the other's plain form, if that isn't as usual. The
-// verdict is on making it so.
-data Habit { value: Units, suspicion: Suspicion, verdict: Verdict? }
+// What seems to be wrong with one pair.
+data Finding { subject: Subject, fix: Fix, depends_on: Pair? }
 
-fn Habit.is_kept(self) -> Bool { not @suspicion.is_likely and @verdict != some(:accepted) }
+fn Survey.examine(self, pair: Pair) -> Finding? {
+  claim if result is some(Finding { subject, fix, .. }) {
+    fix.pair == pair
+      and not (subject.suspicion.is_likely and @rivals.has(plain_pair(@alphabet, pair)))
+  }
+
+  claim if result is some(Finding { fix, .. }) {
+    fix.from == value_in(@pairs, pair)
+      and fix.to != fix.from
+      and fix.is_written_zero == (@pairs.get(pair) == some(0))
+  }
+
+  claim if result is some(Finding { subject, fix, .. }) and subject.suspicion.is_likely {
+    is_gentle(@pairs, @alphabet, fix)
+  }
+
+  claim if result is some(Finding { subject, .. }) and subject.suspicion.is_likely {
+    every side: Side { not is_left_open(@pairs, @alphabet, pair, side) }
+  }
+
+  plain = plain_pair(@alphabet, pair)
+  rival = @rivals.get(plain)
+  usual = if rival is some(it) and it.is_ahead { it.value } else { value_in(@pairs, plain) }
+  Difference { side, fix, appearance, undecided_source } = try @compare(pair, usual)
+
+  doubt: Doubt = if rival is none {
+    :no_rival
+  } else if pair == plain {
+    :this_pair
+  } else {
+    :its_plain_pair
+  }
+
+  suspicion = suspicion_for(doubt, appearance, @risk_of(fix, undecided_source))
+  Finding {
+    subject: Subject { letter: pair.on(side), side, suspicion },
+    fix,
+    depends_on: if suspicion == :dependent { undecided_source } else { none },
+  }
+}
+
+// Which pair a rival in the family puts in doubt.
+type Doubt = no_rival | this_pair | its_plain_pair
+
+// What a fix could cost, however much its pair looks like a mistake.
+type Risk = harmless | overwrites_zero | removes_adjustment | copies_undecided
+
+fn Survey.risk_of(self, fix: Fix, undecided_source: Pair?) -> Risk {
+  if fix.is_written_zero { return :overwrites_zero }
+  if fix.to == 0 { return :removes_adjustment }
+
+  // A missing pair has no value of its own to lose.
+  if undecided_source is not none and @pairs.has(fix.pair) { :copies_undecided } else { :harmless }
+}
+
+// This alone decides an oversight's kind. It's only likely if it appears so, its family has no
+// rival and its fix is harmless.
+fn suspicion_for(doubt: Doubt, appearance: Suspicion, risk: Risk) -> Suspicion {
+  match (doubt, appearance.is_likely, risk) {
+    (:this_pair, _, _) => :outnumbered
+    (:its_plain_pair, true, :harmless | :copies_undecided) => :disputed
+    (:its_plain_pair, _, _) => :disputed_room
+    (:no_rival, true, :overwrites_zero) => :deliberate
+    (:no_rival, true, :removes_adjustment) => :stray
+    (:no_rival, true, :copies_undecided) => :dependent
+    (:no_rival, _, _) => appearance
+  }
+}
+
+// How a pair differs from its family.
+data Difference {
+  // The letter on this side is taken to be the cause.
+  side: Side,
+  fix: Fix,
+  // What that letter's spacing looks like, taken by itself.
+  appearance: Suspicion,
+  // The pair whose value the fix copies, if that one's own fix has no verdict yet.
+  undecided_source: Pair?,
+}
+
+// Where both letters are accented, the pair goes with the one whose habit it follows. The other's
+// habit is kept if it looks deliberate, so Ťä gets the room that Tä was given, until Tä is
+// corrected.
+fn Survey.compare(self, pair: Pair, usual: Units) -> Difference? {
+  from = value_in(@pairs, pair)
+  if from == usual { return none }
+
+  (left, right) = (@habit(pair, :left, usual), @habit(pair, :right, usual))
+  side: Side = if Int(blame(right, from)) > Int(blame(left, from)) { :right } else { :left }
+  (own, other) = if side == :left { (left, right) } else { (right, left) }
+  copied: Habit? = if other is some(habit) and habit.is_kept() and habit.value != from {
+    habit
+  } else {
+    none
+  }
+
+  to = copied?.value else usual
+  appearance = if own is some(habit) and habit.value == from {
+    habit.appearance
+  } else {
+    @appearance(pair, side, to)
+  }
+
+  undecided_source: Pair? = if copied is some(habit) and habit.verdict is none {
+    habit.sample
+  } else {
+    none
+  }
+
+  Difference { side, fix: @fix(pair, to), appearance, undecided_source }
+}
+
+// An accented letter's unusual spacing beside a plain partner. For the ä of Ťä, that's Tä's.
+data Habit {
+  sample: Pair,
+  value: Units,
+  appearance: Suspicion,
+  // The designer's verdict on the fix that would give `sample` the usual value.
+  verdict: Verdict?,
+}
+
+fn Habit.is_kept(self) -> Bool { not @appearance.is_likely and @verdict != some(:accepted) }
 
 fn Survey.habit(self, pair: Pair, side: Side, usual: Units) -> Habit? {
   if not @alphabet.is_accented(pair.on(side)) { return none }
@@ -239,101 +365,38 @@ fn Survey.habit(self, pair: Pair, side: Side, usual: Units) -> Habit? {
   if value == usual { return none }
 
   verdict = @verdicts.get(@fix(sample, usual))
-  Habit { value, suspicion: @suspect(sample, side, usual), verdict }
+  Habit { value, appearance: @appearance(sample, side, usual), verdict, sample }
+}
+
+// How far a letter's habit accounts for a pair's value, from least to most.
+type Blame =
+  // The letter was given other room on purpose, which the pair should copy.
+  | has_other_room
+  // It has no habit, or one that looks like a mistake and that the pair doesn't follow.
+  | unexplained
+  // The pair follows a habit that looks like a mistake.
+  | same_mistake
+  // It follows one that looks deliberate. That's the strongest, so that accepting the likely fixes
+  // never undoes it.
+  | same_room
+
+fn blame(habit: Habit?, value: Units) -> Blame {
+  known = habit else return :unexplained
+  if known.value == value {
+    if known.appearance.is_likely { :same_mistake } else { :same_room }
+  } else {
+    if known.appearance.is_likely { :unexplained } else { :has_other_room }
+  }
 }
 
 fn Survey.fix(self, pair: Pair, to: Units) -> Fix {
   Fix { pair, from: value_in(@pairs, pair), to, is_written_zero: @pairs.get(pair) == some(0) }
 }
 
-fn Survey.suspect(self, pair: Pair, side: Side, usual: Units) -> Suspicion {
+fn Survey.appearance(self, pair: Pair, side: Side, usual: Units) -> Suspicion {
   if not @kerned.has((side, Text(pair.on(side)))) {
     return judge_unkerned(@alphabet, pair, side, usual)
   }
 
   judge(@alphabet, pair, side, @pairs.get(pair), usual)
-}
-
-// A family that has a rival is left to the designer, even where a pair is simply missing.
-fn Survey.examine(self, pair: Pair) -> (Subject, Fix)? {
-  claim if result is some((subject, fix)) {
-    fix.pair == pair
-      and not (subject.suspicion.is_likely and @rivals.has(plain_pair(@alphabet, pair)))
-  }
-
-  claim if result is some((_, fix)) {
-    fix.from == value_in(@pairs, pair)
-      and fix.to != fix.from
-      and fix.is_written_zero == (@pairs.get(pair) == some(0))
-  }
-
-  claim if result is some((subject, fix)) and subject.suspicion.is_likely {
-    is_gentle(@pairs, @alphabet, fix)
-  }
-
-  claim if result is some((subject, _)) and subject.suspicion.is_likely {
-    every side: Side { not is_left_open(@pairs, @alphabet, pair, side) }
-  }
-
-  plain = plain_pair(@alphabet, pair)
-  usual = value_in(@pairs, plain)
-  rival = @rivals.get(plain) else return @compare(pair, usual)
-  (subject, fix) = try @compare(pair, if rival.is_ahead { rival.value } else { usual })
-  suspicion: Suspicion = if pair == plain {
-    :outnumbered
-  } else if subject.suspicion.is_likely or subject.suspicion == :dependent {
-    :disputed
-  } else {
-    :disputed_room
-  }
-
-  (Subject { ..subject, suspicion }, fix)
-}
-
-// Where both letters are accented, the pair goes with the one whose habit it follows. The other's
-// habit is kept if it looks deliberate, so Ťä gets the room that Tä was given, until Tä is
-// corrected.
-fn Survey.compare(self, pair: Pair, usual: Units) -> (Subject, Fix)? {
-  from = value_in(@pairs, pair)
-  if from == usual { return none }
-
-  (left, right) = (@habit(pair, :left, usual), @habit(pair, :right, usual))
-  side: Side = if blame(right, from) > blame(left, from) { :right } else { :left }
-  (own, other) = if side == :left { (left, right) } else { (right, left) }
-  copied: Habit? = if other is some(habit) and habit.is_kept() and habit.value != from {
-    habit
-  } else {
-    none
-  }
-
-  to = copied?.value else usual
-  suspicion = if own is some(habit) and habit.value == from {
-    habit.suspicion
-  } else {
-    @suspect(pair, side, to)
-  }
-
-  fix = @fix(pair, to)
-  (Subject { letter: pair.on(side), side, suspicion: @with_caution(suspicion, fix, copied) }, fix)
-}
-
-// Whatever its letter's habit, a zero that's written out is left to the designer, and so is a pair
-// that would lose its adjustment, or lose its listed value to one that she has yet to decide on.
-fn Survey.with_caution(self, suspicion: Suspicion, fix: Fix, copied: Habit?) -> Suspicion {
-  if not suspicion.is_likely { return suspicion }
-  if fix.is_written_zero { return :deliberate }
-  if fix.to == 0 { return :stray }
-
-  is_undecided = copied is some(habit) and habit.verdict is none
-  if is_undecided and @pairs.has(fix.pair) { :dependent } else { suspicion }
-}
-
-// A habit that looks deliberate comes first, so that accepting the likely fixes never undoes it.
-fn blame(habit: Habit?, value: Units) -> Int {
-  known = habit else return 0
-  if known.value != value {
-    return if known.suspicion.is_likely { 0 } else { -1 }
-  }
-
-  if known.suspicion.is_likely { 1 } else { 2 }
 }

@@ -105,7 +105,7 @@ pub fn explanation(oversight: Oversight) -> Text {
   (letter, plain) = (label(subject.letter), label(pipeline.alphabet.plain(subject.letter)))
   pairs = oversight.fixes.size.with_noun("pair", "pairs")
   doubt = "The plain pair may be the slip, since its value is no more common than one that matches it except for a minus sign or a zero."
-  match subject.suspicion {
+  what = match subject.suspicion {
     :outnumbered => "In {pairs}, {letter} is outnumbered by accented pairs that match it except for a minus sign or a zero. The plain pair may be the slip."
     :disputed => "{letter} has {pairs} to check. {doubt}"
     :disputed_room => "{letter} has {pairs} that may leave room for its accent. {doubt}"
@@ -113,13 +113,11 @@ pub fn explanation(oversight: Oversight) -> Text {
     :reshaped => "{letter} lacks {pairs} that {plain} has, but its mark sticks out on this side and may collide."
     :gap => "{letter} is kerned on this side, but lacks {pairs} that {plain} has."
     :slip => "In {pairs}, {letter} matches {plain} except for a minus sign or a zero."
-    :drift => "{letter} is spaced differently from {plain} in {pairs}."
+    :drift | :dependent => "{letter} is spaced differently from {plain} in {pairs}."
     :stray => "{letter} is adjusted in {pairs} where {plain} isn't. The plain pair may be the one that's missing."
     :deliberate => "{letter} differs from {plain} in {pairs}, perhaps to leave room for its accent."
-    :dependent => {
-      copied =
-        oversight.fixes[0].pair.with_letter(subject.side, pipeline.alphabet.plain(subject.letter))
-      "{letter} is spaced differently from {plain} in {pairs}. But {plain} is in question there too, so decide {pair_label(copied)} first."
-    }
   }
+
+  source = oversight.depends_on else return what
+  "{what} But {plain} is in question there too, so decide {pair_label(source)} first."
 }

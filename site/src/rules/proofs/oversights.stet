@@ -15,9 +15,13 @@ spec fn sample_of(alphabet: Alphabet, pair: Pair, side: Side) -> Pair {
   pair.with_letter(side.other(), alphabet.plain(pair.on(side.other())))
 }
 
+spec fn suggests(survey: Survey, subject: Subject, fix: Fix) -> Bool {
+  survey.examine(fix.pair) is some(finding) and finding.subject == subject and finding.fix == fix
+}
+
 spec fn are_examined(survey: Survey, found: [Oversight]) -> Bool {
   every oversight in found {
-    every fix in oversight.fixes { survey.examine(fix.pair) == some((oversight.subject, fix)) }
+    every fix in oversight.fixes { suggests(survey, oversight.subject, fix) }
   }
 }
 
@@ -39,7 +43,7 @@ spec fn is_copied(survey: Survey, subject: Subject, fix: Fix, side: Side) -> Boo
 }
 
 proof fn is_usual_or_copied(survey: Survey, subject: Subject, fix: Fix) {
-  require survey.examine(fix.pair) == some((subject, fix))
+  require suggests(survey, subject, fix)
 
   spec usual = usual_in(survey, plain_pair(survey.alphabet, fix.pair))
   claim fix == survey.fix(fix.pair, fix.to) and fix.from != usual
@@ -77,7 +81,7 @@ proof fn each_fix_has_a_source(survey: Survey, found: [Oversight]) {
 
 proof fn has_a_source(survey: Survey, found: [Oversight], subject: Subject, fix: Fix) {
   require is_flat(survey.alphabet) and are_examined(survey, found) and are_rivals_listed(survey)
-  require survey.examine(fix.pair) == some((subject, fix))
+  require suggests(survey, subject, fix)
 
   claim any source: Pair { findings_of(survey, found).is_source(source, subject, fix) }
 
