@@ -17,57 +17,101 @@ pub type Em = Int where 16 <= it <= 16_384, "An em has from 16 to 16,384 units."
 
 pub data Project {
   list: Text = "",
-  // While most of the list is cut away, this is what it had, so that pasting it back loses nothing.
-  emptied_list: Text = "",
-  // The list at the latest decision. It's none while that's the same as `uncut_list`, so as not to
-  // be saved twice, and in a project that was saved without it.
+  // While all or most of the list is cut away, this is what it had, so that pasting it back loses
+  // nothing. Otherwise it's empty.
+  list_before_cut: Text = "",
+  // The list at the latest decision, where that isn't `uncut_list`. So none always stands for
+  // `uncut_list`, which isn't saved twice. Use `list_at_decision` and `set_list_at_decision`.
   decided_list: Text? = none,
+
+  // The decisions.
   kept_apart: Set<Text> = Set(),
   joined: Set<Twins> = Set(),
-  policy: Policy = :latest,
   choices: Pairs = Map(),
   coverage: Coverage = :listed,
   verdicts: Verdicts = Map(),
   left_classes: OwnClasses = OwnClasses {},
   right_classes: OwnClasses = OwnClasses {},
+
+  // The settings.
+  policy: Policy = :latest,
   tolerance: Tolerance = 0,
   rounding: Rounding = :off,
   units_per_em: Em = 1000,
 }
 
-pub Project is Json
+pub Project is Json { list_before_cut as "emptied_list" }
 
-// Whether there's anything that another font's list would start without.
-pub fn Project.has_decisions(self) -> Bool {
-  @kept_apart.size + @joined.size + @choices.size + @verdicts.size > 0
-    or @left_classes.placements.size + @right_classes.placements.size > 0
-    or @coverage != :listed
+// This defines the decisions, which hold for one font only: they're all but the lists and settings.
+fn Project.without_decisions(self) -> Project {
+  Project {
+    list: @list,
+    list_before_cut: @list_before_cut,
+    decided_list: @decided_list,
+    policy: @policy,
+    tolerance: @tolerance,
+    rounding: @rounding,
+    units_per_em: @units_per_em,
+  }
 }
+
+pub fn Project.has_decisions(self) -> Bool { self != @without_decisions() }
 
 // The list that the next edit is compared with.
 fn Project.uncut_list(self) -> Str {
-  if @emptied_list.is_empty() { @list } else { @emptied_list }
+  if @list_before_cut.is_empty() { @list } else { @list_before_cut }
 }
 
 fn Project.list_at_decision(self) -> Str { @decided_list else @uncut_list() }
 
-// Ties the decisions to today's list if one was made since `earlier`. Taking one back makes none.
-pub fn Project.note_decisions(edit self, earlier: Project) {
-  is_decision = @kept_apart.any(name => not earlier.kept_apart.has(name))
-    or @joined.any(twins => not earlier.joined.has(twins))
-    or @choices.any((pair, value) => earlier.choices.get(pair) != value)
-    or @verdicts.any((fix, verdict) => earlier.verdicts.get(fix) != verdict)
-    or (@coverage != earlier.coverage and @coverage != :listed)
-  if is_decision { @tie_to_list() }
+fn Project.set_list_at_decision(edit self, list: Str) {
+  @decided_list = if list == @uncut_list() { none } else { list }
 }
 
-// Any edit but a release is a decision.
+// What has just been done to the project. Most changes show in a comparison with the project before
+// them. A class's don't, since a paste that only drops letters looks just like a release.
+type Change = class_edit(read Edit) | class_paste | since(read Project)
+
+// Whether that made a decision. Taking one back makes none.
+fn Project.is_decided_by(self, change: Change) -> Bool {
+  // No kind of decision is overlooked here, even one that's added to Project later.
+  claim if change is :since(earlier) and not earlier.has_decisions() {
+    result
+      == Project {
+        ..self,
+        left_classes: OwnClasses {},
+        right_classes: OwnClasses {},
+      }.has_decisions()
+  }
+
+  match change {
+    :class_edit(made) => made is not :release_class(_) | :release_letter(_)
+    :class_paste => true
+    :since(earlier) => @kept_apart.any(name => not earlier.kept_apart.has(name))
+      or @joined.any(twins => not earlier.joined.has(twins))
+      or @choices.any((pair, value) => earlier.choices.get(pair) != value)
+      or @verdicts.any((fix, verdict) => earlier.verdicts.get(fix) != verdict)
+      or (@coverage != earlier.coverage and @coverage != :listed)
+  }
+}
+
+// A new decision ties all the decisions to today's list.
+fn Project.note(edit self, change: Change) {
+  if not @is_decided_by(change) { return }
+
+  // A list with no pairs could turn into any font's, so the one that was emptied stands in for it.
+  is_cut_down = not @list_before_cut.is_empty() and not listed_in(@list).is_empty()
+  @set_list_at_decision(Text(if is_cut_down { @list } else { @uncut_list() }))
+}
+
+pub fn Project.note_decisions(edit self, earlier: Project) { @note(:since(earlier)) }
+
 pub fn Project.edit_classes(edit self, side: Side, change: Edit, font: Repertoire) fails Refusal {
   claim if fails { identical(self, old self) }
 
   edit own = if side == :left { @left_classes } else { @right_classes }
   own = (copy own).edited(change, font)
-  if change is not :release_class(_) | :release_letter(_) { @tie_to_list() }
+  @note(:class_edit(change))
 }
 
 // Replaces all her classes and left-out letters, and returns how many classes were read.
@@ -76,14 +120,8 @@ pub fn Project.paste_classes(edit self, file: Str, font: Repertoire) -> Int fail
 
   read = pasted(file, font)
   (@left_classes, @right_classes) = (read.left, read.right)
-  @tie_to_list()
+  @note(:class_paste)
   read.class_count
-}
-
-fn Project.tie_to_list(edit self) {
-  // A list with no pairs could turn into any font's, so the one that was emptied stands in for it.
-  is_cut_down = not @emptied_list.is_empty() and not listed_in(@list).is_empty()
-  @decided_list = if is_cut_down { @list } else { none }
 }
 
 // What was decided for one font mustn't count as approval for another. An edit is compared with the
@@ -104,7 +142,7 @@ pub fn Project.set_list(edit self, list: Str) {
     or identical(self, Project {
       ..old self,
       list: @list,
-      emptied_list: @emptied_list,
+      list_before_cut: @list_before_cut,
       decided_list: @decided_list,
     })
 
@@ -114,23 +152,13 @@ pub fn Project.set_list(edit self, list: Str) {
   has_strayed =
     @has_decisions() and decided != earlier and likeness(listed_in(decided), after) == :another_font
   if change == :another_font or has_strayed {
-    self = Project {
-      list,
-      decided_list: none,
-      left_classes: OwnClasses {},
-      right_classes: OwnClasses {},
-      policy: @policy,
-      tolerance: @tolerance,
-      rounding: @rounding,
-      units_per_em: @units_per_em,
-    }
-
+    self = Project { ..@without_decisions(), list, list_before_cut: "", decided_list: none }
     return
   }
 
   @list = list
-  @emptied_list = if change == :mostly_cut { earlier } else { "" }
-  @decided_list = if @has_decisions() and decided != @uncut_list() { decided } else { none }
+  @list_before_cut = if change == :mostly_cut { earlier } else { "" }
+  if @has_decisions() { @set_list_at_decision(decided) } else { @decided_list = none }
 }
 
 type Listed = Set<(Pair, Units)>
