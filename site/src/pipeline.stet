@@ -28,7 +28,7 @@ live right_classes = session.project.right_classes
 pub live reading = read_list(@list)
 pub live naming = unify(@reading.entries, @kept_apart, @joined)
 pub live unknown_names = @naming.names.filter(name => spelling.text_of(name) is none)
-pub live alphabet = Alphabet.of(@naming.names + @coverage.unlisted(@naming.names))
+pub live alphabet = Alphabet.of(@naming.names + @coverage.missing_with_plain(@naming.names))
 pub live conflicts = duplicates.conflicts(@naming.entries)
 
 live renaming = Renaming { alphabet: @alphabet, kept_apart: @kept_apart, joined: @joined }

@@ -28,12 +28,12 @@ pub fn Coverage.missing(self, names: [Text]) -> List<Text> {
     .filter(name => not listed.has(name))
 }
 
-// Those of them whose plain letter is in the list.
-pub fn Coverage.unlisted(self, names: [Text]) -> List<Text> {
+// Those of them whose plain letter is in the list, so that they can be checked for oversights.
+pub fn Coverage.missing_with_plain(self, names: [Text]) -> List<Text> {
   listed = Set.of(names.filter_map(name => spelling.standard_name(name)))
   @missing(names).filter(name => spelling.base_of(name) is some(base) and listed.has(base))
 }
 
-expect Coverage.listed.unlisted(["Y", "c"]) == []
-expect Coverage.western.unlisted(["Y", "uni00DD", "c"]) == ["Ydieresis", "ccedilla"]
-expect Coverage.central.unlisted(["c"]) == ["ccedilla", "cacute", "ccaron"]
+expect Coverage.listed.missing_with_plain(["Y", "c"]) == []
+expect Coverage.western.missing_with_plain(["Y", "uni00DD", "c"]) == ["Ydieresis", "ccedilla"]
+expect Coverage.central.missing_with_plain(["c"]) == ["ccedilla", "cacute", "ccaron"]

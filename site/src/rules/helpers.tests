@@ -43,7 +43,7 @@ pub data FirstStages { settled: Pairs, alphabet: Alphabet, verdicts: Verdicts, f
 // They're chained as in pipeline.stet, whose live values only a page can read.
 pub fn first_stages(project: Project) -> FirstStages {
   naming = unify(read_list(project.list).entries, project.kept_apart, project.joined)
-  alphabet = Alphabet.of(naming.names + project.coverage.unlisted(naming.names))
+  alphabet = Alphabet.of(naming.names + project.coverage.missing_with_plain(naming.names))
   renaming = Renaming { alphabet, kept_apart: project.kept_apart, joined: project.joined }
   FirstStages {
     settled: settle(naming.entries, project.policy, renaming.clicks_now(project.choices)),

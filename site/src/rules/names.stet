@@ -263,21 +263,21 @@ fn Namer.is_apart(self, written: Str) -> Bool {
 }
 
 // A letter's spellings, and the name that they take unless they're apart.
-data Letter { name: Text, spellings: List<Text> }
+data NamedLetter { name: Text, spellings: List<Text> }
 
 // The list's letters, by their standard names.
-fn Namer.letters(self) -> Map<Text, Letter> {
+fn Namer.letters(self) -> Map<Text, NamedLetter> {
   claim are_its_letters(self, result)
   claim every written, _ in @uses { letter_of(written) returns _ }
 
   groups = by_letter(@uses)
-  var letters = Map<Text, Letter>()
+  var letters = Map<Text, NamedLetter>()
   for standard, spellings in groups {
     invariant every done, letter in letters {
       groups.get(done) == letter.spellings and has_its_name(self, done, letter)
     }
 
-    letters[standard] = Letter { name: @main_name(spellings) else standard, spellings }
+    letters[standard] = NamedLetter { name: @main_name(spellings) else standard, spellings }
   }
 
   prove every standard, _ in groups { letters.has(standard) }

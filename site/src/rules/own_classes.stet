@@ -30,9 +30,9 @@ pub type Edit =
 // Of a letter's placements, one under its present name counts, and otherwise the latest.
 spec fn counts(placements: [Placement], at: Int, letter: Text, font: Repertoire) -> Bool {
   0 <= at < placements.size
-    and font.letter_of(placements[at].glyph) == letter
+    and font.present_name(placements[at].glyph) == letter
     and every other_at, other in placements {
-      if font.letter_of(other.glyph) == letter {
+      if font.present_name(other.glyph) == letter {
         if (other.glyph == letter) == (placements[at].glyph == letter) {
           other_at <= at
         } else {
@@ -44,7 +44,7 @@ spec fn counts(placements: [Placement], at: Int, letter: Text, font: Repertoire)
 
 // Each letter's place, under its present name and in the alphabet's order.
 pub fn OwnClasses.places(self, font: Repertoire) -> Places {
-  claim every placement in @placements { result.of.has(font.letter_of(placement.glyph)) }
+  claim every placement in @placements { result.of.has(font.present_name(placement.glyph)) }
   claim every letter, place in result.of {
     any at, placement in @placements {
       placement.place == place and counts(@placements, at, letter, font)
@@ -55,10 +55,10 @@ pub fn OwnClasses.places(self, font: Repertoire) -> Places {
 
   var counted = Map<Text, Int>()
   for at, placement in @placements {
-    invariant every done in @placements[..at] { counted.has(font.letter_of(done.glyph)) }
+    invariant every done in @placements[..at] { counted.has(font.present_name(done.glyph)) }
     invariant every letter, chosen in counted { counts(@placements[..at], chosen, letter, font) }
 
-    letter = font.letter_of(placement.glyph)
+    letter = font.present_name(placement.glyph)
     is_outranked = placement.glyph != letter
       and counted.get(letter) is some(earlier)
       and @placements[earlier].glyph == letter
@@ -134,14 +134,14 @@ fn OwnClasses.claim_name(edit self, name: Text, font: Repertoire) fails Refusal 
 }
 
 fn OwnClasses.put(edit self, glyphs: [Text], place: Place, font: Repertoire) {
-  @release(glyphs.map(glyph => font.letter_of(glyph)), font)
+  @release(glyphs.map(glyph => font.present_name(glyph)), font)
   for glyph in glyphs { @placements.push(Placement { glyph, place }) }
 }
 
 // A letter may have been placed under several names, and they all go.
 fn OwnClasses.release(edit self, letters: [Text], font: Repertoire) {
   released = Set.of(letters)
-  @placements.retain(it => not released.has(font.letter_of(it.glyph)))
+  @placements.retain(it => not released.has(font.present_name(it.glyph)))
 }
 
 pub fn check_name(name: Str) fails Refusal {

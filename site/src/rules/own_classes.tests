@@ -79,18 +79,18 @@ const spellings: List<List<Text>> = [
 
 const class_names: List<Text> = ["a", "b", "c"]
 
-type Letter = Int where 0 <= it < 4
+type LetterIndex = Int where 0 <= it < 4
 type Way = Int where 0 <= it < 3
 type Named = Int where 0 <= it < 3
 
 type Move =
-  | make(Named, Letter, Way)
-  | add(Named, Letter, Way)
-  | take_out(Letter)
+  | make(Named, LetterIndex, Way)
+  | add(Named, LetterIndex, Way)
+  | take_out(LetterIndex)
   | rename(Named, Named)
   | release_class(Named)
-  | release_letter(Letter)
-  | respell(Letter, Way?)
+  | release_letter(LetterIndex)
+  | respell(LetterIndex, Way?)
 
 test "any run of edits and respellings leaves each letter where a plain model has it" (
   moves: List<Move>,

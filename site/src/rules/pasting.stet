@@ -62,7 +62,7 @@ fn on_side(
     if not names.add(class.name) { fail Refusal { reason: "{class.title} comes twice." } }
     for written in class.spellings {
       glyph = glyph_for[written]
-      letter = font.letter_of(glyph)
+      letter = font.present_name(glyph)
       earlier = title_by_letter.get_or_insert(letter, class.title)
       if earlier != class.title {
         fail Refusal { reason: "{letter} is in both {earlier} and {class.title}." }

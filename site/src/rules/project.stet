@@ -100,7 +100,7 @@ fn Project.note(edit self, change: Change) {
   if not @is_decided_by(change) { return }
 
   // A list with no pairs could turn into any font's, so the one that was emptied stands in for it.
-  is_cut_down = not @list_before_cut.is_empty() and not listed_in(@list).is_empty()
+  is_cut_down = not @list_before_cut.is_empty() and not pairs_in(@list).is_empty()
   @set_list_at_decision(Text(if is_cut_down { @list } else { @uncut_list() }))
 }
 
@@ -133,12 +133,12 @@ pub fn Project.set_list(edit self, list: Str) {
   // Decisions stay only with the font whose list they were made on, and an edit keeps that list.
   claim if @has_decisions() {
     @list_at_decision() == (old self).list_at_decision()
-      and likeness(listed_in(@list_at_decision()), listed_in(list)) != :another_font
+      and change_between(pairs_in(@list_at_decision()), pairs_in(list)) != :another_font
   }
 
   // They're lost for no other reason than these two.
-  claim likeness(listed_in((old self).list_at_decision()), listed_in(list)) == :another_font
-    or likeness(listed_in((old self).uncut_list()), listed_in(list)) == :another_font
+  claim change_between(pairs_in((old self).list_at_decision()), pairs_in(list)) == :another_font
+    or change_between(pairs_in((old self).uncut_list()), pairs_in(list)) == :another_font
     or identical(self, Project {
       ..old self,
       list: @list,
@@ -147,10 +147,11 @@ pub fn Project.set_list(edit self, list: Str) {
     })
 
   (earlier, decided) = (Text(@uncut_list()), Text(@list_at_decision()))
-  after = listed_in(list)
-  change = likeness(listed_in(earlier), after)
-  has_strayed =
-    @has_decisions() and decided != earlier and likeness(listed_in(decided), after) == :another_font
+  after = pairs_in(list)
+  change = change_between(pairs_in(earlier), after)
+  has_strayed = @has_decisions()
+    and decided != earlier
+    and change_between(pairs_in(decided), after) == :another_font
   if change == :another_font or has_strayed {
     self = Project { ..@without_decisions(), list, list_before_cut: "", decided_list: none }
     return
@@ -161,18 +162,18 @@ pub fn Project.set_list(edit self, list: Str) {
   if @has_decisions() { @set_list_at_decision(decided) } else { @decided_list = none }
 }
 
-type Listed = Set<(Pair, Units)>
-type Likeness = same_font | mostly_cut | another_font
+type PairValues = Set<(Pair, Units)>
+type ListChange = same_font | mostly_cut | another_font
 
 // A list that has under half of the old pairs, and is at least half new, is taken to be another
 // font's.
-fn likeness(before: Listed, after: Listed) -> Likeness {
+fn change_between(before: PairValues, after: PairValues) -> ListChange {
   shared = after.count(it => before.has(it))
   if 2 * shared >= before.size { return :same_font }
   if shared == after.size { return :mostly_cut }
   if 2 * shared <= after.size { :another_font } else { :same_font }
 }
 
-fn listed_in(list: Str) -> Listed {
+fn pairs_in(list: Str) -> PairValues {
   Set.of(read_list(list).entries.map(entry => (entry.pair, entry.value)))
 }

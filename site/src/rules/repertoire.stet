@@ -12,7 +12,7 @@ pub type Repertoire {
   // Each name that the list has or gives, with the one that it's exported under.
   listed: Map<Text, Text>,
   // The character set's other letters. The alphabet has only those that can be checked.
-  unlisted: Set<Text>,
+  missing: Set<Text>,
 }
 
 pub fn Repertoire.new(naming: Naming, renaming: Renaming, coverage: Coverage) -> Repertoire {
@@ -21,13 +21,13 @@ pub fn Repertoire.new(naming: Naming, renaming: Renaming, coverage: Coverage) ->
     if as_glyph_name(written) is some(glyph) { listed[glyph] = name }
   }
 
-  Repertoire { renaming, listed, unlisted: Set.of(coverage.missing(naming.names)) }
+  Repertoire { renaming, listed, missing: Set.of(coverage.missing(naming.names)) }
 }
 
-pub fn Repertoire.has(self, letter: Str) -> Bool { @listed.has(letter) or @unlisted.has(letter) }
+pub fn Repertoire.has(self, letter: Str) -> Bool { @listed.has(letter) or @missing.has(letter) }
 
 // The present name of the letter whose place was saved under this spelling.
-pub fn Repertoire.letter_of(self, saved: Text) -> Text {
+pub fn Repertoire.present_name(self, saved: Text) -> Text {
   if @listed.get(saved) is some(name) { return name }
   if as_glyph_name(saved) is not none { return @renaming.name_now(saved) }
 
@@ -43,7 +43,7 @@ pub fn Repertoire.letter_of(self, saved: Text) -> Text {
 pub fn Repertoire.to_save(self, spellings: [Text]) -> List<Text> {
   given = spellings.map(written => Text(as_glyph_name(written) else written))
   given.map(written => {
-    letter = @letter_of(written)
+    letter = @present_name(written)
     if @listed.has(letter) { return letter }
 
     usual = @renaming.alphabet.name_of(written)

@@ -5,7 +5,7 @@ import ./project { Project }
 fn meant(project: Project, spellings: Str) -> Text {
   font = font_of(project)
   font.to_save(spellings.words().list().map(word => Text(word)))
-    .map(saved => font.letter_of(saved))
+    .map(saved => font.present_name(saved))
     .map(letter => if font.has(letter) { letter } else { "{letter}?" })
     .join(" ")
 }
@@ -49,9 +49,10 @@ test "a waiting letter turns up under whichever name the list gives it" {
     ("uni021A", "uni021A"),
   )
   saved = font_of(Project { list: "A V -80" }).to_save([given])[0]
-  expect font_of(Project { list: "{listed} V -80" }).letter_of(saved) == listed
+  expect font_of(Project { list: "{listed} V -80" }).present_name(saved) == listed
 }
 
 test "a place follows a glyph that the list merges into a twin" {
-  expect font_of(Project { list: "uni021A uni021A 5\nu021A V 5" }).letter_of("u021A") == "uni021A"
+  expect font_of(Project { list: "uni021A uni021A 5\nu021A V 5" }).present_name("u021A")
+    == "uni021A"
 }

@@ -5,10 +5,10 @@ import ./pairs { Side }
 import ./places { Places }
 
 // `exceptions` counts those that name one of its letters on this side.
-pub data Listed { class: Class, is_own: Bool, exceptions: Int }
+pub data ListedClass { class: Class, is_own: Bool, exceptions: Int }
 
 // Her classes come first, and have their waiting letters.
-pub fn roster(kerning: Kerning, side: Side, places: Places) -> List<Listed> {
+pub fn roster(kerning: Kerning, side: Side, places: Places) -> List<ListedClass> {
   classes = kerning.classes(side)
   var exceptions = Map<Text, Int>()
   for scope, _ in kerning.rules {
@@ -20,7 +20,7 @@ pub fn roster(kerning: Kerning, side: Side, places: Places) -> List<Listed> {
 
   names = places.names()
   own = names.map(name => Class { name, letters: places.letters_in(:class(name)) })
-  (own + classes.list().filter(class => not names.has(class.name))).map(class => Listed {
+  (own + classes.list().filter(class => not names.has(class.name))).map(class => ListedClass {
     class,
     is_own: names.has(class.name),
     exceptions: exceptions.get(class.name) else 0,

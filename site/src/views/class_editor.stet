@@ -4,7 +4,7 @@ import widgets/dialog
 import ../pipeline
 import ../rules/own_classes { Edit }
 import ../rules/pairs { Side }
-import ../rules/roster { Listed }
+import ../rules/roster { ListedClass }
 import ../rules/writing { party_name }
 import ./specimen { label }
 
@@ -42,7 +42,7 @@ pub view NewClass(side: Side, on.close) {
 }
 
 // Each edit takes effect at once. `on.rename` sends the name that the class has from then on.
-pub view EditClass(side: Side, listed: Listed, on.rename: Text, on.close) {
+pub view EditClass(side: Side, listed: ListedClass, on.rename: Text, on.close) {
   var name = listed.class.name, typed = ""
   var refusal: Text? = none
 

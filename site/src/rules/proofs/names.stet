@@ -3,7 +3,7 @@ part of names
 
 // A letter is named by one of its glyph names, if it has any. That's one that isn't apart, if it
 // has such a one, or else a twin's code.
-spec fn has_its_name(namer: Namer, standard: Text, letter: Letter) -> Bool {
+spec fn has_its_name(namer: Namer, standard: Text, letter: NamedLetter) -> Bool {
   if every written in letter.spellings { as_glyph_name(written) is none } {
     return letter.name == standard
   }
@@ -19,7 +19,7 @@ spec fn has_its_name(namer: Namer, standard: Text, letter: Letter) -> Bool {
 }
 
 // `letters` has each spelling under its letter, and nothing else.
-spec fn are_its_letters(namer: Namer, letters: Map<Text, Letter>) -> Bool {
+spec fn are_its_letters(namer: Namer, letters: Map<Text, NamedLetter>) -> Bool {
   (every written, _ in namer.uses {
     letters.get(letter_of(written)) is some(letter) and letter.spellings.has(written)
   })
@@ -32,7 +32,7 @@ spec fn are_its_letters(namer: Namer, letters: Map<Text, Letter>) -> Bool {
 }
 
 // What a spelling is given: its own name if it's apart, and otherwise its letter's.
-spec fn is_named(namer: Namer, letters: Map<Text, Letter>, written: Text, name: Text) -> Bool {
+spec fn is_named(namer: Namer, letters: Map<Text, NamedLetter>, written: Text, name: Text) -> Bool {
   letter = letters.get(letter_of(written)) else return false
   namer.uses.has(written)
     and if namer.is_apart(written) { as_glyph_name(written) == name } else { name == letter.name }
@@ -68,7 +68,7 @@ proof fn namer_follows_the_list(namer: Namer, entries: [Entry]) {
 
 proof fn each_name_is_its_letters(
   namer: Namer,
-  letters: Map<Text, Letter>,
+  letters: Map<Text, NamedLetter>,
   name_of: Map<Text, Text>,
 ) {
   require are_its_letters(namer, letters)
@@ -95,7 +95,7 @@ proof fn each_name_is_its_letters(
 
 proof fn nothing_joins_a_glyph_apart(
   namer: Namer,
-  letters: Map<Text, Letter>,
+  letters: Map<Text, NamedLetter>,
   name_of: Map<Text, Text>,
 ) {
   require are_its_letters(namer, letters)
