@@ -9,8 +9,7 @@ import ../rules/writing { Format, write }
 import ../stage
 import ./classes { WhenCondensed }
 import ./tolerance { TolerancePanel }
-
-const max_merged_shown = 5
+import ./wording { first_few }
 
 table purpose(format: Format) -> Str {
   :features => "OpenType feature code, with the classes first."
@@ -89,11 +88,10 @@ view LooseEnds() {
 
 view MergedNames(merged: Map<Text, Text>) {
   count = merged.size.with_noun("glyph name was", "glyph names were")
-  shown = merged.map((glyph, name) => "{glyph} into {name}")[..min(merged.size, max_merged_shown)]
-  more = if merged.size > shown.size { " and {merged.size - shown.size} more" } else { "" }
+  merges = merged.map((glyph, name) => "{glyph} into {name}")
 
   <p class="merged">
-    "{count} merged: {shown.join(", ")}{more}. If your font has such a glyph, it gets no kerning. "
+    "{count} merged: {first_few(merges)}. If your font has such a glyph, it gets no kerning. "
     <button class="link" on.click={stage.show(:names)}>"See the names"</button>
   </p>
 }

@@ -3,7 +3,7 @@ import unicode
 import extra/zoomable { Zoomable }
 import ../outcome
 import ../pipeline
-import ../rules/chart { Chart, shade_count }
+import ../rules/chart { Axis, Chart, shade_count }
 import ../rules/pairs { Pair, Side }
 import ../rules/places { Place }
 import ../rules/writing { party_name }
@@ -84,7 +84,8 @@ view Drawing(pair: Pair, on.hover: Pair?, on.choose: Pair) {
         opacity={0.08 + 0.82 * F64(shade.abs()) / F64(shade_count)}
       />
     }
-    <Bands/>
+    <g class="row-bands"><Bands side={:left} axis={@chart.rows} across={width}/></g>
+    <g class="column-bands"><Bands side={:right} axis={@chart.columns} across={height}/></g>
     <path class="exception-marks" d={@chart.exception_marks}/>
     <path class="oversight-marks" d={@chart.oversight_marks}/>
     if @chart.rows.letters.get(pair.left) is some(row)
@@ -95,39 +96,31 @@ view Drawing(pair: Pair, on.hover: Pair?, on.choose: Pair) {
   </svg>
 }
 
-view Bands() {
-  (width, height) = (@chart.columns.length, @chart.rows.length)
+// A line and a label for each band. Each line is `across` long.
+view Bands(side: Side, axis: Axis, across: Int) {
+  live places = pipeline.places(side)
 
-  <g class="row-bands">
-    for band in @chart.rows.bands {
-      own = own_class(:left, pipeline.left_places.of.get(band.name))
-      <line x1="0" x2={width} y1={band.extent.start} y2={band.extent.start}/>
-      <text
-        x={-margin / 2}
-        y={band.extent.middle()}
-        class.suspect={@suspects.has((:left, band.name))}
-        class.own={own is not none}
-        data-tip={own}
-      >
-        {short_label(band.name)}
-      </text>
-    }
-  </g>
-  <g class="column-bands">
-    for band in @chart.columns.bands {
-      own = own_class(:right, pipeline.right_places.of.get(band.name))
-      <line y1="0" y2={height} x1={band.extent.start} x2={band.extent.start}/>
-      <text
-        x={band.extent.middle()}
-        y={-margin / 2}
-        class.suspect={@suspects.has((:right, band.name))}
-        class.own={own is not none}
-        data-tip={own}
-      >
-        {short_label(band.name)}
-      </text>
-    }
-  </g>
+  for band in axis.bands {
+    own = own_class(side, @places.of.get(band.name))
+    (x1, y1) = point(side, band.extent.start, 0)
+    (x2, y2) = point(side, band.extent.start, across)
+    (x, y) = point(side, band.extent.middle(), -margin / 2)
+    <line x1={x1} y1={y1} x2={x2} y2={y2}/>
+    <text
+      x={x}
+      y={y}
+      class.suspect={@suspects.has((side, band.name))}
+      class.own={own is not none}
+      data-tip={own}
+    >
+      {short_label(band.name)}
+    </text>
+  }
+}
+
+// The left letters run down the map, and the right ones from left to right.
+fn point(side: Side, along: Int, across: Int) -> (Int, Int) {
+  if side == :left { (across, along) } else { (along, across) }
 }
 
 fn own_class(side: Side, place: Place?) -> Text? {

@@ -16,6 +16,17 @@ test "the map draws each pair where its row and column meet" {
   expect tab.attribute(css(".oversight-marks"), "d") == "M70 12h0"
 }
 
+test "a band's line crosses the map, and its label is in the margin" {
+  tab = open_classes()
+  (row, column) = (".row-bands :nth-last-child", ".column-bands :nth-last-child")
+  ends = ["x1", "y1", "x2", "y2"]
+  expect ends.map(name => tab.attribute(css("{row}(2)"), name) else "") == ["0", "16", "100", "16"]
+  expect ends.map(name => tab.attribute(css("{column}(2)"), name) else "")
+    == ["80", "0", "80", "32"]
+  expect ["x", "y"].map(name => tab.attribute(css("{row}(1)"), name) else "") == ["-15", "24"]
+  expect ["x", "y"].map(name => tab.attribute(css("{column}(1)"), name) else "") == ["90", "-15"]
+}
+
 test "pointing shows a pair, and a click holds it" {
   tab = open_classes()
   tab.point_at(css(".drawing"), 41.0, 17.0)

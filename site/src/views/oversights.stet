@@ -4,9 +4,9 @@ import ../rules/coverage { Coverage }
 import ../rules/review
 import ../session
 import ./oversight_card { OversightCard }
+import ./wording { first_few }
 
 const cards_at_a_time = 30
-const max_letters_named = 5
 
 pub view OversightsStage() {
   var shown = cards_at_a_time
@@ -49,11 +49,9 @@ view WithoutPlain() {
   if @letters.is_empty() { return }
 
   count = @letters.size.with_noun("accented letter wasn't", "accented letters weren't")
-  named = @letters[..min(@letters.size, max_letters_named)]
-  more = if @letters.size > named.size { " and {@letters.size - named.size} more" } else { "" }
 
   <p class="card without-plain">
-    "{count} checked: {named.join(", ")}{more}. The plain letter isn't in your list, or has a name that the page doesn't know."
+    "{count} checked: {first_few(@letters)}. The plain letter isn't in your list, or has a name that the page doesn't know."
   </p>
 }
 
