@@ -55,7 +55,15 @@ fn Project.without_decisions(self) -> Project {
   }
 }
 
-pub fn Project.has_decisions(self) -> Bool { self != @without_decisions() }
+pub fn Project.has_decisions(self) -> Bool {
+  // `set_list` and its claims both rest on `without_decisions`, so this checks that by itself.
+  claim result
+    == (@kept_apart.size + @joined.size + @choices.size + @verdicts.size > 0
+      or @left_classes.placements.size + @right_classes.placements.size > 0
+      or @coverage != :listed)
+
+  self != @without_decisions()
+}
 
 // The list that the next edit is compared with.
 fn Project.uncut_list(self) -> Str {
