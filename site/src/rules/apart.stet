@@ -6,7 +6,12 @@ import ./glyph_list { Twins }
 // In one list, twins are apart only if it has both, since one alone is just that font's name for
 // the letter. Whether they're joined is then all that counts, even if an older project kept one
 // apart. `listed_twins` has those that this glyph is one of, if the list has both.
-pub fn is_apart_in_list(glyph: Str, listed_twins: Twins?, kept_apart: Set<Text>, joined: Set<Twins>) -> Bool {
+pub fn is_apart_in_list(
+  glyph: Str,
+  listed_twins: Twins?,
+  kept_apart: Set<Text>,
+  joined: Set<Twins>,
+) -> Bool {
   if listed_twins is some(twins) { not joined.has(twins) } else { kept_apart.has(glyph) }
 }
 
